@@ -1,0 +1,112 @@
+// The stock of ingredients, and the only ways in which it can change.
+import ./clock { Minute }
+import ./menu { Dish, Ingredient, portions }
+
+// Food that spoils at this time outlasts any evening.
+pub const tomorrow: Minute = 24 * 60
+
+pub data Crate { ingredient: Ingredient, count: u8, spoils_at: Minute = tomorrow }
+
+// One ingredient's stock. The shelf has an entry for each portion, which is the time when it
+// spoils, so there's no way to write down half a portion or fewer than none.
+pub type Bin {
+  pub readonly shelf: List<Minute> = [],
+  pub readonly delivered: Int = 0,
+  pub readonly reserved: Int = 0,
+  pub readonly trashed: Int = 0,
+}
+  // Every portion that came in is on the shelf, in an order or in the trash.
+  claim @delivered == @shelf.size + @reserved + @trashed
+  claim @reserved >= 0 and @trashed >= 0
+  // Whatever spoils first is at the front, where the cook reaches first.
+  claim every i in 1..@shelf.size { @shelf[i - 1] <= @shelf[i] }
+
+fn Bin.receive(edit self, count: u8, spoils_at: Minute) {
+  @shelf.grow_by(count, spoils_at)
+  @shelf.sort()
+  @delivered += count
+}
+
+fn Bin.reserve(edit self, count: Size) {
+  proved require count <= @shelf.size
+
+  @shelf.remove_range(0, count)
+  @reserved += count
+}
+
+fn Bin.trash(edit self, count: Size) {
+  proved require count <= @shelf.size
+
+  @shelf.remove_range(0, count)
+  @trashed += count
+}
+
+// How many of the portions on the shelf will have spoiled by this time.
+pub fn Bin.spoiled_by(self, time: Minute) -> Size { @shelf.count(spoils_at => spoils_at <= time) }
+
+pub type Pantry { bins: List<Bin> }
+  claim @bins.size == Ingredient.all.size
+
+pub fn Pantry.new(crates: [Crate]) -> Pantry {
+  var pantry = Pantry { bins: List.filled(Ingredient.all.size, Bin {}) }
+  for crate in crates { pantry.receive(crate) }
+  pantry
+}
+
+pub fn Pantry.bin(self, ingredient: Ingredient) -> read Bin { @bins[Int(ingredient)] }
+
+pub fn Pantry.stock(self, ingredient: Ingredient) -> Size { @bin(ingredient).shelf.size }
+
+pub fn Pantry.can_make(self, dish: Dish) -> Bool {
+  claim result == every needed: Ingredient { @stock(needed) >= portions(dish, needed) }
+
+  Ingredient.all.all(needed => @stock(needed) >= portions(dish, needed))
+}
+
+// How many plates of a dish could be made, if nothing else were ordered.
+pub fn Pantry.plates_left(self, dish: Dish) -> Int {
+  plates = dish.ingredients().map(needed => @stock(needed) / portions(dish, needed))
+  plates.min() else panic("every dish has an ingredient")
+}
+
+pub fn Pantry.receive(edit self, crate: Crate) {
+  claim @stock(crate.ingredient) == old @stock(crate.ingredient) + crate.count
+
+  @bins[Int(crate.ingredient)].receive(crate.count, crate.spoils_at)
+}
+
+// Sets aside the whole recipe for one plate, or else returns false and touches nothing.
+pub fn Pantry.reserve(edit self, dish: Dish) -> Bool {
+  claim result == old @can_make(dish)
+  claim if result { has_reserved(old self, self, dish) } else { identical(self, old self) }
+
+  if not @can_make(dish) { return false }
+  for needed in Ingredient.all { @bins[Int(needed)].reserve(portions(dish, needed)) }
+  true
+}
+
+// Exactly one plate's portions have moved from the front of the shelves to the reserve.
+pub spec fn has_reserved(before: Pantry, after: Pantry, dish: Dish) -> Bool {
+  every needed: Ingredient {
+    before.stock(needed) >= portions(dish, needed)
+      and after.bin(needed).shelf == before.bin(needed).shelf[portions(dish, needed)..]
+      and after.bin(needed).reserved == before.bin(needed).reserved + portions(dish, needed)
+      and after.bin(needed).trashed == before.bin(needed).trashed
+  }
+}
+
+// Throws out as many of `count` portions as there are, and returns how many that was.
+pub fn Pantry.throw_out(edit self, ingredient: Ingredient, count: Size) -> Size {
+  claim result == min(count, old @stock(ingredient))
+  claim @bin(ingredient).shelf == (old self).bin(ingredient).shelf[result..]
+  claim @bin(ingredient).trashed == (old self).bin(ingredient).trashed + result
+
+  lost = min(count, @stock(ingredient))
+  @bins[Int(ingredient)].trash(lost)
+  lost
+}
+
+// Throws out the portions whose time has come, and returns how many there were.
+pub fn Pantry.throw_out_spoiled(edit self, ingredient: Ingredient, now: Minute) -> Size {
+  @throw_out(ingredient, @bin(ingredient).spoiled_by(now))
+}
