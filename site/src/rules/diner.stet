@@ -1,0 +1,87 @@
+// One diner's visit: choosing, ordering, and what they leave on the table.
+import ./board { Board }
+import ./clock { Minute }
+import ./menu { Dish }
+import ./pantry { Pantry, has_reserved }
+import ./ranking { Choice, Ranking }
+
+// A diner whose order is sent back looks at the board for this long, and then tries once more.
+pub const rethinking_minutes = 6
+
+// `seed` decides how they look and what they let slip.
+pub data Guest { name: Text, ranking: Ranking, browsing_minutes: Int, seed: Size = 0 }
+
+pub type Stage = choosing(until: Minute) | ordered(choice: Choice, at: Minute) | left(at: Minute)
+
+pub data Diner {
+  guest: Guest,
+  table: Int,
+  seat: Int,
+  seated_at: Minute,
+  stage: Stage,
+  sent_back: List<Dish> = [],
+}
+
+pub table Verdict | label: Str       | tip: Int {
+  favorite        | "Got a favorite" | 8
+  settled         | "Settled"        | 3
+  made_do         | "Made do"        | 0
+  walked_out      | "Walked out"     | 0
+}
+
+// The diner picks from the board as it is now, and the kitchen accepts the order or sends it back.
+pub fn Diner.order(edit self, board: Board, edit pantry: Pantry, now: Minute) {
+  require @stage is :choosing(_)
+  claim @guest == old @guest
+  claim match @guest.ranking.choose(board) {
+    some(choice) if (old pantry).can_make(choice.dish) =>
+      @stage == :ordered(choice, now) and has_reserved(old pantry, pantry, choice.dish)
+    some(choice) => @sent_back == old @sent_back + [choice.dish] and @stage is not :ordered(_, _)
+    none => @stage == :left(now)
+  }
+
+  // No food goes to someone who isn't fed, and nobody is given a dish that was crossed off.
+  claim if @stage is :ordered(choice, _) {
+    board.offers(choice.dish)
+  } else {
+    identical(pantry, old pantry)
+  }
+
+  choice = @guest.ranking.choose(board) else {
+    @stage = :left(now)
+    return
+  }
+
+  if pantry.reserve(choice.dish) {
+    @stage = :ordered(choice, now)
+  } else {
+    @stage = if @sent_back.is_empty() { :choosing(now + rethinking_minutes) } else { :left(now) }
+    @sent_back.push(choice.dish)
+  }
+}
+
+pub fn Diner.choice(self) -> Choice? {
+  if @stage is :ordered(choice, _) { choice } else { none }
+}
+
+// This is none until they've ordered or given up.
+pub fn Diner.verdict(self) -> Verdict? {
+  match @stage {
+    :choosing(_) => none
+    :left(_) => :walked_out
+    :ordered(choice, _) => verdict_at(choice.place)
+  }
+}
+
+table verdict_at(place: Size) -> Verdict {
+  0     => :favorite
+  1..=2 => :settled
+  else  => :made_do
+}
+
+pub fn Diner.bill(self) -> Int { @choice()?.dish.price else 0 }
+
+// Someone whose order was sent back leaves no tip, whatever they got in the end.
+pub fn Diner.tip(self) -> Int {
+  if @sent_back.is_empty() { @verdict()?.tip else 0 } else { 0 }
+}
