@@ -7,9 +7,14 @@ import ./ranking { Choice, Ranking }
 
 // A diner whose order is sent back looks at the board for this long, and then tries once more.
 pub const rethinking_minutes = 6
+pub const cooking_minutes = 4
+const eating_minutes = 6
+const storming_out_minutes = 3
+
+pub type Browsing = Int where it >= 1
 
 // `seed` decides how they look and what they let slip.
-pub data Guest { name: Text, ranking: Ranking, browsing_minutes: Int, seed: Size = 0 }
+pub data Guest { name: Text, ranking: Ranking, browsing_minutes: Browsing, seed: Size = 0 }
 
 pub type Stage = choosing(until: Minute) | ordered(choice: Choice, at: Minute) | left(at: Minute)
 
@@ -20,6 +25,7 @@ pub data Diner {
   seated_at: Minute,
   stage: Stage,
   sent_back: List<Dish> = [],
+  has_gone_home: Bool = false,
 }
 
 pub table Verdict | label: Str       | tip: Int {
@@ -62,6 +68,14 @@ pub fn Diner.order(edit self, board: Board, edit pantry: Pantry, now: Minute) {
 
 pub fn Diner.choice(self) -> Choice? {
   if @stage is :ordered(choice, _) { choice } else { none }
+}
+
+pub fn Diner.has_finished(self, now: Minute) -> Bool {
+  match @stage {
+    :choosing(_) => false
+    :ordered(_, at) => now >= at + cooking_minutes + eating_minutes
+    :left(at) => now >= at + storming_out_minutes
+  }
 }
 
 // This is none until they've ordered or given up.
