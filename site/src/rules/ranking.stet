@@ -52,3 +52,10 @@ pub fn Wish.dish_on(self, board: Board) -> Dish? {
     :special => board.special
   }
 }
+
+pub fn Wish.label(self) -> Str {
+  match self {
+    :dish(dish) => dish.label
+    :special => "Special"
+  }
+}
