@@ -1,0 +1,75 @@
+// The chalkboard: its five lines, the substitutes, and the chalk that's left.
+import icons { Icon }
+import ../art/chalk { Chalked }
+import ../game
+import ../rules/menu { Dish }
+
+live board = game.tonight.board
+
+pub view Chalkboard() {
+  <section class="chalkboard" aria-label="Chalkboard" tabindex="-1">
+    <h2><Chalked text={game.day.label}/></h2>
+    <ul class="lines">
+      for dish in @board.lines { <Line dish={dish}/> }
+    </ul>
+    <p class="advice">{substitute_advice()}</p>
+    <ul class="substitutes">
+      for dish in @board.substitutes() { <Substitute dish={dish}/> }
+    </ul>
+    <p class="tray">
+      for _ in 0..@board.chalk { <i></i> }
+      <span>"{Int(@board.chalk).with_noun("piece", "pieces")} of chalk"</span>
+    </p>
+  </section>
+}
+
+fn substitute_advice() -> Text {
+  if @board.chalk == 0 { return "There's no chalk left for substitutes." }
+  erased = @board.last_crossed() else return "Cross a dish off to make room for a substitute."
+  "Chalk up a substitute in place of the {erased.label.lower_ascii()}:"
+}
+
+view Line(dish: Dish) {
+  live is_offered = @board.offers(dish)
+
+  <li class="line" class.crossed={not @is_offered} data-dish={dish.name}>
+    <button
+      class="plain entry"
+      aria-label="{if @is_offered { "Cross off" } else { "Restore" }} {dish.label}"
+      on.click={game.cross_off_or_restore(dish)}
+    >
+      <Entry dish={dish}/>
+    </button>
+    <button
+      class="plain star"
+      aria-label="Star {dish.label}"
+      aria-pressed={@board.special == dish}
+      disabled={not @is_offered}
+      on.click={game.toggle_star(dish)}
+    >
+      <Icon name={icons.star}/>
+    </button>
+  </li>
+}
+
+view Substitute(dish: Dish) {
+  <li
+    class="substitute"
+    class.ready={@board.chalk > 0 and @board.last_crossed() is not none}
+    data-dish={dish.name}
+  >
+    <button class="plain entry" aria-label="Chalk up {dish.label}" on.click={game.chalk_up(dish)}>
+      <Entry dish={dish}/>
+    </button>
+  </li>
+}
+
+view Entry(dish: Dish) {
+  live plates = game.tonight.pantry.plates_left(dish)
+
+  <span class="name"><Chalked text={dish.label}/></span>
+  <span class="price">"€{dish.price}"</span>
+  <span class="plates" class.low={@plates <= 2} class.out={@plates == 0}>
+    if @plates == 0 { "none left" } else { "{@plates} left" }
+  </span>
+}
