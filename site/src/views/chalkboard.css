@@ -27,6 +27,7 @@ ul { margin: 0; padding: 0 0.5rem; list-style: none }
   align-content: center;
   align-items: center;
   gap: 0.25rem 0.55rem;
+  flex: 1;
   width: 100%;
   padding: 0.3rem 0.4rem;
   border-radius: 0.5rem;
@@ -41,6 +42,13 @@ button.plain { background: none; cursor: pointer }
 .plates { grid-area: plates; justify-self: end; font-size: 0.85rem; white-space: nowrap }
 .plates.low { color: var(--chalk-yellow) }
 .plates.out { color: var(--chalk-red); font-weight: 700 }
+
+.picture { grid-area: picture; width: 3.3rem; height: auto }
+.notes { grid-area: recipe; display: flex; align-items: center; gap: 0.5rem }
+.recipe { display: flex; gap: 0.1rem }
+.portion { display: block; width: 1.35rem; height: auto }
+.missing { border-radius: 50%; outline: 1.5px dashed var(--chalk-red) }
+.missing .portion { opacity: 0.35 }
 
 .lines { flex: 1; display: grid; grid-auto-rows: 1fr }
 .line { display: flex; min-width: 0; border-radius: 0.5rem }
@@ -89,6 +97,8 @@ button.plain { background: none; cursor: pointer }
   gap: 0.1rem 0.4rem;
 }
 
+.substitute .picture { width: 2.2rem }
+.substitute .portion { width: 1.1rem }
 .substitute .name { font-size: 0.9rem }
 .substitute .price { justify-self: start; font-size: 0.9rem }
 

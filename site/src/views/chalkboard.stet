@@ -1,8 +1,10 @@
 // The chalkboard: its five lines, the substitutes, and the chalk that's left.
 import icons { Icon }
 import ../art/chalk { Chalked }
+import ../art/dishes { DishPicture }
+import ../art/ingredients { Portion }
 import ../game
-import ../rules/menu { Dish }
+import ../rules/menu { Dish, portions }
 
 live board = game.tonight.board
 
@@ -35,6 +37,7 @@ view Line(dish: Dish) {
   <li class="line" class.crossed={not @is_offered} data-dish={dish.name}>
     <button
       class="plain entry"
+      aria-describedby="plates-{dish.name} recipe-{dish.name}"
       aria-label="{if @is_offered { "Cross off" } else { "Restore" }} {dish.label}"
       on.click={game.cross_off_or_restore(dish)}
     >
@@ -58,7 +61,12 @@ view Substitute(dish: Dish) {
     class.ready={@board.chalk > 0 and @board.last_crossed() is not none}
     data-dish={dish.name}
   >
-    <button class="plain entry" aria-label="Chalk up {dish.label}" on.click={game.chalk_up(dish)}>
+    <button
+      class="plain entry"
+      aria-describedby="plates-{dish.name} recipe-{dish.name}"
+      aria-label="Chalk up {dish.label}"
+      on.click={game.chalk_up(dish)}
+    >
       <Entry dish={dish}/>
     </button>
   </li>
@@ -67,9 +75,26 @@ view Substitute(dish: Dish) {
 view Entry(dish: Dish) {
   live plates = game.tonight.pantry.plates_left(dish)
 
+  <DishPicture dish={dish} class="picture"/>
   <span class="name"><Chalked text={dish.label}/></span>
   <span class="price">"€{dish.price}"</span>
-  <span class="plates" class.low={@plates <= 2} class.out={@plates == 0}>
+  <span class="notes"><Recipe dish={dish}/></span>
+  <span class="plates" id="plates-{dish.name}" class.low={@plates <= 2} class.out={@plates == 0}>
     if @plates == 0 { "none left" } else { "{@plates} left" }
+  </span>
+}
+
+// There's a picture for each portion, and those that the pantry lacks are marked.
+view Recipe(dish: Dish) {
+  words = dish.ingredients().map(it => "{it.label} {portions(dish, it)}").join(", ")
+
+  <span class="recipe" id="recipe-{dish.name}" role="img" aria-label={words}>
+    for ingredient in dish.ingredients() {
+      for portion in 0..portions(dish, ingredient) {
+        <span class.missing={portion >= game.tonight.pantry.stock(ingredient)}>
+          <Portion ingredient={ingredient} class="portion"/>
+        </span>
+      }
+    }
   </span>
 }

@@ -48,3 +48,10 @@ test "a substitute is refused on a full board, and when the chalk is gone" {
   expect tab.is_visible("You're out of chalk for tonight.")
   expect tab.texts(css(".crossed .name")) == ["Omelet"]
 }
+
+test "a recipe is drawn a portion at a time" {
+  tab = open_tab("/")
+  expect tab.attribute(css("#recipe-quiche"), "aria-label") == "Eggs 2, Cream 1, Ham 1"
+  expect tab.count(css("#recipe-quiche [data-portion]")) == 4
+  expect tab.count(css("#recipe-quiche [data-portion=eggs]")) == 2
+}
