@@ -1,12 +1,20 @@
 // Cross It Off: run a bistro from its chalkboard alone.
 import widgets/toasts
+import widgets/tooltips
+import ./game
 import ./views/chalkboard { Chalkboard }
+import ./views/header { Header }
 
 view Page() {
   <div class="bistro light">
+    <Header/>
     <main>
       <Chalkboard/>
+      if game.phase == :briefing {
+        <button class="primary" on.click={game.open_doors()}>"Open the doors"</button>
+      }
     </main>
     <toasts.ToastList/>
+    <tooltips.Tooltips/>
   </div>
 }

@@ -3,10 +3,57 @@ import widgets/toasts
 import ./rules/board { Refusal }
 import ./rules/menu { Dish }
 import ./rules/service { Service }
+import ./rules/tally { Tally }
 import ./rules/week { Day }
+
+pub type Phase = briefing | serving | paused | closed
+
+// `minute` is how long one of the evening's minutes lasts.
+pub table Pace | label: Str  | minute: Duration {
+  leisurely    | "Leisurely" | 2500ms
+  steady       | "Steady"    | 1500ms
+  brisk        | "Brisk"     | 600ms
+}
 
 pub var day = Day.tuesday
 pub var tonight = Service(Day.tuesday.night())
+pub var phase = Phase.briefing
+pub var pace = Pace.steady
+
+pub live tally = Tally(@tonight)
+pub live is_open = @phase is :serving | :paused
+
+task run_the_clock {
+  run while @phase == :serving
+
+  while not @tonight.is_over() {
+    await sleep(@pace.minute)
+    @tonight.advance()
+  }
+
+  @phase = :closed
+}
+
+task pause_when_hidden {
+  run while @phase == :serving
+
+  while Window.is_visible() { await Window.wait_for(["visibilitychange"]) }
+  @phase = :paused
+}
+
+pub fn open_doors() {
+  if @phase == :briefing { @phase = :serving }
+}
+
+pub fn pause() {
+  if @phase == :serving { @phase = :paused }
+}
+
+pub fn pause_or_resume() {
+  if @phase == :paused { @phase = :serving } else { pause() }
+}
+
+pub fn set_pace(chosen: Pace) { @pace = chosen }
 
 pub fn cross_off_or_restore(dish: Dish) {
   if @tonight.board.offers(dish) {

@@ -1,0 +1,49 @@
+header {
+  position: relative;
+  display: flex;
+  align-items: center;
+  gap: 1.5rem;
+  padding: 1.7rem 0.75rem 0;
+  color: var(--paper);
+}
+
+/* This is the awning, with its scalloped edge. */
+header::before {
+  content: "";
+  position: absolute;
+  inset: 0 0 auto;
+  height: 1.3rem;
+  background: repeating-linear-gradient(90deg, var(--wine) 0 2.5rem, var(--paper) 0 5rem);
+  mask: radial-gradient(ellipse 54% 100% at 50% 0, #000 96%, transparent) 0 0 / 2.5rem 100%;
+}
+
+h1 { flex: none; display: grid; justify-content: center; width: 24.5rem; margin: 0; font-size: 2.4rem; color: var(--brass) }
+time, strong { font: 700 1.7rem/1 var(--font-heading); font-variant-numeric: lining-nums tabular-nums }
+small { font-size: 0.8rem; line-height: 1.2; color: #e3cfb8 }
+
+.clock { display: grid; min-width: 6rem; margin: 0 }
+
+.till { flex: 1; display: flex; align-items: center; gap: 0.7rem }
+.till strong { min-width: 4ch; text-align: right; color: var(--brass) }
+.gauge { position: relative; flex: 1; height: 0.6rem; margin-bottom: 0.4rem; border-radius: 1rem; background: #ffffff22 }
+.filled { height: 100%; border-radius: inherit; background: var(--brass); transition: width 400ms }
+.goal { position: absolute; top: -0.5rem; display: grid; justify-items: center; translate: -50% }
+
+.goal :global(svg) {
+  width: 1.6rem;
+  height: 1.6rem;
+  padding: 0.22rem;
+  border-radius: 50%;
+  background: #553a3a;
+  transition: scale 300ms, background 300ms;
+}
+
+.reached :global(svg) { background: var(--brass); color: var(--night); scale: 1.15 }
+
+.controls, .paces { display: flex }
+.paces { margin-right: 0.4rem; border-radius: 0.6rem; background: #ffffff14 }
+button { display: grid; place-items: center; width: 2.3rem; height: 2.3rem; border-radius: 0.6rem; color: inherit }
+button :global(svg) { width: 1.25rem; height: 1.25rem }
+button:enabled:hover { background: #ffffff22 }
+button:disabled { opacity: 0.35 }
+.paces button[aria-pressed="true"] { background: var(--paper); color: var(--night) }

@@ -1,0 +1,66 @@
+// The strip under the awning: the clock, the till and the controls.
+import icons { Drawing, Icon }
+import ../art/chalk { Chalked }
+import ../game { Pace }
+import ../rules/clock { time_of_day }
+import ../rules/tally { euros }
+
+pub view Header() {
+  <header>
+    <h1><Chalked text="Cross It Off"/></h1>
+    <p class="clock">
+      <time>{time_of_day(game.tonight.now)}</time>
+      <small>"{game.tonight.still_to_come()} still to come"</small>
+    </p>
+    <Till/>
+    <div class="controls">
+      <div class="paces" role="group" aria-label="Pace">
+        for pace in Pace.all {
+          <Control
+            label={pace.label}
+            icon={pace_icon(pace)}
+            aria-pressed={game.pace == pace}
+            on.click={game.set_pace(pace)}
+          />
+        }
+      </div>
+      is_paused = game.phase == :paused
+      <Control
+        label={if is_paused { "Resume" } else { "Pause" }}
+        icon={if is_paused { icons.play } else { icons.pause }}
+        disabled={not game.is_open}
+        on.click={game.pause_or_resume()}
+      />
+    </div>
+  </header>
+}
+
+table pace_icon(pace: Pace) -> Drawing {
+  :leisurely => icons.snail
+  :steady    => icons.footprints
+  :brisk     => icons.rabbit
+}
+
+view Control(label: Str, icon: Drawing, ...button) {
+  <button class="plain" aria-label={label} data-tip={label} ...><Icon name={icon}/></button>
+}
+
+view Till() {
+  takings = game.tally.takings()
+
+  <div class="till" role="group" aria-label="Takings, and the goals for chef's hats">
+    <strong>{euros(takings)}</strong>
+    <div class="gauge">
+      <div class="filled" style.width="{percent_of_gauge(takings)}%"></div>
+      for goal in game.day.goals {
+        <span class="goal" class.reached={takings >= goal} style.left="{percent_of_gauge(goal)}%">
+          <Icon name={icons.chef_hat}/>
+          <small>{euros(goal)}</small>
+        </span>
+      }
+    </div>
+  </div>
+}
+
+// The gauge runs a little way past the last goal.
+fn percent_of_gauge(amount: Int) -> Int { (amount * 95 / game.day.goals[2]).clamp(0, 100) }
