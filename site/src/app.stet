@@ -4,6 +4,7 @@ import widgets/tooltips
 import ./game
 import ./views/chalkboard { Chalkboard }
 import ./views/header { Header }
+import ./views/shelves { Shelves }
 
 view Page() {
   <div class="bistro light">
@@ -13,6 +14,7 @@ view Page() {
       if game.phase == :briefing {
         <button class="primary" on.click={game.open_doors()}>"Open the doors"</button>
       }
+      <Shelves/>
     </main>
     <toasts.ToastList/>
     <tooltips.Tooltips/>

@@ -20,6 +20,9 @@ pub var tonight = Service(Day.tuesday.night())
 pub var phase = Phase.briefing
 pub var pace = Pace.steady
 
+// This is the dish that the player is pointing at, whose cost to the others is shown.
+pub var considered: Dish? = none
+
 pub live tally = Tally(@tonight)
 pub live is_open = @phase is :serving | :paused
 
@@ -54,6 +57,8 @@ pub fn pause_or_resume() {
 }
 
 pub fn set_pace(chosen: Pace) { @pace = chosen }
+
+pub fn consider(dish: Dish?) { @considered = dish }
 
 pub fn cross_off_or_restore(dish: Dish) {
   if @tonight.board.offers(dish) {

@@ -40,6 +40,7 @@ button.plain { background: none; cursor: pointer }
 .name { grid-area: name; position: relative; justify-self: start; max-width: 100%; font-size: 1.3rem }
 .price { grid-area: price; justify-self: end; font: italic 1.05rem var(--font-heading) }
 .plates { grid-area: plates; justify-self: end; font-size: 0.85rem; white-space: nowrap }
+.plates mark { padding: 0 0.35rem; border-radius: 0.3rem; background: var(--chalk-yellow); color: var(--slate); font-weight: 700 }
 .plates.low { color: var(--chalk-yellow) }
 .plates.out { color: var(--chalk-red); font-weight: 700 }
 

@@ -5,6 +5,7 @@ import ../art/dishes { DishPicture }
 import ../art/ingredients { Portion }
 import ../game
 import ../rules/menu { Dish, portions }
+import ../rules/outlook
 
 live board = game.tonight.board
 
@@ -35,14 +36,11 @@ view Line(dish: Dish) {
   live is_offered = @board.offers(dish)
 
   <li class="line" class.crossed={not @is_offered} data-dish={dish.name}>
-    <button
-      class="plain entry"
-      aria-describedby="plates-{dish.name} recipe-{dish.name}"
+    <Entry
+      dish={dish}
       aria-label="{if @is_offered { "Cross off" } else { "Restore" }} {dish.label}"
       on.click={game.cross_off_or_restore(dish)}
-    >
-      <Entry dish={dish}/>
-    </button>
+    />
     <button
       class="plain star"
       aria-label="Star {dish.label}"
@@ -61,26 +59,43 @@ view Substitute(dish: Dish) {
     class.ready={@board.chalk > 0 and @board.last_crossed() is not none}
     data-dish={dish.name}
   >
-    <button
-      class="plain entry"
-      aria-describedby="plates-{dish.name} recipe-{dish.name}"
-      aria-label="Chalk up {dish.label}"
-      on.click={game.chalk_up(dish)}
-    >
-      <Entry dish={dish}/>
-    </button>
+    <Entry dish={dish} aria-label="Chalk up {dish.label}" on.click={game.chalk_up(dish)}/>
   </li>
 }
 
-view Entry(dish: Dish) {
-  live plates = game.tonight.pantry.plates_left(dish)
+view Entry(dish: Dish, ...button) {
+  <button
+    class="plain entry"
+    aria-describedby="plates-{dish.name} recipe-{dish.name}"
+    on.pointerenter={game.consider(dish)}
+    on.pointerleave={game.consider(none)}
+    on.focus={game.consider(dish)}
+    on.blur={game.consider(none)}
+    ...
+  >
+    <DishPicture dish={dish} class="picture"/>
+    <span class="name"><Chalked text={dish.label}/></span>
+    <span class="price">"€{dish.price}"</span>
+    <span class="notes"><Recipe dish={dish}/></span>
+    <PlatesLeft dish={dish}/>
+  </button>
+}
 
-  <DishPicture dish={dish} class="picture"/>
-  <span class="name"><Chalked text={dish.label}/></span>
-  <span class="price">"€{dish.price}"</span>
-  <span class="notes"><Recipe dish={dish}/></span>
+view PlatesLeft(dish: Dish) {
+  live plates = game.tonight.pantry.plates_left(dish)
+  live endangered = match game.considered {
+    some(other) if other != dish => outlook.plates_endangered(game.tonight.pantry, other, dish)
+    else => 0
+  }
+
   <span class="plates" id="plates-{dish.name}" class.low={@plates <= 2} class.out={@plates == 0}>
-    if @plates == 0 { "none left" } else { "{@plates} left" }
+    if @plates == 0 {
+      "none left"
+    } else if @endangered > 0 {
+      <mark>"{@plates} → {@plates - @endangered}"</mark>
+    } else {
+      "{@plates} left"
+    }
   </span>
 }
 

@@ -1,0 +1,30 @@
+// What the player can see coming in the pantry.
+import ./clock { Minute }
+import ./menu { Dish, Ingredient }
+import ./pantry { Pantry, tomorrow }
+import ./service { Service }
+
+pub data Change { count: Int, at: Minute }
+
+pub fn next_spoilage(pantry: Pantry, ingredient: Ingredient) -> Change? {
+  bin = pantry.bin(ingredient)
+  at = try bin.shelf.first()
+  if at < tomorrow { Change { count: bin.spoiled_by(at), at } } else { none }
+}
+
+pub fn next_delivery(service: Service, ingredient: Ingredient) -> Change? {
+  var coming = List<Change>()
+  for delivery in service.night.deliveries {
+    count = delivery.crates.filter(it => it.ingredient == ingredient).sum(it => Int(it.count))
+    if count > 0 and delivery.at > service.now { coming.push(Change { count, at: delivery.at }) }
+  }
+
+  coming.min_by(change => change.at)
+}
+
+// How many fewer plates of `rival` there would be after one more order of `dish`.
+pub fn plates_endangered(pantry: Pantry, dish: Dish, rival: Dish) -> Int {
+  var after = copy pantry
+  _ = after.reserve(dish)
+  pantry.plates_left(rival) - after.plates_left(rival)
+}

@@ -1,0 +1,47 @@
+.shelves {
+  grid-area: pantry;
+  display: grid;
+  grid-template-columns: repeat(9, minmax(0, 1fr));
+  gap: 0.3rem;
+  margin: 0;
+  padding: 0.45rem;
+  border-radius: 0.6rem;
+  background: linear-gradient(#a8713d, #8d5a2d);
+  box-shadow: 0 0.4rem 1rem #0007;
+  list-style: none;
+}
+
+li { position: relative; display: grid; grid-template-rows: 1fr auto; border-radius: 0.35rem; transition: box-shadow 150ms }
+p { margin: 0; text-align: center; white-space: nowrap }
+
+.pile {
+  display: flex;
+  flex-wrap: wrap-reverse;
+  align-content: flex-start;
+  justify-content: center;
+  height: 7.2rem;
+  padding: 0 0.4rem 0.25rem;
+  overflow: hidden;
+  border-radius: 0.35rem 0.35rem 0 0;
+  background: #40291a;
+  box-shadow: inset 0 0.4rem 0.8rem #0009;
+  transition: background 150ms;
+}
+
+.pile span { display: grid; width: 1.6rem; margin: -0.55rem -0.25rem 0; animation: land 400ms ease-out }
+@keyframes land { from { translate: 0 -4rem; opacity: 0 } }
+
+.perishable { filter: drop-shadow(0 0 0.14rem #b6f04a) }
+
+.label { padding: 0.1rem 0; border-radius: 0 0 0.35rem 0.35rem; background: var(--paper); font-size: 0.74rem }
+.label b { font-size: 1.05rem; letter-spacing: -0.03em }
+.bare .label { background: var(--wine); color: var(--paper) }
+.needed { box-shadow: 0 0 0 0.2rem var(--chalk-yellow) }
+.needed .pile { background: #6b4a24 }
+
+.outlook { position: absolute; inset: 0.2rem 0.15rem auto; display: grid; gap: 0.12rem }
+.outlook p { border-radius: 0.25rem; font-size: 0.76rem; font-weight: 600; line-height: 1.4 }
+.coming { background: #24485c; color: #d5f0ff }
+.spoiling { background: #4a5a1c; color: #e8ffb0 }
+.urgent { background: #d3f268; color: var(--ink); animation: throb 600ms infinite alternate }
+@keyframes throb { to { scale: 1.07 } }
