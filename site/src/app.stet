@@ -4,6 +4,7 @@ import widgets/tooltips
 import ./game
 import ./views/chalkboard { Chalkboard }
 import ./views/header { Header }
+import ./views/room { Room }
 import ./views/shelves { Shelves }
 
 view Page() {
@@ -13,6 +14,8 @@ view Page() {
       <Chalkboard/>
       if game.phase == :briefing {
         <button class="primary" on.click={game.open_doors()}>"Open the doors"</button>
+      } else {
+        <Room/>
       }
       <Shelves/>
     </main>

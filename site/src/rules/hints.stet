@@ -61,7 +61,7 @@ pub fn Remark.worded(self, seed: Size) -> Sentence {
   Sentence { before, subject: @subject().lower_ascii(), after: after else "" }
 }
 
-fn Remark.subject(self) -> Str {
+pub fn Remark.subject(self) -> Str {
   match self {
     :craves(ingredient) => ingredient.label
     :loves(wish) | :falls_back_on(wish) | :dislikes(wish) => wish.label()

@@ -1,0 +1,2 @@
+.pupils { transition: translate 250ms }
+.glancing { translate: -2px -0.5px }

@@ -1,0 +1,49 @@
+import test_tabs { css }
+import ../playing { open_for_tuesday, wait_minutes }
+
+with test_tabs
+
+test "the first table talks in turn, and each card keeps what was said" {
+  tab = open_for_tuesday()
+  wait_minutes(2)
+  expect tab.texts(css(".dining-table .name")) == ["Odile", "Inès", "Elodie"]
+  expect tab.texts(css(".speech b")) == ["special"] and tab.count(css(".reminder")) == 1
+  wait_minutes(4)
+
+  // Inès is coy about her quiche.
+  expect tab.texts(css(".speech b")) == ["ham"]
+  expect tab.attribute(css("[data-diner=Odile] .reminder"), "aria-label") == "Loves Special"
+  expect tab.attribute(css("[data-diner=Inès] .reminder"), "aria-label") == "Loves Ham"
+  expect tab.attribute(css("[data-diner=Inès] .thought [role=img]"), "aria-label") == "Quiche"
+}
+
+test "a dish that's crossed off in the last minute isn't ordered, and restoring it is too late" {
+  tab = open_for_tuesday()
+  wait_minutes(16)
+  expect tab.attribute(css(".imminent"), "aria-label") == "Orders in 1 minute"
+  expect tab.attribute(css(".imminent .countdown"), "stroke-dasharray") == "1 15"
+  tab.click("Cross off Quiche")
+  wait_minutes(1)
+  tab.click("Restore Quiche")
+  expect tab.attribute(css("[data-diner=Inès] .plate svg"), "aria-label") == "Onion soup"
+  expect tab.texts(css(".outcome")) == ["+€13", "+€10"]
+}
+
+test "the star steers someone who always has the special" {
+  tab = open_for_tuesday()
+  tab.click("Star Steak frites")
+  wait_minutes(16)
+  expect tab.attribute(css(".plate svg"), "aria-label") == "Steak frites"
+  expect tab.texts(css(".outcome.best")) == ["+€26"]
+}
+
+test "a quiche with no eggs is sent back and uses nothing, and a second loses the diner" {
+  tab = open_for_tuesday()
+  wait_minutes(39)
+  stock = tab.texts(css(".shelves b"))
+  wait_minutes(1)
+  expect tab.texts(css("[data-diner=Esme] .outcome")) == ["Sent back!"]
+  wait_minutes(6)
+  expect tab.texts(css("[data-diner=Esme] .outcome")) == ["Walks out!"]
+  expect tab.texts(css(".shelves b")) == stock
+}
