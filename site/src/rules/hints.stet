@@ -40,6 +40,11 @@ pub fn overheard(diner: Diner, now: Minute) -> Remark? {
   opening_remark(diner)
 }
 
+// How many of those who are still choosing have named this dish as their favorite.
+pub fn known_fans(diners: [Diner], dish: Dish, now: Minute) -> Int {
+  diners.count(diner => overheard(diner, now) == :loves(:dish(dish)))
+}
+
 fn turn_of_talk(diner: Diner, now: Minute) -> Int {
   (now - diner.seated_at - 1).floor_div(minutes_a_remark)
 }

@@ -48,6 +48,8 @@ button.plain { background: none; cursor: pointer }
 .notes { grid-area: recipe; display: flex; align-items: center; gap: 0.5rem }
 .recipe { display: flex; gap: 0.1rem }
 .portion { display: block; width: 1.35rem; height: auto }
+.fans { display: flex; min-width: 0; color: #ff7d8a }
+.fans :global(svg) { flex: 0 1 1rem; min-width: 0; height: 1rem; fill: currentColor }
 .missing { border-radius: 50%; outline: 1.5px dashed var(--chalk-red) }
 .missing .portion { opacity: 0.35 }
 
@@ -56,8 +58,8 @@ button.plain { background: none; cursor: pointer }
 .line:has([aria-pressed="true"]) .name { color: var(--chalk-yellow) }
 
 /* A dish that's on offer but can't be made is about to be sent back. */
-.line:not(.crossed):has(.out) { background: #ff6b5b30; animation: alarm 0.7s infinite alternate }
-@keyframes alarm { to { background: #ff6b5b10 } }
+.line:not(.crossed):has(.out) { background: #e0342655; animation: alarm 0.7s infinite alternate }
+@keyframes alarm { to { background: #e0342628 } }
 
 .line .name::after {
   content: "";

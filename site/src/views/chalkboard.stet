@@ -4,6 +4,7 @@ import ../art/chalk { Chalked }
 import ../art/dishes { DishPicture }
 import ../art/ingredients { Portion }
 import ../game
+import ../rules/hints
 import ../rules/menu { Dish, portions }
 import ../rules/outlook
 
@@ -76,9 +77,17 @@ view Entry(dish: Dish, ...button) {
     <DishPicture dish={dish} class="picture"/>
     <span class="name"><Chalked text={dish.label}/></span>
     <span class="price">"€{dish.price}"</span>
-    <span class="notes"><Recipe dish={dish}/></span>
+    <span class="notes"><Recipe dish={dish}/><Fans dish={dish}/></span>
     <PlatesLeft dish={dish}/>
   </button>
+}
+
+view Fans(dish: Dish) {
+  live fans = hints.known_fans(game.tonight.diners, dish, game.tonight.now)
+
+  <span class="fans" role="img" aria-label="{@fans} hoping for it">
+    for _ in 0..@fans { <Icon name={icons.heart}/> }
+  </span>
 }
 
 view PlatesLeft(dish: Dish) {

@@ -1,4 +1,5 @@
 .room {
+  position: relative;
   grid-area: room;
   display: flex;
   flex-direction: column;
@@ -18,4 +19,53 @@
   background:
     radial-gradient(ellipse at 50% 40%, #fff2c455, transparent 60%, #5a2c1044),
     repeating-conic-gradient(from 45deg, #d3aa78 0 25%, #c99d69 0 50%) 0 0 / 4.5rem 4.5rem;
+}
+
+.wall {
+  display: flex;
+  align-items: center;
+  gap: 0.9rem;
+  height: 5.8rem;
+  padding: 0 1.2rem;
+  border-bottom: 0.5rem solid #6e441f;
+  background: repeating-linear-gradient(90deg, #f3dfb8 0 1.2rem, #edd5a8 0 2.4rem);
+}
+
+.hatch {
+  flex: none;
+  align-self: end;
+  width: auto;
+  height: 94%;
+  aspect-ratio: 1.25;
+  border: 0.25rem solid #6e441f;
+  border-bottom: 0;
+  border-radius: 3rem 3rem 0 0;
+  background: #4d7378;
+}
+
+.window { flex: none; width: auto; height: 78%; margin-left: auto }
+
+.call {
+  margin: 0;
+  padding: 0.45em 0.9em;
+  border-radius: 1em 1em 1em 0.1em;
+  background: #fff;
+  box-shadow: 0 2px 4px #0003;
+  font: 1.05rem/1.2 var(--font-heading);
+}
+
+.call.trouble { background: var(--wine); color: #fff }
+
+.paused {
+  position: absolute;
+  top: 4.9rem;
+  left: 50%;
+  translate: -50%;
+  width: max-content;
+  margin: 0;
+  padding: 0.1rem 0.9rem;
+  border-radius: 1rem;
+  background: var(--night);
+  color: var(--chalk-yellow);
+  font-size: 0.95rem;
 }

@@ -1,11 +1,27 @@
 // The dining room.
+import ../art/people { Chef }
+import ../art/window { StreetWindow }
+import ../game
+import ../rules/chef
 import ../rules/service { table_count }
 import ./dining_table { DiningTable }
 
 pub view Room() {
   <section class="room" aria-label="Dining room">
+    <Wall/>
     <div class="floor">
       for number in 0..table_count { <DiningTable number={number}/> }
     </div>
+    if game.phase == :paused { <p class="paused">"Paused. You can still use the chalk."</p> }
   </section>
+}
+
+view Wall() {
+  live call = chef.call(game.tonight)
+
+  <div class="wall">
+    <Chef mood={if @call.is_trouble { :cross } else { :content }} class="hatch"/>
+    <p class="call" class.trouble={@call.is_trouble} role="status">{@call.words}</p>
+    <StreetWindow class="window"/>
+  </div>
 }

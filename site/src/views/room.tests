@@ -47,3 +47,37 @@ test "a quiche with no eggs is sent back and uses nothing, and a second loses th
   expect tab.texts(css("[data-diner=Esme] .outcome")) == ["Walks out!"]
   expect tab.texts(css(".shelves b")) == stock
 }
+
+test "the chef calls out the news, and nags about a dish that has run out" {
+  tab = open_for_tuesday()
+  wait_minutes(37)
+  expect tab.texts(css(".call")) == ["I can't make the omelet. Cross it off!"]
+  wait_minutes(3)
+  expect tab.texts(css(".call")) == ["No more quiche! I sent Esme's order back."]
+  tab.click("Cross off Omelet")
+  tab.click("Cross off Quiche")
+  tab.click("Cross off Steak frites")
+  wait_minutes(10)
+  expect tab.texts(css(".call")) == ["Pouah! 2 portions of cream spoiled."]
+}
+
+// Esme and Xavier both want quiche, but Esme has only mentioned ham.
+test "the board has a heart for each favorite that's been named, until it's ordered" {
+  tab = open_for_tuesday()
+  wait_minutes(31)
+  expect tab.count(css("[data-dish=quiche] .fans svg")) == 1
+  expect tab.count(css("[data-dish=soup] .fans svg")) == 1
+  wait_minutes(1)
+  expect tab.count(css("[data-dish=soup] .fans svg")) == 0
+}
+
+test "the board can be changed during a pause" {
+  tab = open_for_tuesday()
+  tab.click("Pause")
+  expect tab.is_visible("Paused. You can still use the chalk.")
+  for dish in tab.texts(css(".line .name")) { tab.click("Cross off {dish}") }
+  expect tab.texts(css(".call")) == ["An empty board? They'll all walk out!"]
+  tab.click("Resume")
+  wait_minutes(16)
+  expect tab.texts(css(".outcome")) == ["Walks out!"]
+}
