@@ -4,6 +4,7 @@ import widgets/tooltips
 import ./game
 import ./views/chalkboard { Chalkboard }
 import ./views/header { Header }
+import ./views/report { Report }
 import ./views/room { Room }
 import ./views/shelves { Shelves }
 
@@ -11,13 +12,17 @@ view Page() {
   <div class="bistro light">
     <Header/>
     <main>
-      <Chalkboard/>
-      if game.phase == :briefing {
-        <button class="primary" on.click={game.open_doors()}>"Open the doors"</button>
+      if game.phase == :closed {
+        <Report/>
       } else {
-        <Room/>
+        <Chalkboard/>
+        if game.is_open {
+          <Room/>
+        } else {
+          <button on.click={game.open_doors()}>"Open the doors"</button>
+        }
+        <Shelves/>
       }
-      <Shelves/>
     </main>
     <toasts.ToastList/>
     <tooltips.Tooltips/>

@@ -44,6 +44,14 @@ task pause_when_hidden {
   @phase = :paused
 }
 
+// Lays the tables for a day, and forgets any evening that was under way.
+pub fn prepare(chosen: Day) {
+  @day = chosen
+  @tonight = Service(chosen.night(luck: Random.below(1_000_000_000)))
+  @phase = :briefing
+  @considered = none
+}
+
 pub fn open_doors() {
   if @phase == :briefing { @phase = :serving }
 }

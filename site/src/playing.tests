@@ -7,5 +7,8 @@ pub fn open_for_tuesday() -> BrowserTab {
   tab
 }
 
+// The board is left just as it is, until the closing report.
+pub fn wait_for_closing() { wait_minutes(200) }
+
 // Waits for so many of the evening's minutes, at the steady pace.
 pub fn wait_minutes(minutes: Int) { wait(1500ms * minutes) }

@@ -124,3 +124,9 @@ pub view Chef(mood: Mood, ...svg) {
     />
   </svg>
 }
+
+pub view Portrait(diner: Diner) {
+  <svg viewBox="-30 -33 60 68" aria-hidden="true">
+    <Person seed={diner.guest.seed} mood={mood_of(diner)}/>
+  </svg>
+}

@@ -1,0 +1,88 @@
+// The closing report: the takings, how everyone fared, and what went in the trash.
+import ../art/hats { Hats }
+import ../art/ingredients { Portion }
+import ../art/people { Portrait }
+import ../game
+import ../rules/clock { time_of_day }
+import ../rules/diner { Verdict }
+import ../rules/tally { diners_who, euros, untouched_takings }
+
+table review(hats: Int) -> Str {
+  0    => "“A charming room in which to be told what they haven't got.”"
+  1    => "“One is fed, if not always with what one came for.”"
+  2    => "“A clever little board. We shall be back.”"
+  else => "“Whoever holds the chalk here can read minds.”"
+}
+
+pub view Report() {
+  <section class="report" aria-label="Closing report" tabindex="-1" autofocus>
+    <Receipt/>
+    <div class="sheet">
+      <div class="verdicts">
+        for verdict in Verdict.all { <Group verdict={verdict}/> }
+        <Trash/>
+      </div>
+    </div>
+  </section>
+}
+
+view Receipt() {
+  live hats = game.day.hats_for(game.tally.takings())
+  live untouched = untouched_takings(game.tonight.night)
+
+  <div class="receipt">
+    <h2>"Closing report"</h2>
+    <p>"{game.day.label}, closed at {time_of_day(game.tonight.now)}"</p>
+    <Hats count={@hats} class="award"/>
+    <blockquote>{review(@hats)}</blockquote>
+    <dl>
+      <div><dt>"Dishes sold"</dt><dd>{euros(game.tally.sales)}</dd></div>
+      <div><dt>"Tips"</dt><dd>{euros(game.tally.tips)}</dd></div>
+      <div><dt>"Trash"</dt><dd>{euros(-game.tally.trash_cost())}</dd></div>
+      <div class="total"><dt>"Takings"</dt><dd>{euros(game.tally.takings())}</dd></div>
+    </dl>
+    <p>"An untouched board would have made {euros(@untouched)}."</p>
+    if game.day.goals.get(@hats) is some(goal) {
+      <p>"You were {euros(goal - game.tally.takings())} short of the next hat."</p>
+    }
+    <footer>
+      <button class.primary={@hats == 0} on.click={game.prepare(game.day)}>
+        "Play {game.day.label} again"
+      </button>
+      if game.day.next() is some(day) {
+        <button class.primary={@hats > 0} on.click={game.prepare(day)}>"On to {day.label}"</button>
+      }
+    </footer>
+  </div>
+}
+
+view Group(verdict: Verdict) {
+  live diners = diners_who(game.tonight, verdict)
+
+  <section data-verdict={verdict.name}>
+    <h3><b>"{@diners.size} "</b>{verdict.label}</h3>
+    <ul>
+      for diner in @diners key diner.guest.name {
+        <li class="person"><Portrait diner={diner}/>{diner.guest.name}</li>
+      }
+      if @diners.is_empty() { <li class="muted">"Nobody."</li> }
+    </ul>
+  </section>
+}
+
+view Trash() {
+  <section class="trash">
+    <h3><b>"{game.tally.trash.sum(waste => waste.count)} "</b>"In the trash"</h3>
+    <ul>
+      for waste in game.tally.trash {
+        <li class="waste">
+          <span>
+            for _ in 0..waste.count { <Portion ingredient={waste.ingredient} class="portion"/> }
+          </span>
+          "{waste.ingredient.label} × {waste.count}: {euros(waste.cost())}"
+        </li>
+      }
+      if game.tally.trash.is_empty() { <li class="muted">"Not a crumb."</li> }
+    </ul>
+  </section>
+}

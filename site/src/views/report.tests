@@ -1,0 +1,53 @@
+import test_tabs { css }
+import ../playing { open_for_tuesday, wait_for_closing }
+
+with test_tabs
+
+// By hand, an untouched Tuesday sells two soups, three quiches, four omelets and a croque. Idris
+// settles, but leaves no tip, since his first omelet was sent back.
+test "the report says who got a favorite, who settled and what was thrown out" {
+  tab = open_for_tuesday()
+  wait_for_closing()
+  expect tab.texts(css(".receipt dd")) == ["€109", "€47", "−€4", "€152"]
+  expect tab.texts(css(".verdicts h3"))
+    == ["4 Got a favorite", "6 Settled", "0 Made do", "8 Walked out", "2 In the trash"]
+  expect tab.texts(css("[data-verdict=favorite] li")) == ["Inès", "Omar", "Jeanne", "Paloma"]
+  expect tab.texts(css("[data-verdict=settled] li"))
+    == ["Odile", "Elodie", "Félix", "Henri", "Idris", "Suki"]
+  expect tab.texts(css("[data-verdict=made_do] li")) == ["Nobody."]
+  expect tab.texts(css(".trash li")) == ["Cream × 2: €4"]
+    and tab.count(css(".trash [data-portion=cream]")) == 2
+  expect tab.attribute(css(".award"), "aria-label") == "0 of 3 hats"
+  expect tab.is_visible("You were €88 short of the next hat.")
+}
+
+test "an empty board loses money" {
+  tab = open_for_tuesday()
+  for dish in tab.texts(css(".line .name")) { tab.click("Cross off {dish}") }
+  wait_for_closing()
+  expect tab.texts(css(".receipt dd")) == ["€0", "€0", "−€8", "−€8"]
+  expect tab.is_visible("An untouched board would have made €152.")
+}
+
+test "playing again starts from a clean board and a full pantry" {
+  tab = open_for_tuesday()
+  tab.click("Cross off Omelet")
+  tab.click("Chalk up Gratin")
+  wait_for_closing()
+  tab.click("Play Tuesday again")
+  expect tab.texts(css("time, .till strong")) == ["7:00", "€0"] and tab.is_visible("Eggs 10")
+  expect tab.is_visible("Cross off Omelet") and tab.is_visible("3 pieces of chalk")
+}
+
+test "each day leads to the next, until Sunday" {
+  set_time_limit(120s)
+  tab = open_for_tuesday()
+  for day in ["Wednesday", "Thursday", "Friday", "Saturday", "Sunday"] {
+    wait_for_closing()
+    tab.click("On to {day}")
+    tab.click("Open the doors")
+  }
+
+  wait_for_closing()
+  expect tab.texts(css(".receipt button")) == ["Play Sunday again"]
+}
