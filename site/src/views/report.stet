@@ -6,6 +6,7 @@ import ../game
 import ../rules/clock { time_of_day }
 import ../rules/diner { Verdict }
 import ../rules/tally { diners_who, euros, untouched_takings }
+import ./guest_book { GuestBook }
 
 table review(hats: Int) -> Str {
   0    => "“A charming room in which to be told what they haven't got.”"
@@ -22,6 +23,8 @@ pub view Report() {
         for verdict in Verdict.all { <Group verdict={verdict}/> }
         <Trash/>
       </div>
+      <h3 class="book">"What they really wanted"</h3>
+      <GuestBook diners={game.tonight.diners}/>
     </div>
   </section>
 }
