@@ -15,6 +15,9 @@
   --chalk-blue: #b5dde6;
   --chalk-yellow: #ffe07d;
   --chalk-red: #ff9488;
+  --parquet:
+    radial-gradient(ellipse at 50% 40%, #fff2c455, transparent 60%, #5a2c1044),
+    repeating-conic-gradient(from 45deg, #d3aa78 0 25%, #c99d69 0 50%) 0 0 / 4.5rem 4.5rem;
 }
 
 body { background: var(--night) }

@@ -2,6 +2,7 @@
 import widgets/toasts
 import widgets/tooltips
 import ./game
+import ./views/briefing { Briefing }
 import ./views/chalkboard { Chalkboard }
 import ./views/header { Header }
 import ./views/report { Report }
@@ -19,7 +20,7 @@ view Page() {
         if game.is_open {
           <Room/>
         } else {
-          <button on.click={game.open_doors()}>"Open the doors"</button>
+          <Briefing/>
         }
         <Shelves/>
       }

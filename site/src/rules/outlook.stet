@@ -1,6 +1,7 @@
-// What the player can see coming in the pantry.
+// What the player can see coming.
 import ./clock { Minute }
 import ./menu { Dish, Ingredient }
+import ./night { Night }
 import ./pantry { Pantry, tomorrow }
 import ./service { Service }
 
@@ -27,4 +28,11 @@ pub fn plates_endangered(pantry: Pantry, dish: Dish, rival: Dish) -> Int {
   var after = copy pantry
   _ = after.reserve(dish)
   pantry.plates_left(rival) - after.plates_left(rival)
+}
+
+// The three dishes that are the favorite of the most guests, with the most wanted first.
+pub fn most_wanted(night: Night) -> List<Dish> {
+  favorites = night.parties.flat_map(party => party.guests.map(guest => guest.ranking.wishes[0]))
+  ranked = Dish.all.sorted_by(dish => -favorites.count(wish => wish == :dish(dish)))
+  ranked[..3]
 }

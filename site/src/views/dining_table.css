@@ -1,9 +1,8 @@
-/* The box has the scene's shape, with room on top for speech, and is as large as its cell allows. */
+/* The box has the scene's shape, with room on top for speech. */
 .dining-table {
   position: relative;
   display: grid;
   align-content: end;
-  width: min(32cqw, 62cqh);
   aspect-ratio: 270 / 215;
 }
 

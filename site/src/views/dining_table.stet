@@ -2,7 +2,7 @@
 import ../art/dishes { DishPicture, WishPicture }
 import ../art/ingredients { Portion }
 import ../art/people { Person, mood_of }
-import ../game
+import ../rules/clock { Minute }
 import ../rules/diner { Diner, cooking_minutes }
 import ../rules/hints { Remark }
 import ../rules/ranking { Wish }
@@ -14,30 +14,26 @@ const seat_spacing = 78
 const countdown_minutes = 15
 const imminent_minutes = 3
 
-live now = game.tonight.now
-
-pub view DiningTable(number: Int) {
-  live party = game.tonight.seated_at(number)
-
-  <div class="dining-table" role="group" aria-label="Table {number + 1}">
+pub view DiningTable(party: List<Diner>, now: Minute, ...div) {
+  <div class="dining-table" ...>
     <svg class="scene" viewBox="0 0 {width} 178">
       <ellipse cx="135" cy="168" rx="112" ry="9" fill="#0002"/>
-      if @party.is_empty() {
+      if party.is_empty() {
         for seat in 0..2 { <Chair x={seat_x(seat, 2)}/> }
       }
-      for diner in @party key diner.guest.name {
-        <Chair x={seat_x(diner.seat, @party.size)}/>
-        <Sitter diner={diner} party_size={@party.size}/>
+      for diner in party key diner.guest.name {
+        <Chair x={seat_x(diner.seat, party.size)}/>
+        <Sitter diner={diner} now={now} party_size={party.size}/>
       }
       <Tablecloth/>
-      if @party.is_empty() { <Candle/> }
-      for diner in @party key diner.guest.name {
-        <Place diner={diner} x={seat_x(diner.seat, @party.size)}/>
+      if party.is_empty() { <Candle/> }
+      for diner in party key diner.guest.name {
+        <Place diner={diner} now={now} x={seat_x(diner.seat, party.size)}/>
       }
     </svg>
-    for diner in @party key diner.guest.name {
-      remark = hints.remark(diner, @party.size, @now) else continue
-      <Speech diner={diner} remark={remark} x={seat_x(diner.seat, @party.size)}/>
+    for diner in party key diner.guest.name {
+      remark = hints.remark(diner, party.size, now) else continue
+      <Speech diner={diner} remark={remark} x={seat_x(diner.seat, party.size)}/>
     }
   </div>
 }
@@ -46,8 +42,8 @@ fn seat_x(seat: Int, party_size: Int) -> Int {
   (width + (2 * seat + 1 - party_size) * seat_spacing) / 2
 }
 
-view Sitter(diner: Diner, party_size: Int) {
-  is_talking = hints.remark(diner, party_size, @now) is not none and diner.sent_back.is_empty()
+view Sitter(diner: Diner, now: Minute, party_size: Int) {
+  is_talking = hints.remark(diner, party_size, now) is not none and diner.sent_back.is_empty()
 
   <g transform="translate({seat_x(diner.seat, party_size)} 76)">
     <g class="sitter" class.leaving={diner.stage is :left(_)}>
@@ -65,20 +61,20 @@ view Speech(diner: Diner, remark: Remark, x: Int) {
   </p>
 }
 
-view Place(diner: Diner, x: Int) {
+view Place(diner: Diner, now: Minute, x: Int) {
   <g transform="translate({x} 0)" data-diner={diner.guest.name}>
     <text class="name" y="152">{diner.guest.name}</text>
     match diner.stage {
       :choosing(until) => {
-        <Thought wish={hints.glance(diner, @now)} minutes_left={until - @now}/>
-        if hints.overheard(diner, @now) is some(remark) { <Reminder remark={remark}/> }
+        <Thought wish={hints.glance(diner, now)} minutes_left={until - now}/>
+        if hints.overheard(diner, now) is some(remark) { <Reminder remark={remark}/> }
         if not diner.sent_back.is_empty() { <text class="outcome bad" y="104">"Sent back!"</text> }
       }
       :ordered(choice, at) => {
         <text class="outcome" class.best={diner.verdict() == :favorite} y="40">
           "+€{diner.bill() + diner.tip()}"
         </text>
-        <g class="plate" class.cooking={@now < at + cooking_minutes}>
+        <g class="plate" class.cooking={now < at + cooking_minutes}>
           <DishPicture dish={choice.dish} x="-22" y="93" width="44" height="44"/>
         </g>
       }

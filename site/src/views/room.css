@@ -16,10 +16,11 @@
   display: grid;
   grid-template: repeat(2, 1fr) / repeat(3, 1fr);
   place-items: center;
-  background:
-    radial-gradient(ellipse at 50% 40%, #fff2c455, transparent 60%, #5a2c1044),
-    repeating-conic-gradient(from 45deg, #d3aa78 0 25%, #c99d69 0 50%) 0 0 / 4.5rem 4.5rem;
+  background: var(--parquet);
 }
+
+/* Each table is as large as a sixth of the floor allows. */
+.spot { width: min(32cqw, 61cqh) }
 
 .wall {
   display: flex;

@@ -10,7 +10,15 @@ pub view Room() {
   <section class="room" aria-label="Dining room">
     <Wall/>
     <div class="floor">
-      for number in 0..table_count { <DiningTable number={number}/> }
+      for number in 0..table_count {
+        <DiningTable
+          party={game.tonight.seated_at(number)}
+          now={game.tonight.now}
+          class="spot"
+          role="group"
+          aria-label="Table {number + 1}"
+        />
+      }
     </div>
     if game.phase == :paused { <p class="paused">"Paused. You can still use the chalk."</p> }
   </section>

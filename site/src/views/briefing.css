@@ -1,0 +1,49 @@
+.briefing {
+  grid-area: room;
+  display: flex;
+  flex-direction: column;
+  gap: 1rem;
+  min-width: 0;
+  padding: 0.6rem 1.5rem 1.2rem;
+  border-radius: 0.6rem;
+  background: var(--paper);
+  box-shadow: 0 0.4rem 1rem #0007;
+}
+
+.briefing :global([role="tablist"]) { flex: none; gap: 0; margin: 0 }
+
+.briefing :global([role="tab"]) {
+  flex: 1;
+  display: grid;
+  justify-content: center;
+  gap: 0.1rem;
+  height: auto;
+  padding: 0.5rem 0.2rem;
+}
+
+.tonight { flex: 1; display: grid; grid-template-columns: 1.1fr 1fr; gap: 1.5rem; margin: 0; padding: 0 }
+.story { display: grid; align-content: center; justify-items: start; gap: 0.75rem }
+h2 { margin: 0; font-size: 2.2rem; line-height: 1.1; color: var(--wine) }
+p { margin: 0; font: 1.12rem/1.35 var(--font-heading) }
+button { min-height: 3rem; padding: 0 2rem; font-size: 1.2rem }
+
+.wanted { display: flex; flex-wrap: wrap; gap: 0 0.9rem; font-size: 1rem }
+.wanted small { width: 100%; font: 600 0.75rem var(--font-sans); letter-spacing: 0.06em; text-transform: uppercase; color: #7b6552 }
+.wanted span { display: flex; align-items: center; gap: 0.3rem }
+.picture { width: 2.3rem; height: auto }
+
+.example { display: grid; align-content: center; padding: 0.5rem 1rem; border-radius: 0.6rem; background: var(--parquet) }
+
+.lessons {
+  display: grid;
+  grid-template-columns: repeat(auto-fit, minmax(13rem, 1fr));
+  gap: 0.8rem 1.5rem;
+  margin: 0;
+  padding: 0;
+  font-size: 0.9rem;
+  line-height: 1.35;
+  list-style: none;
+}
+
+.lessons li { margin: 0 }
+h3 { margin: 0 0 0.2rem; font-size: 1.15rem }

@@ -1,0 +1,76 @@
+// What's shown before the doors open: the choice of day, its story, and how to play.
+import widgets/tabs
+import ../art/dishes { DishPicture }
+import ../game
+import ../rules/diner { Diner, Guest, Verdict }
+import ../rules/menu { Dish }
+import ../rules/outlook { most_wanted }
+import ../rules/ranking { Choice, Ranking }
+import ../rules/week { Day, story }
+import ./dining_table { DiningTable }
+
+pub view Briefing() {
+  <section class="briefing" aria-label="Before opening">
+    <tabs.Tabs
+      id="days"
+      aria-label="Day"
+      items={Day.all}
+      selected={game.day}
+      on.select={if value != game.day { game.prepare(value) }}
+    >
+      view label(day) { {day.label} }
+    </tabs.Tabs>
+    <tabs.Panel id="days" class="tonight">
+      <Story/>
+      <div class="example" aria-hidden="true"><DiningTable party={example_party()} now={5}/></div>
+    </tabs.Panel>
+    <Lessons/>
+  </section>
+}
+
+view Story() {
+  <div class="story">
+    <h2>{game.day.title}</h2>
+    <p>{story(game.day)}</p>
+    <p class="wanted">
+      <small>"Most wanted tonight"</small>
+      for dish in most_wanted(game.tonight.night) {
+        <span><DishPicture dish={dish} class="picture" aria-hidden="true"/>{dish.label}</span>
+      }
+    </p>
+    <button class="primary" on.click={game.open_doors()}>"Open the doors"</button>
+  </div>
+}
+
+view Lessons() {
+  <ol class="lessons">
+    <li>
+      <h3>"Read the room"</h3>
+      "Chatter and glances hint at what each diner wants. When their ring runs out, they order the dish on the board that they rank highest."
+    </li>
+    <li>
+      <h3>"Work the chalk"</h3>
+      "Click a dish to cross it off, and again to restore it. Chalk up a substitute over a crossed dish. Star a special to sway the undecided."
+    </li>
+    <li>
+      <h3>"Make it last"</h3>
+      "A favorite tips €{Verdict.favorite.tip}, and a second or third choice €{Verdict.settled.tip}. An order that can't be made is sent back, and you pay for what spoils."
+    </li>
+  </ol>
+}
+
+fn example_party() -> List<Diner> {
+  [
+    Diner {
+      ..example_diner("Colette", 0, :soup, 23),
+      stage: :ordered(Choice { dish: :soup, place: 0 }, 0),
+    },
+    example_diner("Malik", 1, :quiche, 38),
+    example_diner("Zoé", 2, :omelet, 46),
+  ]
+}
+
+fn example_diner(name: Str, seat: Int, favorite: Dish, seed: Size) -> Diner {
+  guest = Guest { name, ranking: Ranking([:dish(favorite)]), browsing_minutes: 15, seed }
+  Diner { guest, table: 0, seat, seated_at: 0, stage: :choosing(7 + 5 * seat) }
+}
