@@ -21,6 +21,7 @@
 }
 
 body { background: var(--night) }
+h2, h3 { font-family: var(--font-heading) }
 button { touch-action: manipulation }
 
 .bistro {

@@ -91,13 +91,7 @@ table fringe(haircut: Haircut) -> Str {
 view Face(skin: Literal, mood: Mood) {
   <path d="M-17 2h34" stroke={skin} stroke-width="7" stroke-linecap="round"/>
   <circle r="18" fill={skin}/>
-  <path
-    d="M-12 7h1M11 7h1"
-    stroke="#e8483f"
-    stroke-width="6"
-    stroke-linecap="round"
-    opacity={if mood == :cross { 0.7 } else { 0.22 }}
-  />
+  <path d="M-12 7h1M11 7h1" stroke="#e8483f" stroke-width="6" stroke-linecap="round" opacity="0.2"/>
   <g stroke={ink} stroke-width="1.6" stroke-linecap="round" stroke-linejoin="round" fill="none">
     if mood == :delighted {
       <path d="M-10 1q3-5 6 0M4 1q3-5 6 0"/>

@@ -4,7 +4,6 @@
   grid-template-columns: subgrid;
   align-items: start;
   gap: 0.75rem;
-  outline: none;
   animation: arrive 600ms ease-out;
 }
 
@@ -22,7 +21,7 @@
     linear-gradient(#000 0 0) top / 100% calc(100% - 0.45rem) no-repeat;
 }
 
-h2 { margin: 0; font-size: 2rem }
+h2 { margin: 0; font-size: 2rem; outline: none }
 p { margin: 0; font-size: 0.95rem; color: #6a5748 }
 .award { margin: 1rem 0 0.4rem; font-size: 4.5rem }
 blockquote { margin: 0; padding: 0; border: 0; font: italic 1.25rem/1.3 var(--font-heading); color: var(--wine) }
@@ -34,7 +33,7 @@ dl .total { margin-top: 0.5rem; padding-top: 0.8rem; border-top: 2px dashed #d8c
 footer { display: grid; gap: 0.5rem; margin-top: 1rem }
 footer button { min-height: 2.8rem; font-size: 1.05rem }
 
-.sheet { min-width: 0; padding: 0.6rem 1.5rem 1.5rem; border-radius: 0.6rem; background: var(--paper) }
+.sheet { --background: var(--paper); min-width: 0; padding: 0.6rem 1.5rem 1.5rem; border-radius: 0.6rem; background: var(--paper) }
 
 .verdicts section {
   display: grid;

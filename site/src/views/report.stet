@@ -16,7 +16,7 @@ table review(hats: Int) -> Str {
 }
 
 pub view Report() {
-  <section class="report" aria-label="Closing report" tabindex="-1" autofocus>
+  <section class="report" aria-label="Closing report">
     <Receipt/>
     <div class="sheet">
       <div class="verdicts">
@@ -34,7 +34,7 @@ view Receipt() {
   live untouched = untouched_takings(game.tonight.night)
 
   <div class="receipt">
-    <h2>"Closing report"</h2>
+    <h2 tabindex="-1" autofocus>"Closing report"</h2>
     <p>"{game.day.label}, closed at {time_of_day(game.tonight.now)}"</p>
     <Hats count={@hats} class="award"/>
     <blockquote>{review(@hats)}</blockquote>
