@@ -1,5 +1,6 @@
 // The evening that's being played, and the player's moves.
 import widgets/toasts
+import ./records
 import ./rules/board { Refusal }
 import ./rules/menu { Dish }
 import ./rules/service { Service }
@@ -34,6 +35,7 @@ task run_the_clock {
     @tonight.advance()
   }
 
+  records.record(@day, @tally.takings())
   @phase = :closed
 }
 

@@ -1,11 +1,14 @@
 // What's shown before the doors open: the choice of day, its story, and how to play.
 import widgets/tabs
 import ../art/dishes { DishPicture }
+import ../art/hats { Hats }
 import ../game
+import ../records
 import ../rules/diner { Diner, Guest, Verdict }
 import ../rules/menu { Dish }
 import ../rules/outlook { most_wanted }
 import ../rules/ranking { Choice, Ranking }
+import ../rules/tally { euros }
 import ../rules/week { Day, story }
 import ./dining_table { DiningTable }
 
@@ -18,7 +21,10 @@ pub view Briefing() {
       selected={game.day}
       on.select={if value != game.day { game.prepare(value) }}
     >
-      view label(day) { {day.label} }
+      view label(day) {
+        <span>{day.label}</span>
+        <Hats count={records.hats(day)} data-day={day.name}/>
+      }
     </tabs.Tabs>
     <tabs.Panel id="days" class="tonight">
       <Story/>
@@ -38,7 +44,12 @@ view Story() {
         <span><DishPicture dish={dish} class="picture" aria-hidden="true"/>{dish.label}</span>
       }
     </p>
-    <button class="primary" on.click={game.open_doors()}>"Open the doors"</button>
+    <div class="row">
+      <button class="primary" on.click={game.open_doors()}>"Open the doors"</button>
+      if records.best(game.day) is some(best) {
+        <span class="muted">"Your best is {euros(best)}."</span>
+      }
+    </div>
   </div>
 }
 
