@@ -1,7 +1,9 @@
 // Cross It Off: run a bistro from its chalkboard alone.
+import widgets/dialog
 import widgets/toasts
 import widgets/tooltips
 import ./game
+import ./keys
 import ./views/briefing { Briefing }
 import ./views/chalkboard { Chalkboard }
 import ./views/header { Header }
@@ -10,7 +12,7 @@ import ./views/room { Room }
 import ./views/shelves { Shelves }
 
 view Page() {
-  <div class="bistro light">
+  <div class="bistro light" on.keydown={keys.press(event)}>
     <Header/>
     <main>
       if game.phase == :closed {
@@ -25,6 +27,7 @@ view Page() {
         <Shelves/>
       }
     </main>
+    <dialog.ConfirmDialog/>
     <toasts.ToastList/>
     <tooltips.Tooltips/>
   </div>

@@ -1,4 +1,5 @@
 // The evening that's being played, and the player's moves.
+import widgets/dialog
 import widgets/toasts
 import ./records
 import ./rules/board { Refusal }
@@ -64,6 +65,22 @@ pub fn pause() {
 
 pub fn pause_or_resume() {
   if @phase == :paused { @phase = :serving } else { pause() }
+}
+
+pub action start_over() {
+  skip if running
+
+  pause()
+  if await dialog.confirm(
+    "Start the evening over?",
+    detail: "Tonight's takings won't count.",
+    accept: "Send everyone home",
+    decline: "Carry on",
+  ) {
+    prepare(@day)
+  } else {
+    pause_or_resume()
+  }
 }
 
 pub fn set_pace(chosen: Pace) { @pace = chosen }

@@ -4,6 +4,7 @@ import ../art/chalk { Chalked }
 import ../game { Pace }
 import ../rules/clock { time_of_day }
 import ../rules/tally { euros }
+import ./house_rules { HouseRules }
 
 pub view Header() {
   <header>
@@ -13,26 +14,47 @@ pub view Header() {
       <small>"{game.tonight.still_to_come()} still to come"</small>
     </p>
     <Till/>
-    <div class="controls">
-      <div class="paces" role="group" aria-label="Pace">
-        for pace in Pace.all {
-          <Control
-            label={pace.label}
-            icon={pace_icon(pace)}
-            aria-pressed={game.pace == pace}
-            on.click={game.set_pace(pace)}
-          />
-        }
-      </div>
-      is_paused = game.phase == :paused
-      <Control
-        label={if is_paused { "Resume" } else { "Pause" }}
-        icon={if is_paused { icons.play } else { icons.pause }}
-        disabled={not game.is_open}
-        on.click={game.pause_or_resume()}
-      />
-    </div>
+    <Controls/>
   </header>
+}
+
+view Controls() {
+  var shows_rules = false
+
+  <div class="controls">
+    <div class="paces" role="group" aria-label="Pace">
+      for pace in Pace.all {
+        <Control
+          label={pace.label}
+          icon={pace_icon(pace)}
+          aria-pressed={game.pace == pace}
+          on.click={game.set_pace(pace)}
+        />
+      }
+    </div>
+    is_paused = game.phase == :paused
+    <Control
+      label={if is_paused { "Resume" } else { "Pause" }}
+      icon={if is_paused { icons.play } else { icons.pause }}
+      disabled={not game.is_open}
+      on.click={game.pause_or_resume()}
+    />
+    <Control
+      label="Start over"
+      icon={icons.rotate_ccw}
+      disabled={not game.is_open}
+      on.click={game.start_over()}
+    />
+    <Control
+      label="Read the rules"
+      icon={icons.book_open}
+      on.click={
+        game.pause()
+        @shows_rules = true
+      }
+    />
+  </div>
+  if @shows_rules { <HouseRules on.close={@shows_rules = false}/> }
 }
 
 table pace_icon(pace: Pace) -> Drawing {

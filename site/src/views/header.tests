@@ -41,3 +41,26 @@ test "the till rings up each bill and tip" {
   expect tab.texts(css(".till strong")) == ["€{10 + 3 + 14 + 8 + 9 + 3}"]
   expect tab.texts(css(".goal")) == ["€240", "€290", "€330"] and tab.is_visible("10 still to come")
 }
+
+test "reading the rules pauses the evening" {
+  tab = open_for_tuesday()
+  tab.click("Read the rules")
+  tab.press("p")
+  wait_minutes(10)
+  tab.click("Got it")
+  expect tab.texts(css("time")) == ["7:00"] and tab.is_visible("Resume")
+}
+
+test "starting over asks first, and the clock waits for the answer" {
+  tab = open_for_tuesday()
+  wait_minutes(20)
+  tab.click("Start over")
+  wait_minutes(10)
+  tab.click("Carry on")
+  wait_minutes(1)
+  expect tab.texts(css("time")) == ["7:21"]
+  tab.click("Start over")
+  tab.click("Send everyone home")
+  wait_minutes(10)
+  expect tab.texts(css("time, .till strong")) == ["7:00", "€0"] and tab.is_visible("Open the doors")
+}

@@ -1,0 +1,38 @@
+// The rules in full, with the keyboard's shortcuts.
+import widgets/dialog
+import widgets/shortcuts
+import ../keys
+import ../rules/diner { Verdict, rethinking_minutes }
+import ../rules/menu { Ingredient }
+
+pub view HouseRules(on.close) {
+  costs = Ingredient.all.map(it => "{it.name} €{it.cost}").join(", ")
+
+  <dialog.Dialog aria-label="House rules" class="house-rules" on.close={on.close()}>
+    <h2 tabindex="-1" autofocus>"House rules"</h2>
+    <ul>
+      <li>
+        <b>"Ordering. "</b>
+        "When their ring runs out, each diner orders the dish on the board that they rank highest. About half of them rank “whatever has the star” first or second."
+      </li>
+      <li>
+        <b>"Hints. "</b>
+        "They glance at their top three, and most often at their favorite. A card with a heart keeps the favorite that they've named, or with a “?”, one of its ingredients."
+      </li>
+      <li>
+        <b>"The kitchen. "</b>
+        "An order takes its whole recipe at once, beginning with what spoils first. If anything is short, it's sent back and uses nothing. The diner chooses again {rethinking_minutes} minutes later and won't tip. If it happens twice, or the board is empty, they walk out."
+      </li>
+      <li>
+        <b>"The board. "</b>
+        "Crossing off, restoring and starring are free. A substitute costs a piece of chalk, and replaces the dish that you crossed off last. Point at a dish to see what one more order of it would leave of the others."
+      </li>
+      <li>
+        <b>"The till. "</b>
+        "A favorite tips €{Verdict.favorite.tip}. Someone who settles for a second or third choice tips €{Verdict.settled.tip}, and anyone else makes do and leaves nothing. You pay for each portion in the trash: {costs}."
+      </li>
+    </ul>
+    <shortcuts.Sheet commands={keys.commands} class="keys wide-only"/>
+    <button class="primary" on.click={on.close()}>"Got it"</button>
+  </dialog.Dialog>
+}
