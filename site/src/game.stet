@@ -3,10 +3,12 @@ import widgets/dialog
 import widgets/toasts
 import ./records
 import ./rules/board { Refusal }
+import ./rules/cues { cue_for }
 import ./rules/menu { Dish }
 import ./rules/service { Service }
 import ./rules/tally { Tally }
 import ./rules/week { Day }
+import ./sound
 
 pub type Phase = briefing | serving | paused | closed
 
@@ -34,6 +36,7 @@ task run_the_clock {
   while not @tonight.is_over() {
     await sleep(@pace.minute)
     @tonight.advance()
+    if cue_for(@tonight) is some(cue) { sound.play(cue) }
   }
 
   records.record(@day, @tally.takings())
@@ -88,6 +91,7 @@ pub fn set_pace(chosen: Pace) { @pace = chosen }
 pub fn consider(dish: Dish?) { @considered = dish }
 
 pub fn cross_off_or_restore(dish: Dish) {
+  sound.scratch(1)
   if @tonight.board.offers(dish) {
     @tonight.board.cross_off(dish)
   } else {
@@ -95,10 +99,18 @@ pub fn cross_off_or_restore(dish: Dish) {
   }
 }
 
-pub fn toggle_star(dish: Dish) { @tonight.board.toggle_star(dish) }
+pub fn toggle_star(dish: Dish) {
+  if @tonight.board.offers(dish) { sound.scratch(2) }
+  @tonight.board.toggle_star(dish)
+}
 
 pub fn chalk_up(dish: Dish) {
-  @tonight.board.chalk_up(dish) catch refusal { toasts.show(excuse(refusal), duration: 3s) }
+  @tonight.board.chalk_up(dish) catch refusal {
+    toasts.show(excuse(refusal), duration: 3s)
+    return
+  }
+
+  sound.scratch(4)
 }
 
 table excuse(refusal: Refusal) -> Str {

@@ -4,6 +4,7 @@ import ../art/chalk { Chalked }
 import ../game { Pace }
 import ../rules/clock { time_of_day }
 import ../rules/tally { euros }
+import ../sound
 import ./house_rules { HouseRules }
 
 pub view Header() {
@@ -44,6 +45,11 @@ view Controls() {
       icon={icons.rotate_ccw}
       disabled={not game.is_open}
       on.click={game.start_over()}
+    />
+    <Control
+      label={if sound.is_muted { "Unmute" } else { "Mute" }}
+      icon={if sound.is_muted { icons.volume_x } else { icons.volume_2 }}
+      on.click={sound.toggle()}
     />
     <Control
       label="Read the rules"

@@ -64,3 +64,10 @@ test "starting over asks first, and the clock waits for the answer" {
   wait_minutes(10)
   expect tab.texts(css("time, .till strong")) == ["7:00", "€0"] and tab.is_visible("Open the doors")
 }
+
+test "muting is remembered" {
+  tab = open_tab("/")
+  tab.click("Mute")
+  tab.reload()
+  expect tab.is_visible("Unmute")
+}
