@@ -1,8 +1,15 @@
 // Steps that the page tests share.
 import test_tabs { BrowserTab, open_tab, wait }
 
-pub fn open_for_tuesday() -> BrowserTab {
+// A test that makes a sound has to run in Chromium, which is much slower.
+pub fn open_muted() -> BrowserTab {
   tab = open_tab("/")
+  tab.click("Mute")
+  tab
+}
+
+pub fn open_for_tuesday() -> BrowserTab {
+  tab = open_muted()
   tab.click("Open the doors")
   tab
 }

@@ -1,10 +1,10 @@
-import test_tabs { css, open_tab }
-import ../playing { open_for_tuesday, wait_for_closing, wait_minutes }
+import test_tabs { css }
+import ../playing { open_for_tuesday, open_muted, wait_for_closing, wait_minutes }
 
 with test_tabs
 
 test "choosing a day brings its story, board, pantry and goals" {
-  tab = open_tab("/")
+  tab = open_muted()
   expect tab.texts(css(".wanted span")) == ["Quiche", "Omelet", "Soufflé"]
   tab.click(css("[role=tab] span", text: "Friday"))
   expect tab.is_visible("The rugby club") and tab.is_visible("36 still to come")
@@ -13,7 +13,7 @@ test "choosing a day brings its story, board, pantry and goals" {
 }
 
 test "a board that's set up early survives a click on the same day, and the opening" {
-  tab = open_tab("/")
+  tab = open_muted()
   tab.click("Cross off Omelet")
   tab.click(css("[role=tab] span", text: "Tuesday"))
   tab.click("Open the doors")

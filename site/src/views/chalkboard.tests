@@ -1,9 +1,10 @@
-import test_tabs { css, open_tab }
+import test_tabs { css }
+import ../playing { open_muted }
 
 with test_tabs
 
 test "each dish shows its price, and how many plates the pantry could make" {
-  tab = open_tab("/")
+  tab = open_muted()
   expect tab.texts(css(".line .name"))
     == ["Omelet", "Quiche", "Croque", "Onion soup", "Steak frites"]
   expect tab.texts(css(".line .price")) == ["€9", "€14", "€11", "€10", "€18"]
@@ -13,7 +14,7 @@ test "each dish shows its price, and how many plates the pantry could make" {
 }
 
 test "a dish is crossed off and restored, and loses its star on the way" {
-  tab = open_tab("/")
+  tab = open_muted()
   tab.click("Star Quiche")
   expect tab.attribute("Star Quiche", "aria-pressed") == "true"
   tab.click("Cross off Quiche")
@@ -23,7 +24,7 @@ test "a dish is crossed off and restored, and loses its star on the way" {
 }
 
 test "a substitute takes the line that the board said it would, and a piece of chalk" {
-  tab = open_tab("/")
+  tab = open_muted()
   tab.click("Cross off Croque")
   tab.click("Cross off Omelet")
   expect tab.is_visible("Chalk up a substitute in place of the omelet:")
@@ -34,7 +35,7 @@ test "a substitute takes the line that the board said it would, and a piece of c
 }
 
 test "a substitute is refused on a full board, and when the chalk is gone" {
-  tab = open_tab("/")
+  tab = open_muted()
   tab.click("Chalk up Gratin")
   expect tab.is_visible("The board is full. Cross a dish off first.")
   expect tab.is_visible("3 pieces of chalk")
@@ -50,7 +51,7 @@ test "a substitute is refused on a full board, and when the chalk is gone" {
 }
 
 test "a recipe is drawn a portion at a time" {
-  tab = open_tab("/")
+  tab = open_muted()
   expect tab.attribute(css("#recipe-quiche"), "aria-label") == "Eggs 2, Cream 1, Ham 1"
   expect tab.count(css("#recipe-quiche [data-portion]")) == 4
   expect tab.count(css("#recipe-quiche [data-portion=eggs]")) == 2

@@ -71,3 +71,12 @@ test "muting is remembered" {
   tab.reload()
   expect tab.is_visible("Unmute")
 }
+
+test "the evening goes on just the same with the sound on" {
+  set_time_limit(120s)
+  tab = open_for_tuesday()
+  tab.click("Unmute")
+  tab.click("Star Steak frites")
+  wait_minutes(16)
+  expect tab.texts(css(".till strong")) == ["€26"]
+}
