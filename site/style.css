@@ -29,7 +29,7 @@ button { touch-action: manipulation }
   flex-direction: column;
   max-width: 88rem;
   min-height: min(100dvh, 56rem);
-  margin: auto;
+  margin: 0 auto;
   color: var(--ink);
   background: none;
 }
@@ -45,10 +45,16 @@ main {
 .toasts { --toasts-inset: auto auto 0.5rem 1rem }
 
 /* The game is laid out to be 80rem by 50rem, so that on a wide screen all of it is in view. */
-@media (width >= 960px) {
+@media (width >= 960px), (width >= 700px) and (orientation: landscape) {
   :root { font-size: clamp(75%, min(1.25vw, 2vh), 150%) }
 }
 
 @media (prefers-reduced-motion: reduce) {
   *, ::before, ::after { animation: none !important; transition: none !important }
+}
+
+/* On a phone the board goes at the bottom, near the thumbs. */
+@media (width < 700px), (width < 960px) and (orientation: portrait) {
+  main { grid-template: "room" auto "pantry" auto "board" 1fr / minmax(0, 1fr); gap: 0.35rem; padding: 0.35rem }
+  .toasts { --toasts-inset: 0.5rem auto auto 1rem }
 }

@@ -32,7 +32,7 @@ button { min-height: 3rem; padding: 0 2rem; font-size: 1.2rem }
 .wanted span { display: flex; align-items: center; gap: 0.3rem }
 .picture { width: 2.3rem; height: auto }
 
-.example { display: grid; align-content: center; padding: 0.5rem 1rem; border-radius: 0.6rem; background: var(--parquet) }
+.example { display: grid; grid-template-columns: minmax(0, 21.5rem); place-content: center; padding: 0.5rem 1rem; border-radius: 0.6rem; background: var(--parquet) }
 
 .lessons {
   display: grid;
@@ -47,3 +47,10 @@ button { min-height: 3rem; padding: 0 2rem; font-size: 1.2rem }
 
 .lessons li { margin: 0 }
 h3 { margin: 0 0 0.2rem; font-size: 1.15rem }
+
+@media (width < 700px), (width < 960px) and (orientation: portrait) {
+  .briefing { padding: 0.4rem 1rem 1rem }
+  .briefing :global([role="tablist"]) { display: grid; grid-template-columns: repeat(3, 1fr) }
+  .tonight { grid-template-columns: repeat(auto-fit, minmax(16rem, 1fr)); gap: 1rem }
+  h2 { font-size: 1.8rem }
+}

@@ -119,3 +119,22 @@ button.plain { background: none; cursor: pointer }
 .tray i:nth-child(3n + 2) { background: var(--chalk-yellow); rotate: 5deg }
 .tray i:nth-child(3n) { background: var(--chalk-blue); rotate: -4deg }
 .tray span { margin-left: auto }
+
+@media (width < 700px), (width < 960px) and (orientation: portrait) {
+  .chalkboard { border-width: 0.35rem 0.35rem 0 }
+  h2 { display: none }
+  ul { padding: 0 0.25rem }
+  .entry { gap: 0 0.5rem; padding: 0.1rem 0.3rem; line-height: 1.15 }
+  .picture { width: 2.4rem }
+  .name { font-size: 1rem }
+  .portion { width: 1.05rem }
+  .advice { margin: 0.1rem 0.5rem 0.2rem; padding-top: 0.15rem; font-size: 0.8rem }
+  .substitutes { gap: 0.25rem }
+  .substitute .entry { grid-template: "picture name name price" auto "picture recipe plates plates" auto / auto minmax(0, 1fr) auto auto; gap: 0 0.25rem }
+  .substitute .picture { width: 1.7rem }
+  .substitute .notes { gap: 0.1rem }
+  .substitute .portion { width: 0.85rem }
+  .substitute .price { justify-self: end }
+  .substitute .plates { font-size: 0.75rem }
+  .tray { margin-top: 0.3rem; padding-block: 0.1rem }
+}

@@ -64,13 +64,14 @@ view Substitute(dish: Dish) {
   </li>
 }
 
+// A dish is considered when it's tabbed to, and not on any focus, which would linger after a tap.
 view Entry(dish: Dish, ...button) {
   <button
     class="plain entry"
     aria-describedby="plates-{dish.name} recipe-{dish.name}"
     on.pointerenter={game.consider(dish)}
     on.pointerleave={game.consider(none)}
-    on.focus={game.consider(dish)}
+    on.keyup={if event.key == "Tab" { game.consider(dish) }}
     on.blur={game.consider(none)}
     ...
   >

@@ -1,5 +1,6 @@
 /* The box has the scene's shape, with room on top for speech. */
 .dining-table {
+  container-type: inline-size;
   position: relative;
   display: grid;
   align-content: end;
@@ -45,7 +46,7 @@ text { text-anchor: middle }
   padding: 0.25em 0.7em;
   border-radius: 0.9em;
   background: #fff;
-  font: 1rem/1.15 var(--font-heading);
+  font: clamp(0.62rem, 6cqw, 1.15rem)/1.15 var(--font-heading);
   text-align: center;
   filter: drop-shadow(0 2px 2px #0004);
   animation: pop 250ms ease-out;

@@ -1,5 +1,4 @@
 header {
-  position: relative;
   display: flex;
   align-items: center;
   gap: 1.5rem;
@@ -47,3 +46,24 @@ button :global(svg) { width: 1.25rem; height: 1.25rem }
 button:enabled:hover { background: #ffffff22 }
 button:disabled { opacity: 0.35 }
 .paces button[aria-pressed="true"] { background: var(--paper); color: var(--night) }
+
+@media (width < 960px) {
+  header { gap: 0.1rem 0.6rem }
+  h1 { width: auto; font-size: 1.2rem }
+  .goal small { display: none }
+}
+
+@media (width < 700px), (width < 960px) and (orientation: portrait) {
+  header { flex-wrap: wrap; padding: 0.8rem 0.5rem 0 }
+  header::before { height: 0.6rem }
+  h1 { flex: 1 1 0; justify-content: start; min-width: 0; font-size: 1.1rem }
+  time, strong { font-size: 1.2rem }
+  button { width: 2rem; height: 2rem }
+  .controls { flex-basis: 55%; justify-content: end }
+  .clock, .till { order: 1 }
+  .clock { display: flex; align-items: baseline; gap: 0.3rem; flex-basis: 46% }
+  .till { gap: 0.4rem }
+  .gauge { margin: 0 }
+  .goal { top: -0.2rem }
+  .goal :global(svg) { width: 1rem; height: 1rem; padding: 0.1rem }
+}

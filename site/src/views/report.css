@@ -57,3 +57,10 @@ li { margin: 0 }
 .waste span { display: flex; flex-wrap: wrap }
 .portion { width: 2rem; height: auto; margin-right: -0.7rem; filter: saturate(0.7) drop-shadow(0 1px 1px #0005) }
 .portion:nth-child(odd) { rotate: -18deg }
+
+@media (width < 700px), (width < 960px) and (orientation: portrait) {
+  .receipt { position: static }
+  .sheet { padding-inline: 0.9rem }
+  .verdicts section { grid-template-columns: minmax(0, 1fr) }
+  h3 b { display: inline; font-size: 1.5rem }
+}

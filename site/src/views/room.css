@@ -59,7 +59,7 @@
 
 .paused {
   position: absolute;
-  top: 4.9rem;
+  top: 4.4rem;
   left: 50%;
   translate: -50%;
   width: max-content;
@@ -69,4 +69,13 @@
   background: var(--night);
   color: var(--chalk-yellow);
   font-size: 0.95rem;
+}
+
+@media (width < 700px), (width < 960px) and (orientation: portrait) {
+  .room { min-height: 0 }
+  .floor { flex: none; aspect-ratio: 1.75 }
+  .wall { gap: 0.5rem; height: 2.8rem; padding: 0 0.5rem; border-bottom-width: 0.25rem }
+  .call { padding: 0.25em 0.7em; font-size: 0.78rem }
+  .window { display: none }
+  .paused { top: auto; bottom: 0; padding-block: 0; font-size: 0.72rem }
 }

@@ -45,3 +45,19 @@ p { margin: 0; text-align: center; white-space: nowrap }
 .spoiling { background: #4a5a1c; color: #e8ffb0 }
 .urgent { background: #d3f268; color: var(--ink); animation: throb 600ms infinite alternate }
 @keyframes throb { to { scale: 1.07 } }
+
+/* Where there's no room for piles, one portion stands for each. */
+@media (width < 960px) {
+  li { grid-template-rows: auto auto 1fr }
+  .pile { height: 1.7rem; padding: 0.1rem }
+  .pile span { width: 1.4rem }
+  .pile span + span { display: none }
+  .label { padding: 0; line-height: 1.1 }
+  .label b { font-size: 0.9rem }
+  .label span { position: absolute; inset: 0.5rem 0 auto; overflow: hidden; font-size: 0.6rem; opacity: 0 }
+  .bare .label span { opacity: 1 }
+
+  /* Its height is fixed, so that the board below doesn't move under a finger. */
+  .outlook { position: static; align-content: start; height: 2.8rem; margin: 0.1rem -0.12rem -0.3rem }
+  .outlook p { font-size: 0.6rem; line-height: 1.1; white-space: normal }
+}
