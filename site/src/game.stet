@@ -34,7 +34,8 @@ task run_the_clock {
   run while @phase == :serving
 
   while not @tonight.is_over() {
-    await sleep(@pace.minute)
+    // Once the last order is in there's nothing left to decide, so the clock hurries to closing.
+    await sleep(if @tonight.has_orders_to_come() { @pace.minute } else { 400ms })
     @tonight.advance()
     if cue_for(@tonight) is some(cue) { sound.play(cue) }
   }

@@ -63,6 +63,10 @@ pub fn Service.seated_at(self, table: Int) -> List<Diner> {
 // How many people have yet to sit down, whether or not they've arrived.
 pub fn Service.still_to_come(self) -> Int { @unseated.sum(party => party.guests.size) }
 
+pub fn Service.has_orders_to_come(self) -> Bool {
+  not @unseated.is_empty() or @diners.any(diner => diner.stage is :choosing(_))
+}
+
 fn Service.receive_deliveries(edit self) {
   for delivery in @night.deliveries.filter(it => it.at == @now) {
     for crate in delivery.crates { @pantry.receive(crate) }

@@ -80,3 +80,12 @@ test "the evening goes on just the same with the sound on" {
   wait_minutes(16)
   expect tab.texts(css(".till strong")) == ["€26"]
 }
+
+// Anouk gives up at 8:17, and is out of the door three minutes later.
+test "the clock hurries once the last order is in" {
+  tab = open_for_tuesday()
+  wait_minutes(77)
+  expect tab.texts(css("time")) == ["8:17"]
+  wait(1200ms)
+  expect tab.is_visible("Closing report")
+}
