@@ -1,5 +1,5 @@
 import test_tabs { css }
-import ./playing { open_muted, wait_for_closing, wait_minutes }
+import ./playing { open_for_tuesday, open_muted, wait_for_closing, wait_minutes }
 
 with test_tabs
 
@@ -13,4 +13,11 @@ test "every screen fits the width of a phone" {
   expect not tab.overflows_horizontally(css("html"))
   wait_for_closing()
   expect not tab.overflows_horizontally(css("html"))
+}
+
+test "random clicks in the middle of the rush break nothing" {
+  set_time_limit(240s)
+  tab = open_for_tuesday()
+  wait_minutes(40)
+  tab.run_random_steps(60)
 }

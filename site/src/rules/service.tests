@@ -1,5 +1,6 @@
 import ./pantry { Crate }
 import ./samples { guest, night_for }
+import ./week { Day }
 
 fn Service.run_until(edit self, time: Minute) {
   while @now < time and not @is_over() { @advance() }
@@ -61,4 +62,68 @@ test "a seventh party waits for a table, and the evening waits for them" {
   expect service.still_to_come() == 0 and service.seated_at(0).size == 1
   service.run_until(100)
   expect service.is_over() and service.now == 42
+}
+
+type Move = cross_off(Dish) | restore(Dish) | star(Dish) | chalk_up(Dish)
+
+fn make(move: Move, edit board: Board) {
+  match move {
+    :cross_off(dish) => board.cross_off(dish)
+    :restore(dish) => board.restore(dish)
+    :star(dish) => board.toggle_star(dish)
+    :chalk_up(dish) => board.chalk_up(dish) catch _ {}  // A player can try it, and be refused.
+  }
+}
+
+// This is a plain model of the kitchen, with all the food in one heap.
+data Model { food: List<(Ingredient, Minute)> = [], served: Map<Text, Dish> = Map() }
+
+fn Model.unload(edit self, crates: [Crate]) {
+  for crate in crates {
+    @food.grow_by(crate.count, (crate.ingredient, crate.spoils_at))
+  }
+
+  @food.sort_by(portion => portion.1)
+}
+
+fn Model.serve(edit self, diner: Diner, board: Board) {
+  wanted = diner.guest.ranking.wishes.filter_map(wish => if wish is :dish(it) {
+    some(it)
+  } else {
+    board.special
+  })
+
+  dish = wanted.first_where(it => board.offers(it)) else return
+  var rest = copy @food
+  for needed in Ingredient.all {
+    for _ in 0..portions(dish, needed) {
+      _ = rest.remove(rest.find_where(it => it.0 == needed) else return)
+    }
+  }
+
+  @food = rest
+  @served[diner.guest.name] = dish
+}
+
+test "a whole evening of random moves matches the plain model" (luck: Int, moves: List<Move>) {
+  var service = Service(Day.sunday.night(luck)), model = Model {}
+  model.unload(service.night.stock)
+  while not service.is_over() {
+    now = service.now + 1
+    if not moves.is_empty() { make(moves[now % moves.size], edit service.board) }
+    for delivery in service.night.deliveries.filter(it => it.at == now) {
+      model.unload(delivery.crates)
+    }
+
+    model.food.retain(portion => portion.1 > now)
+    for diner in service.diners.filter(it => it.stage == :choosing(now)) {
+      model.serve(diner, service.board)
+    }
+
+    service.advance()
+    expect service.dishes() == service.diners.map(diner => model.served.get(diner.guest.name))
+    expect Ingredient.all.all(
+      it => service.pantry.stock(it) == model.food.count(portion => portion.0 == it)
+    )
+  }
 }
