@@ -1,14 +1,23 @@
 // The player's best takings for each day, which the browser keeps.
+import json { Json }
 import storage
 import ./rules/week { Day }
 
 // The keys are the days' names.
-live bests = storage.slot("best-takings", Map<Text, Int>())
+type BestTakings = distinct Map<Text, Int>
 
-pub fn best(day: Day) -> Int? { @bests.value.get(day.name) }
+BestTakings is Json
+
+live bests = storage.slot("best-takings", BestTakings(Map()))
+live by_day = @bests.value.value
+
+pub fn best(day: Day) -> Int? { @by_day.get(day.name) }
 
 pub fn hats(day: Day) -> Int { day.hats_for(best(day) else return 0) }
 
 pub fn record(day: Day, takings: Int) {
-  @bests.change(saved => saved[day.name] = max(takings, saved.get(day.name) else takings))
+  @bests.change(saved => {
+    edit kept = saved.value.get_or_insert(day.name, takings)
+    kept = max(kept, takings)
+  })
 }

@@ -31,7 +31,7 @@ fn headline(service: Service) -> News? {
 }
 
 fn small_talk(service: Service) -> Text {
-  if service.still_to_come() == 0 { return "That's everyone in. Don't save anything for later!" }
+  if service.still_to_come() == 0 { return "That's everyone in. Last orders!" }
   special = service.board.special
     else return "Star a special. Some people will order whatever has the star."
   "The {spoken(special)} is the special? Très bien."

@@ -85,7 +85,7 @@ fn Remark.phrasings(self) -> List<Text> {
     ]
     :craves(_) => ["Something with _…", "Do I smell _?", "I'm in the mood for _."]
     :falls_back_on(_) => ["Failing that, the _.", "Or else the _?", "I'd settle for the _."]
-    :dislikes(_) => ["Anything but the _.", "Just not the _.", "I can't abide _."]
+    :dislikes(_) => ["I'm not keen on the _.", "Hmm, not the _.", "I rarely fancy the _."]
   }
 }
 
