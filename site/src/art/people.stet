@@ -101,7 +101,11 @@ view Face(skin: Literal, mood: Mood) {
       <path class="pupils" class.glancing={mood == :curious} d="M-7 0h0M7 0h0" stroke-width="4.2"/>
     }
     <path d={mood.brows}/>
-    <path d={mood.mouth} fill={if mood is :talking | :delighted { "#8c2b2b" } else { "none" }}/>
+    <path
+      data-mood={mood.name}
+      d={mood.mouth}
+      fill={if mood is :talking | :delighted { "#8c2b2b" } else { "none" }}
+    />
   </g>
 }
 

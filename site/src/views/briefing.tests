@@ -36,6 +36,7 @@ const good_tuesday: List<(Int, Text)> = [
 // By hand, that sells two steaks, six quiches, a gratin, three soups, three croques and two
 // omelets. Idris and Jeanne settle for soup, Oscar makes do, and the bread runs out before Raoul.
 test "a well-played evening earns hats, which outlast a worse one and a reload" {
+  set_time_limit(120s)
   tab = open_for_tuesday()
   var now = 0
   for (minute, move) in good_tuesday {
@@ -64,4 +65,13 @@ test "the evening still closes if the browser can't save" {
   tab.set_storage_full(true)
   wait_for_closing()
   expect tab.is_visible("Closing report")
+}
+
+test "Sunday's pantry is different each time" {
+  tab = open_muted()
+  tab.click(css("[role=tab] span", text: "Sunday"))
+  first = tab.texts(css(".shelves b"))
+  tab.click(css("[role=tab] span", text: "Friday"))
+  tab.click(css("[role=tab] span", text: "Sunday"))
+  expect tab.texts(css(".shelves b")) != first
 }

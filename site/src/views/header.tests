@@ -39,6 +39,7 @@ test "the till rings up each bill and tip" {
   tab = open_for_tuesday()
   wait_minutes(22)
   expect tab.texts(css(".till strong")) == ["€{10 + 3 + 14 + 8 + 9 + 3}"]
+  expect tab.count(css(`.filled[style*="13%"]`)) == 1
   expect tab.texts(css(".goal")) == ["€240", "€290", "€330"] and tab.is_visible("10 still to come")
 }
 

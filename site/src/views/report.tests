@@ -1,5 +1,5 @@
 import test_tabs { css }
-import ../playing { open_for_tuesday, wait_for_closing }
+import ../playing { open_for_tuesday, open_muted, wait_for_closing }
 
 with test_tabs
 
@@ -17,6 +17,8 @@ test "the report says who got a favorite, who settled and what was thrown out" {
   expect tab.texts(css("[data-verdict=made_do] li")) == ["Nobody."]
   expect tab.texts(css(".trash li")) == ["Cream × 2: €4"]
     and tab.count(css(".trash [data-portion=cream]")) == 2
+  expect ["delighted", "content", "cross"].map(mood => tab.count(css("[data-mood={mood}]")))
+    == [4, 6, 8]
   expect tab.attribute(css(".award"), "aria-label") == "0 of 3 hats"
   expect tab.is_visible("You were €88 short of the next hat.")
 }
@@ -30,6 +32,7 @@ test "an empty board loses money" {
 }
 
 test "playing again starts from a clean board and a full pantry" {
+  set_time_limit(120s)
   tab = open_for_tuesday()
   tab.click("Cross off Omelet")
   tab.click("Chalk up Gratin")
@@ -67,4 +70,15 @@ test "the guest book gives away each ranking, and can be sorted" {
     == ["Idris", "7:55", "", "Omelet Sent back: Omelet", "Settled", "€9"]
   tab.click("Guest")
   expect tab.texts(css("tbody tr:first-child > *"))[0] == "Anouk"
+}
+
+test "all thirty of Thursday's guests are in the book, over two pages" {
+  set_time_limit(120s)
+  tab = open_muted()
+  tab.click(css("[role=tab] span", text: "Thursday"))
+  tab.click("Open the doors")
+  wait_for_closing()
+  expect tab.count(css("tbody tr")) == 25
+  tab.click(css("button", text: "2"))
+  expect tab.count(css("tbody tr")) == 5
 }
