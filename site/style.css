@@ -55,6 +55,11 @@ main {
 
 /* On a phone the board goes at the bottom, near the thumbs. */
 @media (width < 700px), (width < 960px) and (orientation: portrait) {
-  main { grid-template: "room" auto "pantry" auto "board" 1fr / minmax(0, 1fr); gap: 0.35rem; padding: 0.35rem }
+  main {
+    grid-template: "room" auto "pantry" auto "board" 1fr / minmax(0, 1fr);
+    gap: 0.35rem;
+    padding: 0.35rem;
+  }
+
   .toasts { --toasts-inset: 0.5rem auto auto 1rem }
 }

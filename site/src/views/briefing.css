@@ -21,18 +21,41 @@
   padding: 0.5rem 0.2rem;
 }
 
-.tonight { flex: 1; display: grid; grid-template-columns: 1.1fr 1fr; gap: 1.5rem; margin: 0; padding: 0 }
+.tonight {
+  flex: 1;
+  display: grid;
+  grid-template-columns: 1.1fr 1fr;
+  gap: 1.5rem;
+  margin: 0;
+  padding: 0;
+}
+
 .story { display: grid; align-content: center; justify-items: start; gap: 0.75rem }
 h2 { margin: 0; font-size: 2.2rem; line-height: 1.1; color: var(--wine) }
 p { margin: 0; font: 1.12rem/1.35 var(--font-heading) }
 button { min-height: 3rem; padding: 0 2rem; font-size: 1.2rem }
 
 .wanted { display: flex; flex-wrap: wrap; gap: 0 0.9rem; font-size: 1rem }
-.wanted small { width: 100%; font: 600 0.75rem var(--font-sans); letter-spacing: 0.06em; text-transform: uppercase; color: #7b6552 }
+
+.wanted small {
+  width: 100%;
+  font: 600 0.75rem var(--font-sans);
+  letter-spacing: 0.06em;
+  text-transform: uppercase;
+  color: #7b6552;
+}
+
 .wanted span { display: flex; align-items: center; gap: 0.3rem }
 .picture { width: 2.3rem; height: auto }
 
-.example { display: grid; grid-template-columns: minmax(0, 21.5rem); place-content: center; padding: 0.5rem 1rem; border-radius: 0.6rem; background: var(--parquet) }
+.example {
+  display: grid;
+  grid-template-columns: minmax(0, 21.5rem);
+  place-content: center;
+  padding: 0.5rem 1rem;
+  border-radius: 0.6rem;
+  background: var(--parquet);
+}
 
 .lessons {
   display: grid;

@@ -37,10 +37,25 @@ ul { margin: 0; padding: 0 0.5rem; list-style: none }
 button.plain { background: none; cursor: pointer }
 @media (hover: hover) { button.plain:enabled:hover { background: #ffffff14 } }
 
-.name { grid-area: name; position: relative; justify-self: start; max-width: 100%; font-size: 1.3rem }
+.name {
+  grid-area: name;
+  position: relative;
+  justify-self: start;
+  max-width: 100%;
+  font-size: 1.3rem;
+}
+
 .price { grid-area: price; justify-self: end; font: italic 1.05rem var(--font-heading) }
 .plates { grid-area: plates; justify-self: end; font-size: 0.85rem; white-space: nowrap }
-.plates mark { padding: 0 0.35rem; border-radius: 0.3rem; background: var(--chalk-yellow); color: var(--slate); font-weight: 700 }
+
+.plates mark {
+  padding: 0 0.35rem;
+  border-radius: 0.3rem;
+  background: var(--chalk-yellow);
+  color: var(--slate);
+  font-weight: 700;
+}
+
 .plates.low { color: var(--chalk-yellow) }
 .plates.out { color: var(--chalk-red); font-weight: 700 }
 
@@ -77,7 +92,15 @@ button.plain { background: none; cursor: pointer }
 .crossed .name { color: #f4f1e680 }
 .crossed .entry > :not(.name, .plates) { opacity: 0.55 }
 
-.star { flex: none; display: grid; place-items: center; width: 2.5rem; border-radius: 0.5rem; color: #f4f1e677 }
+.star {
+  flex: none;
+  display: grid;
+  place-items: center;
+  width: 2.5rem;
+  border-radius: 0.5rem;
+  color: #f4f1e677;
+}
+
 .star :global(svg) { width: 1.5rem; height: 1.5rem; transition: scale 200ms, rotate 200ms }
 .star:disabled { opacity: 0.25 }
 .star[aria-pressed="true"] { color: var(--chalk-yellow) }
@@ -115,7 +138,14 @@ button.plain { background: none; cursor: pointer }
   font-size: 0.85rem;
 }
 
-.tray i { width: 1.7rem; height: 0.5rem; border-radius: 0.2rem; background: var(--chalk); box-shadow: 0 2px 2px #0007 }
+.tray i {
+  width: 1.7rem;
+  height: 0.5rem;
+  border-radius: 0.2rem;
+  background: var(--chalk);
+  box-shadow: 0 2px 2px #0007;
+}
+
 .tray i:nth-child(3n + 2) { background: var(--chalk-yellow); rotate: 5deg }
 .tray i:nth-child(3n) { background: var(--chalk-blue); rotate: -4deg }
 .tray span { margin-left: auto }
@@ -130,7 +160,12 @@ button.plain { background: none; cursor: pointer }
   .portion { width: 1.05rem }
   .advice { margin: 0.1rem 0.5rem 0.2rem; padding-top: 0.15rem; font-size: 0.8rem }
   .substitutes { gap: 0.25rem }
-  .substitute .entry { grid-template: "picture name name price" auto "picture recipe plates plates" auto / auto minmax(0, 1fr) auto auto; gap: 0 0.25rem }
+
+  .substitute .entry {
+    grid-template: "picture name name price" auto "picture recipe plates plates" auto / auto minmax(0, 1fr) auto auto;
+    gap: 0 0.25rem;
+  }
+
   .substitute .picture { width: 1.7rem }
   .substitute .notes { gap: 0.1rem }
   .substitute .portion { width: 0.85rem }

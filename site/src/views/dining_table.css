@@ -31,7 +31,15 @@ text { text-anchor: middle }
 .plate { transition: opacity 400ms, scale 400ms }
 .cooking { opacity: 0.45; scale: 0.75 }
 
-.outcome { font: 700 17px var(--font-sans); fill: var(--ink); stroke: #fff; stroke-width: 4; stroke-linejoin: round; paint-order: stroke }
+.outcome {
+  font: 700 17px var(--font-sans);
+  fill: var(--ink);
+  stroke: #fff;
+  stroke-width: 4;
+  stroke-linejoin: round;
+  paint-order: stroke;
+}
+
 .outcome.best { font-size: 21px; fill: #1d7a42 }
 .outcome.bad { font-size: 13px; fill: #c4211b }
 

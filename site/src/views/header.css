@@ -16,15 +16,37 @@ header::before {
   mask: radial-gradient(ellipse 54% 100% at 50% 0, #000 96%, transparent) 0 0 / 2.5rem 100%;
 }
 
-h1 { flex: none; display: grid; justify-content: center; width: 24.5rem; margin: 0; font-size: 2.4rem; color: var(--brass) }
-time, strong { font: 700 1.7rem/1 var(--font-heading); font-variant-numeric: lining-nums tabular-nums }
+h1 {
+  flex: none;
+  display: grid;
+  justify-content: center;
+  width: 24.5rem;
+  margin: 0;
+  font-size: 2.4rem;
+  color: var(--brass);
+}
+
+time, strong {
+  font: 700 1.7rem/1 var(--font-heading);
+  font-variant-numeric: lining-nums tabular-nums;
+}
+
 small { font-size: 0.8rem; line-height: 1.2; color: #e3cfb8 }
 
 .clock { display: grid; min-width: 6rem; margin: 0 }
 
 .till { flex: 1; display: flex; align-items: center; gap: 0.7rem }
 .till strong { min-width: 4ch; text-align: right; color: var(--brass) }
-.gauge { position: relative; flex: 1; height: 0.6rem; margin-bottom: 0.4rem; border-radius: 1rem; background: #ffffff22 }
+
+.gauge {
+  position: relative;
+  flex: 1;
+  height: 0.6rem;
+  margin-bottom: 0.4rem;
+  border-radius: 1rem;
+  background: #ffffff22;
+}
+
 .filled { height: 100%; border-radius: inherit; background: var(--brass); transition: width 400ms }
 .goal { position: absolute; top: -0.5rem; display: grid; justify-items: center; translate: -50% }
 
@@ -41,7 +63,16 @@ small { font-size: 0.8rem; line-height: 1.2; color: #e3cfb8 }
 
 .controls, .paces { display: flex }
 .paces { margin-right: 0.4rem; border-radius: 0.6rem; background: #ffffff14 }
-button { display: grid; place-items: center; width: 2.3rem; height: 2.3rem; border-radius: 0.6rem; color: inherit }
+
+button {
+  display: grid;
+  place-items: center;
+  width: 2.3rem;
+  height: 2.3rem;
+  border-radius: 0.6rem;
+  color: inherit;
+}
+
 button :global(svg) { width: 1.25rem; height: 1.25rem }
 button:enabled:hover { background: #ffffff22 }
 button:disabled { opacity: 0.35 }

@@ -24,16 +24,47 @@
 h2 { margin: 0; font-size: 2rem; outline: none }
 p { margin: 0; font-size: 0.95rem; color: #6a5748 }
 .award { margin: 1rem 0 0.4rem; font-size: 4.5rem }
-blockquote { margin: 0; padding: 0; border: 0; font: italic 1.25rem/1.3 var(--font-heading); color: var(--wine) }
 
-dl { display: grid; grid-template-columns: 1fr; gap: 0.4rem; margin: 1rem 0 0.5rem; padding-top: 1rem; border-top: 2px dashed #d8ccb8 }
+blockquote {
+  margin: 0;
+  padding: 0;
+  border: 0;
+  font: italic 1.25rem/1.3 var(--font-heading);
+  color: var(--wine);
+}
+
+dl {
+  display: grid;
+  grid-template-columns: 1fr;
+  gap: 0.4rem;
+  margin: 1rem 0 0.5rem;
+  padding-top: 1rem;
+  border-top: 2px dashed #d8ccb8;
+}
+
 dl div { display: flex; justify-content: space-between; font: 1.1rem ui-monospace, monospace }
 dt, dd { margin: 0; font: inherit; color: inherit }
-dl .total { margin-top: 0.5rem; padding-top: 0.8rem; border-top: 2px dashed #d8ccb8; font-size: 1.7rem; font-weight: 700 }
+
+dl .total {
+  margin-top: 0.5rem;
+  padding-top: 0.8rem;
+  border-top: 2px dashed #d8ccb8;
+  font-size: 1.7rem;
+  font-weight: 700;
+}
+
 footer { display: grid; gap: 0.5rem; margin-top: 1rem }
 footer button { min-height: 2.8rem; font-size: 1.05rem }
 
-.sheet { --background: var(--paper); min-width: 0; padding: 0.6rem 1.5rem 1.5rem; border-radius: 0.6rem; background: var(--paper) }
+.sheet {
+  min-width: 0;
+  padding: 0.6rem 1.5rem 1.5rem;
+  border-radius: 0.6rem;
+  background: var(--paper);
+}
+
+.sheet :global(tr) { --row-background: var(--paper) }
+.sheet :global(th) { background: var(--paper) }
 
 .verdicts section {
   display: grid;
@@ -55,7 +86,14 @@ li { margin: 0 }
 .person { display: grid; width: 3.35rem; font-size: 0.76rem; text-align: center }
 .waste { display: grid; margin-right: 1.6rem; font-size: 0.85rem }
 .waste span { display: flex; flex-wrap: wrap }
-.portion { width: 2rem; height: auto; margin-right: -0.7rem; filter: saturate(0.7) drop-shadow(0 1px 1px #0005) }
+
+.portion {
+  width: 2rem;
+  height: auto;
+  margin-right: -0.7rem;
+  filter: saturate(0.7) drop-shadow(0 1px 1px #0005);
+}
+
 .portion:nth-child(odd) { rotate: -18deg }
 
 @media (width < 700px), (width < 960px) and (orientation: portrait) {

@@ -11,7 +11,14 @@
   list-style: none;
 }
 
-li { position: relative; display: grid; grid-template-rows: 1fr auto; border-radius: 0.35rem; transition: box-shadow 150ms }
+li {
+  position: relative;
+  display: grid;
+  grid-template-rows: 1fr auto;
+  border-radius: 0.35rem;
+  transition: box-shadow 150ms;
+}
+
 p { margin: 0; text-align: center; white-space: nowrap }
 
 .pile {
@@ -28,12 +35,24 @@ p { margin: 0; text-align: center; white-space: nowrap }
   transition: background 150ms;
 }
 
-.pile span { display: grid; width: 1.6rem; margin: -0.55rem -0.25rem 0; animation: land 400ms ease-out }
+.pile span {
+  display: grid;
+  width: 1.6rem;
+  margin: -0.55rem -0.25rem 0;
+  animation: land 400ms ease-out;
+}
+
 @keyframes land { from { translate: 0 -4rem; opacity: 0 } }
 
 .perishable { filter: drop-shadow(0 0 0.14rem #b6f04a) }
 
-.label { padding: 0.1rem 0; border-radius: 0 0 0.35rem 0.35rem; background: var(--paper); font-size: 0.74rem }
+.label {
+  padding: 0.1rem 0;
+  border-radius: 0 0 0.35rem 0.35rem;
+  background: var(--paper);
+  font-size: 0.74rem;
+}
+
 .label b { font-size: 1.05rem; letter-spacing: -0.03em }
 .bare .label { background: var(--wine); color: var(--paper) }
 .needed { box-shadow: 0 0 0 0.2rem var(--chalk-yellow) }
@@ -54,10 +73,24 @@ p { margin: 0; text-align: center; white-space: nowrap }
   .pile span + span { display: none }
   .label { padding: 0; line-height: 1.1 }
   .label b { font-size: 0.9rem }
-  .label span { position: absolute; inset: 0.5rem 0 auto; overflow: hidden; font-size: 0.6rem; opacity: 0 }
+
+  .label span {
+    position: absolute;
+    inset: 0.5rem 0 auto;
+    overflow: hidden;
+    font-size: 0.6rem;
+    opacity: 0;
+  }
+
   .bare .label span { opacity: 1 }
 
   /* Its height is fixed, so that the board below doesn't move under a finger. */
-  .outlook { position: static; align-content: start; height: 2.8rem; margin: 0.1rem -0.12rem -0.3rem }
+  .outlook {
+    position: static;
+    align-content: start;
+    height: 2.8rem;
+    margin: 0.1rem -0.12rem -0.3rem;
+  }
+
   .outlook p { font-size: 0.6rem; line-height: 1.1; white-space: normal }
 }
