@@ -1,10 +1,10 @@
 import test_tabs { css, open_tab, wait }
-import ../playing { open_for_tuesday, wait_minutes }
+import ../playing { open_for_tuesday, open_muted, wait_minutes }
 
 with test_tabs
 
 test "the clock waits for the doors to open, and stops for a pause" {
-  tab = open_tab("/")
+  tab = open_muted()
   wait_minutes(5)
   expect tab.texts(css(".clock > *")) == ["7:00", "18 still to come"] and tab.is_disabled("Pause")
   tab.click("Open the doors")
@@ -18,7 +18,7 @@ test "the clock waits for the doors to open, and stops for a pause" {
 }
 
 test "the pace sets how fast the minutes go" {
-  tab = open_tab("/")
+  tab = open_muted()
   tab.click("Brisk")
   tab.click("Open the doors")
   wait(6s)
