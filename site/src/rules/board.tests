@@ -42,3 +42,22 @@ test "there's one star, and only a dish that's on offer can have it" {
   board.toggle_star(:soup)
   expect board.special is none
 }
+
+test "the star stays put while other dishes come and go" {
+  var board = usual_board()
+  board.toggle_star(:steak)
+  board.cross_off(:soup)
+  board.cross_off(:quiche)
+  board.chalk_up(:stew)
+  board.restore(:soup)
+  expect board.special == :steak
+}
+
+test "substitutes work back through the crossings, and skip a dish that was restored" {
+  var board = usual_board()
+  for dish in [Dish.croque, :omelet, :steak, :quiche, :omelet] { board.cross_off(dish) }
+  board.restore(:croque)
+  board.chalk_up(:stew)
+  board.chalk_up(:gratin)
+  expect board.lines == [:omelet, :stew, :croque, :soup, :gratin]
+}
