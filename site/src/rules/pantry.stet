@@ -7,6 +7,10 @@ pub const tomorrow: Minute = 24 * 60
 
 pub data Crate { ingredient: Ingredient, count: u8, spoils_at: Minute = tomorrow }
 
+pub spec fn portions_in(crates: [Crate], ingredient: Ingredient) -> Int {
+  crates.sum(crate => if crate.ingredient == ingredient { Int(crate.count) } else { 0 })
+}
+
 // One ingredient's stock. The shelf has an entry for each portion, which is the time when it
 // spoils, so there's no way to write down half a portion or fewer than none.
 pub type Bin {
@@ -48,6 +52,12 @@ pub type Pantry { bins: List<Bin> }
   claim @bins.size == Ingredient.all.size
 
 pub fn Pantry.new(crates: [Crate]) -> Pantry {
+  claim every ingredient: Ingredient {
+    result.stock(ingredient) == portions_in(crates, ingredient)
+      and result.bin(ingredient).reserved == 0
+      and result.bin(ingredient).trashed == 0
+  }
+
   var pantry = Pantry { bins: List.filled(Ingredient.all.size, Bin {}) }
   for crate in crates { pantry.receive(crate) }
   pantry
@@ -65,12 +75,21 @@ pub fn Pantry.can_make(self, dish: Dish) -> Bool {
 
 // How many plates of a dish could be made, if nothing else were ordered.
 pub fn Pantry.plates_left(self, dish: Dish) -> Int {
+  claim every needed: Ingredient { result * portions(dish, needed) <= @stock(needed) }
+  claim any needed: Ingredient { (result + 1) * portions(dish, needed) > @stock(needed) }
+
   plates = dish.ingredients().map(needed => @stock(needed) / portions(dish, needed))
   plates.min() else panic("every dish has an ingredient")
 }
 
 pub fn Pantry.receive(edit self, crate: Crate) {
   claim @stock(crate.ingredient) == old @stock(crate.ingredient) + crate.count
+  claim is_permutation(
+    @bin(crate.ingredient).shelf,
+    (old self).bin(crate.ingredient).shelf + List.filled(crate.count, crate.spoils_at),
+  )
+  claim @bin(crate.ingredient).trashed == (old self).bin(crate.ingredient).trashed
+  claim differ_only_in(old self, self, crate.ingredient)
 
   @bins[Int(crate.ingredient)].receive(crate.count, crate.spoils_at)
 }
@@ -100,6 +119,7 @@ pub fn Pantry.throw_out(edit self, ingredient: Ingredient, count: Size) -> Size 
   claim result == min(count, old @stock(ingredient))
   claim @bin(ingredient).shelf == (old self).bin(ingredient).shelf[result..]
   claim @bin(ingredient).trashed == (old self).bin(ingredient).trashed + result
+  claim differ_only_in(old self, self, ingredient)
 
   lost = min(count, @stock(ingredient))
   @bins[Int(ingredient)].trash(lost)
@@ -108,5 +128,16 @@ pub fn Pantry.throw_out(edit self, ingredient: Ingredient, count: Size) -> Size 
 
 // Throws out the portions whose time has come, and returns how many there were.
 pub fn Pantry.throw_out_spoiled(edit self, ingredient: Ingredient, now: Minute) -> Size {
+  claim @bin(ingredient).shelf == (old self).bin(ingredient).shelf.filter(time => time > now)
+  claim result == old @stock(ingredient) - @stock(ingredient)
+  claim @bin(ingredient).trashed == (old self).bin(ingredient).trashed + result
+  claim differ_only_in(old self, self, ingredient)
+
   @throw_out(ingredient, @bin(ingredient).spoiled_by(now))
+}
+
+spec fn differ_only_in(before: Pantry, after: Pantry, ingredient: Ingredient) -> Bool {
+  every other: Ingredient {
+    other == ingredient or identical(after.bin(other), before.bin(other))
+  }
 }
