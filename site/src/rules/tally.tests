@@ -1,3 +1,4 @@
+import ./night { Accident }
 import ./pantry { Crate }
 import ./samples { guest, night_for }
 
@@ -19,6 +20,15 @@ test "takings are the bills and tips, less the trash" {
   expect untouched_takings(night) == 39 + 11 - 15
   names = Verdict.all.map(it => diners_who(service, it).map(diner => diner.guest.name).join(" "))
   expect names == ["Odile", "Remy", "Hugo", "Lise"]
+}
+
+test "the trash charges for each ingredient in it, whether it spoiled or was dropped" {
+  var night = night_for([guest("Odile", [:soup])])
+  night.stock.push(Crate { ingredient: :cream, count: 2, spoils_at: 5 })
+  night.stock.push(Crate { ingredient: :beef, count: 3, spoils_at: 6 })
+  night.accidents.push(Accident { at: 7, story: "Oops!", ingredient: :ham, count: 1 })
+  night.accidents.push(Accident { at: 7, story: "Oops!", ingredient: :beef, count: 4 })
+  expect untouched_takings(night) == 10 + 8 - 2 * 2 - 1 * 3 - (3 + 4) * 5
 }
 
 expect euros(12) == "€12" and euros(-3) == "−€3"
