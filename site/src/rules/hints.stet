@@ -2,7 +2,7 @@
 // never false.
 import ./clock { Minute }
 import ./diner { Diner }
-import ./menu { Dish, Ingredient }
+import ./menu { Dish, Ingredient, portions }
 import ./ranking { Wish }
 
 const minutes_a_glance = 2
@@ -13,8 +13,24 @@ const glance_pattern = [0, 0, 1, 0, 0, 2, 0, 1]
 
 pub type Remark = loves(Wish) | craves(Ingredient) | falls_back_on(Wish) | dislikes(Wish)
 
+spec fn is_true_of(said: Remark, diner: Diner) -> Bool {
+  wishes = diner.guest.ranking.wishes
+  match said {
+    :loves(wish) => wishes.first() == wish
+    :craves(ingredient) => wishes.first() is some(:dish(dish)) and portions(dish, ingredient) > 0
+    :falls_back_on(wish) => wishes.get(1) == wish
+    :dislikes(wish) => wishes.last() == wish
+  }
+}
+
 // What they're looking at, if they're still choosing.
 pub fn glance(diner: Diner, now: Minute) -> Wish? {
+  claim if result is some(wish) {
+    any place in 0..3 { diner.guest.ranking.wishes.get(place) == wish }
+  }
+
+  claim (result is not none) == (diner.stage is :choosing(_) and now > diner.seated_at)
+
   if diner.stage is not :choosing(_) or now <= diner.seated_at { return none }
   turn = diner.guest.seed + (now - diner.seated_at) / minutes_a_glance
   diner.guest.ranking.wishes[glance_pattern[turn % glance_pattern.size]]
@@ -22,6 +38,8 @@ pub fn glance(diner: Diner, now: Minute) -> Wish? {
 
 // What they're saying, if it's their turn. The talk goes round the table from the first seat.
 pub fn remark(diner: Diner, party_size: Int, now: Minute) -> Remark? {
+  claim if result is some(said) { is_true_of(said, diner) }
+
   if diner.stage is not :choosing(_) or now <= diner.seated_at { return none }
   turn = turn_of_talk(diner, now)
   if turn % party_size != diner.seat { return none }
@@ -36,12 +54,17 @@ pub fn remark(diner: Diner, party_size: Int, now: Minute) -> Remark? {
 
 // What they've said about their favorite so far, while it's still of use.
 pub fn overheard(diner: Diner, now: Minute) -> Remark? {
+  claim if result is some(said) { is_true_of(said, diner) and said is :loves(_) | :craves(_) }
+
   if diner.stage is not :choosing(_) or turn_of_talk(diner, now) < diner.seat { return none }
   opening_remark(diner)
 }
 
 // How many of those who are still choosing have named this dish as their favorite.
 pub fn known_fans(diners: [Diner], dish: Dish, now: Minute) -> Int {
+  claim result
+    <= diners.count(it => it.stage is :choosing(_) and is_true_of(:loves(:dish(dish)), it))
+
   diners.count(diner => overheard(diner, now) == :loves(:dish(dish)))
 }
 

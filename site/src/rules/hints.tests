@@ -39,5 +39,69 @@ test "someone who has finished choosing gives no hints" {
   expect glance(gone, 12) is none and remark(gone, 1, 12) is none and overheard(gone, 12) is none
 }
 
+test "the talk goes round a table of three: favorites, then second choices, then dislikes" {
+  party = [0, 1, 2].map(soup_lover)
+  for now in 11..47 {
+    (round, speaker) = ((now - 11) / 12, (now - 11) / 4 % 3)
+    said =
+      [Remark.loves(:dish(:soup)), :falls_back_on(:dish(:steak)), :dislikes(:dish(:stew))][round]
+    for diner in party {
+      expect remark(diner, 3, now) == if diner.seat == speaker { some(said) } else { none }
+    }
+
+    expect known_fans(party, :soup, now) == if round == 0 { speaker + 1 } else { 3 }
+  }
+
+  expect party.all(diner => remark(diner, 3, 47) is none)
+}
+
+// Nobody in a crowd chooses in under 13 minutes, and a second try takes it to 27 at most.
+test "the favorite gets the most glances in any seat, however long they choose" {
+  var diner = soup_lover(each(0..3))
+  diner.guest.seed = each(0..8)
+  for minutes in 13..=27 {
+    glances = List.filled_by(minutes, minute => glance(diner, diner.seated_at + minute))
+    looks = diner.guest.ranking.wishes.map(wish => glances.count(it => it == wish))
+    expect looks[1..].all(count => count < looks[0])
+  }
+}
+
+test "a coy diner's card has just the ingredient that they named, and earns no heart" {
+  var coy = soup_lover(0)
+  coy.guest.seed = 6
+  expect remark(coy, 1, 11) == :craves(:onions) and overheard(coy, 20) == :craves(:onions)
+  expect known_fans([coy], :soup, 20) == 0
+}
+
+fn Remark.sentences(self) -> List<Text> {
+  var found = List<Text>()
+  for seed in 0..100 {
+    words = @worded(seed)
+    sentence = words.before + words.subject + words.after
+    if not found.has(sentence) { found.push(sentence) }
+  }
+
+  found
+}
+
+// A true remark would still mislead in another kind's words.
+test "each kind of remark is worded as what it is" {
+  expect Remark.loves(:special).sentences()
+    == ["I always have the special.", "Ooh, what's the special?", "I trust the chef's special!"]
+  expect Remark.loves(:dish(:quiche)).sentences() == [
+    "I came for the quiche!",
+    "I dreamt of the quiche.",
+    "Oh, I adore their quiche.",
+    "Please let there be quiche…",
+    "Nothing beats the quiche!",
+  ]
+  expect Remark.craves(:ham).sentences()
+    == ["Something with ham…", "Do I smell ham?", "I'm in the mood for ham."]
+  expect Remark.falls_back_on(:special).sentences()
+    == ["Failing that, the special.", "Or else the special?", "I'd settle for the special."]
+  expect Remark.dislikes(:dish(:gratin)).sentences()
+    == ["I'm not keen on the gratin.", "Hmm, not the gratin.", "I rarely fancy the gratin."]
+}
+
 expect Remark.craves(:ham).worded(7)
   == Sentence { before: "Do I smell ", subject: "ham", after: "?" }
