@@ -3,7 +3,7 @@ import ./board { Board }
 import ./clock { Minute }
 import ./menu { Dish }
 import ./pantry { Pantry, has_reserved }
-import ./ranking { Choice, Ranking }
+import ./ranking { Choice, Ranking, is_best }
 
 // A diner whose order is sent back looks at the board for this long, and then tries once more.
 pub const rethinking_minutes = 6
@@ -35,10 +35,29 @@ pub table Verdict | label: Str       | tip: Int {
   walked_out      | "Walked out"     | 0
 }
 
+// The ways in which a turn to order can end. Nothing else about the diner changes.
+pub spec fn has_had_turn(before: Diner, after: Diner, board: Board, now: Minute) -> Bool {
+  refusals = before.sent_back.size
+  identical(after, Diner { ..before, stage: after.stage, sent_back: after.sent_back })
+    and match after.stage {
+      :ordered(choice, at) => at == now
+        and is_best(choice, before.guest.ranking, board)
+        and after.sent_back == before.sent_back
+      :choosing(until) => until == now + 6 and refusals == 0 and after.sent_back.size == 1
+      :left(at) => at == now
+        and if every dish: Dish { not board.offers(dish) } {
+          after.sent_back == before.sent_back
+        } else {
+          refusals > 0 and after.sent_back.size == refusals + 1
+        }
+    }
+}
+
 // The diner picks from the board as it is now, and the kitchen accepts the order or sends it back.
 pub fn Diner.order(edit self, board: Board, edit pantry: Pantry, now: Minute) {
   require @stage is :choosing(_)
   claim @guest == old @guest
+  claim has_had_turn(old self, self, board, now)
   claim match @guest.ranking.choose(board) {
     some(choice) if (old pantry).can_make(choice.dish) =>
       @stage == :ordered(choice, now) and has_reserved(old pantry, pantry, choice.dish)

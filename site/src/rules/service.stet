@@ -1,7 +1,7 @@
 // An evening as it's played, a minute at a time. Nothing here is left to chance.
 import ./board { Board }
 import ./clock { Minute }
-import ./diner { Diner }
+import ./diner { Diner, has_had_turn }
 import ./menu { Dish, Ingredient, portions }
 import ./night { Accident, Delivery, Night, Party }
 import ./pantry { Pantry }
@@ -36,6 +36,21 @@ spec fn portions_for(diner: Diner, ingredient: Ingredient) -> Int {
   if diner.stage is :ordered(choice, _) { portions(choice.dish, ingredient) } else { 0 }
 }
 
+spec fn has_had_minute(before: Diner, after: Diner, board: Board, now: Minute) -> Bool {
+  seated = Diner { ..after, has_gone_home: before.has_gone_home }
+  if before.stage == :choosing(now) {
+    has_had_turn(before, seated, board, now)
+  } else {
+    identical(seated, before)
+  }
+}
+
+spec fn was_refused_fairly(before: Diner, after: Diner, pantry: Pantry) -> Bool {
+  if after.sent_back.get(before.sent_back.size) is some(dish) {
+    any needed: Ingredient { pantry.stock(needed) < portions(dish, needed) }
+  }
+}
+
 pub fn Service.new(night: Night) -> Service {
   Service { night, board: night.board, pantry: Pantry(night.stock), unseated: night.parties }
 }
@@ -43,13 +58,34 @@ pub fn Service.new(night: Night) -> Service {
 // The pantry changes before anyone orders, so a delivery is in time for an order in the same
 // minute, and food that turns in that minute isn't.
 pub fn Service.advance(edit self) {
+  claim if old @is_over() { identical(self, old self) } else { @now == old @now + 1 }
+  claim identical(@board, old @board) and identical(@night, old @night)
+
+  // No food comes in or is thrown out once the minute's first order has been taken.
+  claim before Pantry.receive { Diner.order never called }
+  claim before Pantry.throw_out { Diner.order never called }
+
+  // Whoever sat down first orders first.
+  claim before Service.take_order_if_due(_, next) {
+    every Service.take_order_if_due(_, earlier) returned _ { earlier < next }
+  }
+
+  // Everyone whose minute it is has their turn, and nobody else's order changes.
+  claim @diners.size >= old @diners.size
+  claim if not old @is_over() {
+    every i in 0..old @diners.size { has_had_minute((old @diners)[i], @diners[i], @board, @now) }
+  }
+
+  // Nobody is turned away while the food for their dish is left on the shelves.
+  claim every i in 0..old @diners.size { was_refused_fairly((old @diners)[i], @diners[i], @pantry) }
+
   if @is_over() { return }
   @now += 1
   @receive_deliveries()
   @throw_out_spoiled()
   @have_accidents()
-  for i in 0..@diners.size { @take_order_if_due(i) }
-  for table in 0..table_count { @turn_table(table) }
+  @take_orders()
+  @turn_tables()
 }
 
 pub fn Service.is_over(self) -> Bool {
@@ -88,6 +124,26 @@ fn Service.have_accidents(edit self) {
   }
 }
 
+fn Service.take_orders(edit self) {
+  claim @diners.size == old @diners.size
+  claim every i in 0..@diners.size { has_had_minute((old @diners)[i], @diners[i], @board, @now) }
+  claim every i in 0..@diners.size { was_refused_fairly((old @diners)[i], @diners[i], @pantry) }
+
+  for i in 0..@diners.size {
+    invariant every done in 0..i {
+      was_refused_fairly((old @diners)[done], @diners[done], @pantry)
+    }
+
+    invariant every done in 0..i {
+      has_had_minute((old @diners)[done], @diners[done], @board, @now)
+    }
+
+    invariant every later in i..@diners.size { identical(@diners[later], (old @diners)[later]) }
+
+    @take_order_if_due(i)
+  }
+}
+
 fn Service.take_order_if_due(edit self, i: Size) {
   require i < @diners.size
 
@@ -106,8 +162,27 @@ fn Service.take_order_if_due(edit self, i: Size) {
   }
 }
 
+fn Service.turn_tables(edit self) {
+  claim keeps_orders(old @diners, @diners)
+
+  for table in 0..table_count {
+    invariant keeps_orders(old @diners, @diners)
+
+    @turn_table(table)
+  }
+}
+
+// People may have come or gone home, but that's all.
+spec fn keeps_orders(before: [Diner], after: [Diner]) -> Bool {
+  before.size <= after.size and every i in 0..before.size {
+    identical(before[i], Diner { ..after[i], has_gone_home: before[i].has_gone_home })
+  }
+}
+
 // Sees out a party that has finished, or seats the next one. A table is empty for a minute between.
 fn Service.turn_table(edit self, table: Int) {
+  claim keeps_orders(old @diners, @diners)
+
   seated = @seated_at(table)
   if seated.is_empty() {
     @seat_next_party(table)

@@ -52,6 +52,14 @@ test "an accident spares what's reserved" {
   expect service.dishes() == [some(:omelet)]
 }
 
+test "an accident takes the eggs from an order in the same minute" {
+  var night = night_for([guest("Odile", [:omelet])], eggs: 4)
+  night.accidents.push(Accident { at: 11, story: "Oops!", ingredient: :eggs, count: 2 })
+  var service = Service(night)
+  service.run_until(11)
+  expect service.diners[0].sent_back == [:omelet] and service.pantry.stock(:eggs) == 2
+}
+
 test "a seventh party waits for a table, and the evening waits for them" {
   var night = night_for([guest("Odile", [:quiche])], eggs: 20)
   night.parties = List.filled(7, night.parties[0])
