@@ -59,7 +59,7 @@ pub fn Pantry.new(crates: [Crate]) -> Pantry {
   }
 
   var pantry = Pantry { bins: List.filled(Ingredient.all.size, Bin {}) }
-  for crate in crates { pantry.receive(crate) }
+  pantry.unload(crates)
   pantry
 }
 
@@ -92,6 +92,16 @@ pub fn Pantry.receive(edit self, crate: Crate) {
   claim differ_only_in(old self, self, crate.ingredient)
 
   @bins[Int(crate.ingredient)].receive(crate.count, crate.spoils_at)
+}
+
+pub fn Pantry.unload(edit self, crates: [Crate]) {
+  claim every ingredient: Ingredient {
+    @stock(ingredient) == old @stock(ingredient) + portions_in(crates, ingredient)
+      and @bin(ingredient).reserved == (old self).bin(ingredient).reserved
+      and @bin(ingredient).trashed == (old self).bin(ingredient).trashed
+  }
+
+  for crate in crates { @receive(crate) }
 }
 
 // Sets aside the whole recipe for one plate, or else returns false and touches nothing.

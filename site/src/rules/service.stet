@@ -4,7 +4,7 @@ import ./clock { Minute }
 import ./diner { Diner, has_had_turn }
 import ./menu { Dish, Ingredient, portions }
 import ./night { Accident, Delivery, Night, Party }
-import ./pantry { Pantry }
+import ./pantry { Pantry, portions_in }
 import ./ranking { is_best }
 
 pub const table_count = 6
@@ -51,6 +51,16 @@ spec fn was_refused_fairly(before: Diner, after: Diner, pantry: Pantry) -> Bool 
   }
 }
 
+spec fn portions_due(deliveries: [Delivery], ingredient: Ingredient, now: Minute) -> Int {
+  deliveries.filter(it => it.at == now).sum(delivery => portions_in(delivery.crates, ingredient))
+}
+
+spec fn is_fresh(pantry: Pantry, now: Minute) -> Bool {
+  every ingredient: Ingredient {
+    every spoils_at in pantry.bin(ingredient).shelf { spoils_at > now }
+  }
+}
+
 pub fn Service.new(night: Night) -> Service {
   Service { night, board: night.board, pantry: Pantry(night.stock), unseated: night.parties }
 }
@@ -61,9 +71,23 @@ pub fn Service.advance(edit self) {
   claim if old @is_over() { identical(self, old self) } else { @now == old @now + 1 }
   claim identical(@board, old @board) and identical(@night, old @night)
 
+  // This minute's deliveries all come, and nothing that has turned stays on a shelf.
+  claim if not old @is_over() {
+    every ingredient: Ingredient {
+      @pantry.bin(ingredient).delivered
+        == (old @pantry).bin(ingredient).delivered
+          + portions_due(@night.deliveries, ingredient, @now)
+    }
+  }
+
+  claim if not old @is_over() { is_fresh(@pantry, @now) }
+
   // No food comes in or is thrown out once the minute's first order has been taken.
   claim before Pantry.receive { Diner.order never called }
   claim before Pantry.throw_out { Diner.order never called }
+
+  // Nobody is served food that has turned.
+  claim before Diner.order(_, _, stocked, time) { is_fresh(stocked, time) }
 
   // Whoever sat down first orders first.
   claim before Service.take_order_if_due(_, next) {
@@ -104,13 +128,33 @@ pub fn Service.has_orders_to_come(self) -> Bool {
 }
 
 fn Service.receive_deliveries(edit self) {
-  for delivery in @night.deliveries.filter(it => it.at == @now) {
-    for crate in delivery.crates { @pantry.receive(crate) }
+  claim every ingredient: Ingredient {
+    @pantry.bin(ingredient).delivered
+        == (old @pantry).bin(ingredient).delivered
+          + portions_due(@night.deliveries, ingredient, @now)
+      and @pantry.bin(ingredient).trashed == (old @pantry).bin(ingredient).trashed
+  }
+
+  due = @night.deliveries.filter(it => it.at == @now)
+  for done, delivery in due {
+    invariant every ingredient: Ingredient {
+      @pantry.bin(ingredient).delivered
+          == (old @pantry).bin(ingredient).delivered
+            + due[..done].sum(it => portions_in(it.crates, ingredient))
+        and @pantry.bin(ingredient).trashed == (old @pantry).bin(ingredient).trashed
+    }
+
+    @pantry.unload(delivery.crates)
     @announce(:delivered(delivery))
   }
 }
 
 fn Service.throw_out_spoiled(edit self) {
+  claim every ingredient: Ingredient {
+    @pantry.bin(ingredient).shelf == (old @pantry).bin(ingredient).shelf.filter(time => time > @now)
+      and @pantry.bin(ingredient).delivered == (old @pantry).bin(ingredient).delivered
+  }
+
   for ingredient in Ingredient.all {
     count = @pantry.throw_out_spoiled(ingredient, @now)
     if count > 0 { @announce(:spoiled(ingredient, count)) }
@@ -118,6 +162,15 @@ fn Service.throw_out_spoiled(edit self) {
 }
 
 fn Service.have_accidents(edit self) {
+  claim every ingredient: Ingredient {
+    due = @night.accidents.filter(it => it.at == @now)
+    lost = due.sum(it => if it.ingredient == ingredient { it.count } else { 0 })
+    @pantry.stock(ingredient) == max((old @pantry).stock(ingredient) - lost, 0)
+      and @pantry.bin(ingredient).delivered == (old @pantry).bin(ingredient).delivered
+  }
+
+  claim if is_fresh(old @pantry, @now) { is_fresh(@pantry, @now) }
+
   for accident in @night.accidents.filter(it => it.at == @now) {
     count = @pantry.throw_out(accident.ingredient, accident.count)
     if count > 0 { @announce(:dropped(accident, count)) }
@@ -128,8 +181,10 @@ fn Service.take_orders(edit self) {
   claim @diners.size == old @diners.size
   claim every i in 0..@diners.size { has_had_minute((old @diners)[i], @diners[i], @board, @now) }
   claim every i in 0..@diners.size { was_refused_fairly((old @diners)[i], @diners[i], @pantry) }
+  claim if is_fresh(old @pantry, @now) { is_fresh(@pantry, @now) }
 
   for i in 0..@diners.size {
+    invariant if is_fresh(old @pantry, @now) { is_fresh(@pantry, @now) }
     invariant every done in 0..i {
       was_refused_fairly((old @diners)[done], @diners[done], @pantry)
     }
