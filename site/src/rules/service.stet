@@ -1,7 +1,7 @@
 // An evening as it's played, a minute at a time. Nothing here is left to chance.
 import ./board { Board }
 import ./clock { Minute }
-import ./diner { Diner, has_had_turn }
+import ./diner { Diner, Guest, has_had_turn }
 import ./menu { Dish, Ingredient, portions }
 import ./night { Accident, Delivery, Night, Party }
 import ./pantry { Pantry, portions_in }
@@ -31,6 +31,23 @@ pub type Service {
   claim every ingredient: Ingredient {
     @pantry.bin(ingredient).reserved == @diners.sum(diner => portions_for(diner, ingredient))
   }
+  // Every guest has sat down or is still to come, and no party jumps the queue.
+  claim @diners.map(diner => diner.guest) + guests_of(@unseated) == guests_of(@night.parties)
+  // Nobody goes home before they've ordered or given up.
+  claim every diner in @diners { not (diner.has_gone_home and diner.stage is :choosing(_)) }
+  claim every later in 0..@diners.size {
+    every earlier in 0..later { not share_a_chair(@diners[earlier], @diners[later]) }
+  }
+
+spec fn guests_of(parties: [Party]) -> [Guest] { parties.flat_map(party => party.guests) }
+
+spec fn share_a_chair(a: Diner, b: Diner) -> Bool {
+  a.table == b.table and a.seat == b.seat and not a.has_gone_home and not b.has_gone_home
+}
+
+spec fn is_overdue(diner: Diner, now: Minute) -> Bool {
+  diner.stage is :choosing(until) and until <= now
+}
 
 spec fn portions_for(diner: Diner, ingredient: Ingredient) -> Int {
   if diner.stage is :ordered(choice, _) { portions(choice.dish, ingredient) } else { 0 }
@@ -100,6 +117,11 @@ pub fn Service.advance(edit self) {
     every i in 0..old @diners.size { has_had_minute((old @diners)[i], @diners[i], @board, @now) }
   }
 
+  // Nobody is left waiting for a minute that has passed.
+  claim if every diner in old @diners { not is_overdue(diner, old @now) } {
+    every diner in @diners { not is_overdue(diner, @now) }
+  }
+
   // Nobody is turned away while the food for their dish is left on the shelves.
   claim every i in 0..old @diners.size { was_refused_fairly((old @diners)[i], @diners[i], @pantry) }
 
@@ -113,6 +135,12 @@ pub fn Service.advance(edit self) {
 }
 
 pub fn Service.is_over(self) -> Bool {
+  // So the closing report leaves nobody out.
+  claim if result {
+    @diners.map(diner => diner.guest) == guests_of(@night.parties)
+      and every diner in @diners { diner.stage is not :choosing(_) }
+  }
+
   @now >= @night.doors_close_at and @unseated.is_empty() and @diners.all(it => it.has_gone_home)
 }
 
@@ -218,25 +246,30 @@ fn Service.take_order_if_due(edit self, i: Size) {
 }
 
 fn Service.turn_tables(edit self) {
-  claim keeps_orders(old @diners, @diners)
+  claim keeps_orders(old @diners, @diners, @now)
 
   for table in 0..table_count {
-    invariant keeps_orders(old @diners, @diners)
+    invariant keeps_orders(old @diners, @diners, @now)
 
     @turn_table(table)
   }
 }
 
 // People may have come or gone home, but that's all.
-spec fn keeps_orders(before: [Diner], after: [Diner]) -> Bool {
-  before.size <= after.size and every i in 0..before.size {
-    identical(before[i], Diner { ..after[i], has_gone_home: before[i].has_gone_home })
+spec fn keeps_orders(before: [Diner], after: [Diner], now: Minute) -> Bool {
+  if after.size < before.size { return false }
+  every i in 0..after.size {
+    if i < before.size {
+      identical(before[i], Diner { ..after[i], has_gone_home: before[i].has_gone_home })
+    } else {
+      after[i].stage is :choosing(until) and until > now
+    }
   }
 }
 
 // Sees out a party that has finished, or seats the next one. A table is empty for a minute between.
 fn Service.turn_table(edit self, table: Int) {
-  claim keeps_orders(old @diners, @diners)
+  claim keeps_orders(old @diners, @diners, @now)
 
   seated = @seated_at(table)
   if seated.is_empty() {
@@ -249,6 +282,8 @@ fn Service.turn_table(edit self, table: Int) {
 }
 
 fn Service.seat_next_party(edit self, table: Int) {
+  proved require every diner in @diners { diner.table != table or diner.has_gone_home }
+
   if @unseated.is_empty() or @unseated[0].arrives_at > @now { return }
   party = @unseated.remove(0)
   for seat, guest in party.guests {
