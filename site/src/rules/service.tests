@@ -1,5 +1,9 @@
+import random { Rng }
+import ./model { Model, Move }
 import ./pantry { Crate }
+import ./ranking { Ranking, Wish }
 import ./samples { guest, night_for }
+import ./tally { Tally }
 import ./week { Day }
 
 fn Service.run_until(edit self, time: Minute) {
@@ -72,8 +76,6 @@ test "a seventh party waits for a table, and the evening waits for them" {
   expect service.is_over() and service.now == 42
 }
 
-type Move = cross_off(Dish) | restore(Dish) | star(Dish) | chalk_up(Dish)
-
 fn make(move: Move, edit board: Board) {
   match move {
     :cross_off(dish) => board.cross_off(dish)
@@ -83,55 +85,103 @@ fn make(move: Move, edit board: Board) {
   }
 }
 
-// This is a plain model of the kitchen, with all the food in one heap.
-data Model { food: List<(Ingredient, Minute)> = [], served: Map<Text, Dish> = Map() }
+fn expect_alike(service: Service, model: Model) {
+  expect (service.now, service.is_over()) == (model.now, model.is_over())
+  expect service.news == model.news
 
-fn Model.unload(edit self, crates: [Crate]) {
-  for crate in crates {
-    @food.grow_by(crate.count, (crate.ingredient, crate.spoils_at))
+  board = service.board
+  expect board.lines.map(dish => (dish, board.offers(dish)))
+    == model.lines.map(line => (line.dish, line.crossed_by is none))
+  expect (board.special, Int(board.chalk)) == (model.special(), model.chalk)
+
+  expect service.still_to_come() == model.queue.sum(party => party.guests.size)
+  expect service.diners.size == model.visitors.size
+  for i, visitor in model.visitors {
+    diner = service.diners[i]
+    expect diner.guest.name == visitor.guest.name and diner.seat == visitor.seat
+    expect visitor.table == if diner.has_gone_home { none } else { some(diner.table) }
+    expect (diner.choice()?.dish, diner.verdict()) == (visitor.served, visitor.verdict)
+    expect diner.sent_back == visitor.sent_back
   }
 
-  @food.sort_by(portion => portion.1)
+  tally = Tally(service)
+  expect Ingredient.all.map(it => Int(service.pantry.stock(it)))
+    == Ingredient.all.map(it => Int(model.food.count(portion => portion.ingredient == it)))
+  expect tally.trash.flat_map(waste => List.filled(waste.count, waste.ingredient))
+    == model.trash.sorted_by(it => Int(it))
+  expect (tally.sales, tally.tips) == (model.sales, model.tips)
+  expect tally.takings() == model.sales + model.tips - model.trash.sum(it => it.cost)
 }
 
-fn Model.serve(edit self, diner: Diner, board: Board) {
-  wanted = diner.guest.ranking.wishes.filter_map(wish => if wish is :dish(it) {
-    some(it)
-  } else {
-    board.special
-  })
-
-  dish = wanted.first_where(it => board.offers(it)) else return
-  var rest = copy @food
-  for needed in Ingredient.all {
-    for _ in 0..portions(dish, needed) {
-      _ = rest.remove(rest.find_where(it => it.0 == needed) else return)
-    }
-  }
-
-  @food = rest
-  @served[diner.guest.name] = dish
-}
-
-test "a whole evening of random moves matches the plain model" (luck: Int, moves: List<Move>) {
-  var service = Service(Day.sunday.night(luck)), model = Model {}
-  model.unload(service.night.stock)
-  while not service.is_over() {
-    now = service.now + 1
-    if not moves.is_empty() { make(moves[now % moves.size], edit service.board) }
-    for delivery in service.night.deliveries.filter(it => it.at == now) {
-      model.unload(delivery.crates)
-    }
-
-    model.food.retain(portion => portion.1 > now)
-    for diner in service.diners.filter(it => it.stage == :choosing(now)) {
-      model.serve(diner, service.board)
+// There's a move before each minute, and the moves repeat until closing.
+fn play_beside_the_model(night: Night, moves: [Move]) {
+  var service = Service(night), model = Model(night)
+  expect_alike(service, model)
+  while not model.is_over() {
+    if not moves.is_empty() {
+      move = moves[model.now % moves.size]
+      make(move, edit service.board)
+      model.make(move)
     }
 
     service.advance()
-    expect service.dishes() == service.diners.map(diner => model.served.get(diner.guest.name))
-    expect Ingredient.all.all(
-      it => service.pantry.stock(it) == model.food.count(portion => portion.0 == it)
-    )
+    model.pass_a_minute()
+    expect_alike(service, model)
   }
+}
+
+test "a whole evening of random moves matches the plain model" (
+  day: Day,
+  luck: Int,
+  moves: List<Move>,
+) {
+  play_beside_the_model(day.night(luck), moves)
+}
+
+fn random_crate(edit rng: Rng) -> Crate {
+  Crate {
+    ingredient: Ingredient.all[rng.below(9)],
+    count: u8(rng.below(6)),
+    spoils_at: rng.below(60),
+  }
+}
+
+fn random_guest(name: Str, edit rng: Rng) -> Guest {
+  wishes = Dish.all.map(dish => Wish.dish(dish)) + [Wish.special]
+  Guest { name, ranking: Ranking(rng.sample(wishes, 6)), browsing_minutes: 1 + rng.below(8) }
+}
+
+// The week's evenings seldom have two things happen at once. This one packs orders, deliveries,
+// spoilage and accidents into the same few minutes, with little food and often a queue.
+fn hectic_night(seed: Int) -> Night {
+  var rng = random.new(seed)
+  var night = Night {
+    board: Board(rng.sample(Dish.all, 5), u8(rng.below(4))),
+    stock: List.filled_by(25, _ => random_crate(edit rng)),
+    parties: [],
+    doors_close_at: rng.below(40),
+  }
+
+  for party in 0..rng.below(12) {
+    guests = List.filled_by(1 + rng.below(3), seat => random_guest("{party}.{seat}", edit rng))
+    night.parties.push(Party { arrives_at: party / 2, guests })
+  }
+
+  for _ in 0..12 {
+    crates = List.filled_by(rng.below(4), _ => random_crate(edit rng))
+    night.deliveries.push(Delivery { at: 1 + rng.below(15), supplier: "The farm", crates })
+    ingredient = Ingredient.all[rng.below(9)]
+    night.accidents.push(Accident {
+      at: 1 + rng.below(15),
+      story: "Oops!",
+      ingredient,
+      count: rng.below(8),
+    })
+  }
+
+  night
+}
+
+test "a hectic evening matches the plain model" (seed: Int, moves: List<Move>) {
+  play_beside_the_model(hectic_night(seed), moves)
 }

@@ -1,0 +1,176 @@
+// A slow, plain model of an evening. It's given only the night's plan, the menu and the moves, and
+// calls none of the game's rules, so that a slip in those can't be in both.
+import ./diner { Guest, Verdict }
+import ./menu { Dish, Ingredient, portions }
+import ./night { Night, Party }
+import ./pantry { Crate }
+import ./service { Happening, News }
+
+pub type Move = cross_off(Dish) | restore(Dish) | star(Dish) | chalk_up(Dish)
+
+// `crossed_by` is the number of the move that crossed it off.
+pub data Line { dish: Dish, crossed_by: Int? = none, has_star: Bool = false }
+
+pub data Portion { ingredient: Ingredient, spoils_at: Int }
+
+// `minutes_left` counts down to their order, and after that to when they're ready to go.
+pub data Visitor {
+  guest: Guest,
+  table: Int?,
+  seat: Int,
+  minutes_left: Int,
+  sent_back: List<Dish> = [],
+  served: Dish? = none,
+  verdict: Verdict? = none,
+}
+
+pub data Model {
+  night: Night,
+  lines: List<Line>,
+  chalk: Int,
+  queue: List<Party>,
+  now: Int = 0,
+  moves_made: Int = 0,
+  food: List<Portion> = [],
+  trash: List<Ingredient> = [],
+  visitors: List<Visitor> = [],
+  news: List<News> = [],
+  sales: Int = 0,
+  tips: Int = 0,
+}
+
+pub fn Model.new(night: Night) -> Model {
+  lines = night.board.lines.map(dish => Line { dish })
+  var model = Model { night, lines, chalk: night.board.chalk, queue: night.parties }
+  model.unload(night.stock)
+  model
+}
+
+pub fn Model.make(edit self, move: Move) {
+  @moves_made += 1
+  match move {
+    :cross_off(dish) => if @open_line(dish) is some(i) {
+      @lines[i] = Line { dish, crossed_by: @moves_made }
+    }
+    :restore(dish) => if @lines.find_where(line => line.dish == dish) is some(i) {
+      @lines[i].crossed_by = none
+    }
+    :star(dish) => if @open_line(dish) is not none {
+      for edit line in @lines { line.has_star = line.dish == dish and not line.has_star }
+    }
+    :chalk_up(dish) => if @chalk > 0 and @lines.all(line => line.dish != dish) {
+      latest = @lines.filter_map(line => line.crossed_by).max() else return
+      @lines = @lines.map(line => if line.crossed_by == latest { Line { dish } } else { line })
+      @chalk -= 1
+    }
+  }
+}
+
+fn Model.open_line(self, dish: Dish) -> Int? {
+  @lines.find_where(line => line.dish == dish and line.crossed_by is none)
+}
+
+pub fn Model.special(self) -> Dish? { @lines.first_where(line => line.has_star)?.dish }
+
+pub fn Model.is_over(self) -> Bool {
+  @now >= @night.doors_close_at and @queue.is_empty() and @visitors.all(it => it.table is none)
+}
+
+pub fn Model.pass_a_minute(edit self) {
+  @now += 1
+  @change_the_pantry()
+  for i in 0..@visitors.size {
+    @visitors[i].minutes_left -= 1
+    if @visitors[i].minutes_left == 0 and @visitors[i].verdict is none {
+      var visitor = @visitors[i]
+      @serve(edit visitor)
+      @visitors[i] = visitor
+    }
+  }
+
+  for table in 0..6 { @wait_on(table) }
+}
+
+fn Model.change_the_pantry(edit self) {
+  for delivery in @night.deliveries.filter(it => it.at == @now) {
+    @unload(delivery.crates)
+    @tell(:delivered(delivery))
+  }
+
+  turned = @food.filter(it => it.spoils_at <= @now).map(it => it.ingredient)
+  @food.retain(it => it.spoils_at > @now)
+  @trash.extend(turned)
+  for ingredient in Ingredient.all.filter(it => turned.has(it)) {
+    @tell(:spoiled(ingredient, turned.count(it => it == ingredient)))
+  }
+
+  for accident in @night.accidents.filter(it => it.at == @now) {
+    var lost = 0
+    while lost < accident.count and take_one(edit @food, accident.ingredient) { lost += 1 }
+    @trash.grow_by(lost, accident.ingredient)
+    if lost > 0 { @tell(:dropped(accident, lost)) }
+  }
+}
+
+fn Model.unload(edit self, crates: [Crate]) {
+  for crate in crates {
+    @food.grow_by(crate.count, Portion { ingredient: crate.ingredient, spoils_at: crate.spoils_at })
+  }
+
+  @food.sort_by(portion => portion.spoils_at)
+}
+
+fn take_one(edit food: List<Portion>, ingredient: Ingredient) -> Bool {
+  _ = food.remove(food.find_where(it => it.ingredient == ingredient) else return false)
+  true
+}
+
+fn Model.serve(edit self, edit visitor: Visitor) {
+  for place, wish in copy visitor.guest.ranking.wishes {
+    dish = (if wish is :dish(named) { some(named) } else { @special() }) else continue
+    if @open_line(dish) is none { continue }
+    if @cook(dish) {
+      (verdict, tip) =
+        [(Verdict.favorite, 8), (:settled, 3), (:settled, 3)].get(place) else (:made_do, 0)
+      @sales += dish.price
+      if visitor.sent_back.is_empty() { @tips += tip }
+      visitor = Visitor { ..visitor, served: dish, verdict, minutes_left: 10 }
+      return
+    }
+
+    visitor.sent_back.push(dish)
+    @tell(:sent_back(visitor.guest.name, dish))
+    if visitor.sent_back.size == 2 { break }
+    visitor.minutes_left = 6
+    return
+  }
+
+  visitor = Visitor { ..visitor, verdict: :walked_out, minutes_left: 3 }
+}
+
+fn Model.cook(edit self, dish: Dish) -> Bool {
+  var rest = copy @food
+  for needed in Ingredient.all {
+    for _ in 0..portions(dish, needed) {
+      if not take_one(edit rest, needed) { return false }
+    }
+  }
+
+  @food = rest
+  true
+}
+
+fn Model.wait_on(edit self, table: Int) {
+  if @visitors.any(it => it.table == table and it.minutes_left > 0) { return }
+  if @visitors.any(it => it.table == table) {
+    for edit visitor in @visitors {
+      if visitor.table == table { visitor.table = none }
+    }
+  } else if @queue.size > 0 and @queue[0].arrives_at <= @now {
+    for seat, guest in @queue.remove(0).guests {
+      @visitors.push(Visitor { guest, table, seat, minutes_left: guest.browsing_minutes })
+    }
+  }
+}
+
+fn Model.tell(edit self, take happening: Happening) { @news.push(News { at: @now, happening }) }
