@@ -40,7 +40,7 @@ task run_the_clock {
     if cue_for(@tonight) is some(cue) { sound.play(cue) }
   }
 
-  records.record(@day, @tally.takings())
+  records.record(@day, @tonight)
   @phase = :closed
 }
 

@@ -1,5 +1,5 @@
 // Steps that the page tests share.
-import test_tabs { BrowserTab, open_tab, wait }
+import test_tabs { BrowserTab, css, open_tab, wait }
 
 // A test that makes a sound has to run in Chromium, which is much slower.
 pub fn open_muted() -> BrowserTab {
@@ -13,6 +13,8 @@ pub fn open_for_tuesday() -> BrowserTab {
   tab.click("Open the doors")
   tab
 }
+
+pub fn choose_day(tab: BrowserTab, day: Str) { tab.click(css("[role=tab] span", text: day)) }
 
 // The board is left just as it is, until the closing report.
 pub fn wait_for_closing() { wait_minutes(200) }

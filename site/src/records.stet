@@ -1,6 +1,8 @@
 // The player's best takings for each day, which the browser keeps.
 import json { Json }
 import storage
+import ./rules/service { Service }
+import ./rules/tally { Tally }
 import ./rules/week { Day }
 
 // The keys are the days' names.
@@ -15,7 +17,11 @@ pub fn best(day: Day) -> Int? { @by_day.get(day.name) }
 
 pub fn hats(day: Day) -> Int { day.hats_for(best(day) else return 0) }
 
-pub fn record(day: Day, takings: Int) {
+pub fn record(day: Day, evening: Service) {
+  // An evening that's abandoned, or still under way, never counts.
+  proved require evening.is_over()
+
+  takings = Tally(evening).takings()
   @bests.change(saved => {
     edit kept = saved.value.get_or_insert(day.name, takings)
     kept = max(kept, takings)

@@ -1,0 +1,46 @@
+import test_tabs { css, open_tab }
+import ./playing { choose_day, open_for_tuesday, wait_for_closing, wait_minutes }
+
+with test_tabs
+
+test "a loss is kept as a best until an evening beats it" {
+  set_time_limit(120s)
+  tab = open_for_tuesday()
+  for dish in tab.texts(css(".line .name")) { tab.click("Cross off {dish}") }
+  wait_for_closing()
+  tab.click("Play Tuesday again")
+  expect tab.is_visible("Your best is −€8.")
+  tab.click("Open the doors")
+  wait_for_closing()
+  tab.reload()
+  expect tab.is_visible("Your best is €152.")
+}
+
+test "an evening that's abandoned or reloaded leaves no best" {
+  tab = open_for_tuesday()
+  wait_minutes(25)
+  tab.click("Start over")
+  tab.click("Send everyone home")
+  tab.click("Open the doors")
+  wait_minutes(25)
+  tab.reload()
+  expect tab.is_visible("Open the doors") and not tab.screen().contains("Your best")
+}
+
+test "two tabs that play different days at once each keep their own day's best" {
+  set_time_limit(120s)
+  first = open_for_tuesday()
+  second = open_tab("/")
+  choose_day(second, "Wednesday")
+  for dish in second.texts(css(".line .name")) { second.click("Cross off {dish}") }
+  second.click("Open the doors")
+  wait_for_closing()
+  first.reload()
+  expect first.is_visible("Your best is €152.")
+
+  // Twelve mushrooms spoil at 7:55, and everyone has gone before the next twelve turn at 8:30.
+  choose_day(first, "Wednesday")
+  expect first.is_visible("Your best is −€24.")
+  choose_day(first, "Thursday")
+  expect not first.screen().contains("Your best")
+}
