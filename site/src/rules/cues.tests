@@ -1,3 +1,5 @@
+import ./night { Delivery }
+import ./pantry { Crate }
 import ./samples { guest, night_for }
 
 test "each event of an evening is heard once" {
@@ -13,4 +15,13 @@ test "each event of an evening is heard once" {
   }
 
   expect heard == [:door, :favorite, :order, :trouble, :trouble, :closing]
+}
+
+test "a delivery is heard over the door" {
+  var night = night_for([guest("Odile", [:soup])])
+  eggs = Crate { ingredient: :eggs, count: 6 }
+  night.deliveries.push(Delivery { at: 1, supplier: "The farm", crates: [eggs] })
+  var service = Service(night)
+  service.advance()
+  expect cue_for(service) == :delivery
 }
