@@ -90,4 +90,28 @@ test "any Sunday ends, with a verdict from all thirty guests" (luck: Int) {
   expect service.diners.count(diner => diner.verdict() is not none) == 30
 }
 
+test "Tuesday to Saturday are the same whatever the luck" (luck: Int) {
+  expect Day.all.all(day => day == :sunday or day.night(luck) == day.night())
+}
+
+test "Sunday has a new board, pantry and crowd each time" {
+  (one, another) = (Day.sunday.night(1), Day.sunday.night(2))
+  expect one.board != another.board and one.stock != another.stock
+  expect one.parties != another.parties
+}
+
+// The first minute that's played is 7:01, so anything that was planned for 7:00 would never happen.
+test "every delivery and accident is planned for while the doors are open" (day: Day, luck: Int) {
+  night = day.night(luck)
+  times = night.deliveries.map(it => it.at) + night.accidents.map(it => it.at)
+  expect times.all(time => 1 <= time <= night.doors_close_at)
+}
+
+test "the stories give the right times for the late deliveries" {
+  for (day, supplier) in [(Day.tuesday, "The farm"), (Day.thursday, "The cheesemonger")] {
+    late = day.night().deliveries.first_where(it => it.supplier == supplier) else panic("no van")
+    expect story(day).contains(clock.time_of_day(late.at))
+  }
+}
+
 expect [239, 240, 329, 330].map(takings => Day.tuesday.hats_for(takings)) == [0, 1, 2, 3]
