@@ -1,12 +1,12 @@
-import test_tabs { css }
-import ../playing { open_for_tuesday, open_muted, wait_for_closing, wait_minutes }
+import test_tabs { BrowserTab, css }
+import ../playing { choose_day, open_for_tuesday, open_muted, wait_for_closing, wait_minutes }
 
 with test_tabs
 
 test "choosing a day brings its story, board, pantry and goals" {
   tab = open_muted()
   expect tab.texts(css(".wanted span")) == ["Quiche", "Omelet", "Soufflé"]
-  tab.click(css("[role=tab] span", text: "Friday"))
+  choose_day(tab, "Friday")
   expect tab.is_visible("The rugby club") and tab.is_visible("36 still to come")
   expect tab.is_visible("Cross off Gratin") and tab.is_visible("Beef 10")
   expect tab.texts(css(".goal")) == ["€490", "€550", "€600"]
@@ -15,7 +15,7 @@ test "choosing a day brings its story, board, pantry and goals" {
 test "a board that's set up early survives a click on the same day, and the opening" {
   tab = open_muted()
   tab.click("Cross off Omelet")
-  tab.click(css("[role=tab] span", text: "Tuesday"))
+  choose_day(tab, "Tuesday")
   tab.click("Open the doors")
   expect tab.is_visible("Restore Omelet")
 }
@@ -33,19 +33,23 @@ const good_tuesday: List<(Int, Text)> = [
   (58, "Restore Omelet"),
 ]
 
-// By hand, that sells two steaks, six quiches, a gratin, three soups, three croques and two
-// omelets. Idris and Jeanne settle for soup, Oscar makes do, and the bread runs out before Raoul.
-test "a well-played evening earns hats, which outlast a worse one and a reload" {
-  set_time_limit(120s)
-  tab = open_for_tuesday()
+fn play_to_closing(tab: BrowserTab, moves: [(Int, Text)]) {
   var now = 0
-  for (minute, move) in good_tuesday {
+  for (minute, move) in moves {
     wait_minutes(minute - now)
     now = minute
     tab.click(move)
   }
 
   wait_for_closing()
+}
+
+// By hand, good_tuesday sells two steaks, six quiches, a gratin, three soups, three croques and two
+// omelets. Idris and Jeanne settle for soup, Oscar makes do, and the bread runs out before Raoul.
+test "a well-played evening earns hats, which outlast a worse one and a reload" {
+  set_time_limit(120s)
+  tab = open_for_tuesday()
+  play_to_closing(tab, good_tuesday)
   expect tab.texts(css(".receipt dd")) == ["€213", "€{14 * 8 + 2 * 3}", "€0", "€331"]
   expect tab.attribute(css(".award"), "aria-label") == "3 of 3 hats"
     and tab.is_visible("Not a crumb.")
@@ -60,6 +64,15 @@ test "a well-played evening earns hats, which outlast a worse one and a reload" 
   expect tab.count(css("[data-day=tuesday] .earned")) == 3 and tab.count(css(".earned")) == 3
 }
 
+test "with one hat, the report says how far off the second was" {
+  set_time_limit(120s)
+  tab = open_for_tuesday()
+  play_to_closing(tab, good_tuesday[..6])
+  takings = tab.texts(css(".total dd"))[0].replace("€", "").to_int() else panic("no takings")
+  expect tab.attribute(css(".award"), "aria-label") == "1 of 3 hats"
+  expect tab.is_visible("You were €{290 - takings} short of the next hat.")
+}
+
 test "the evening still closes if the browser can't save" {
   tab = open_for_tuesday()
   tab.set_storage_full(true)
@@ -69,9 +82,9 @@ test "the evening still closes if the browser can't save" {
 
 test "Sunday's pantry is different each time" {
   tab = open_muted()
-  tab.click(css("[role=tab] span", text: "Sunday"))
+  choose_day(tab, "Sunday")
   first = tab.texts(css(".shelves b"))
-  tab.click(css("[role=tab] span", text: "Friday"))
-  tab.click(css("[role=tab] span", text: "Sunday"))
+  choose_day(tab, "Friday")
+  choose_day(tab, "Sunday")
   expect tab.texts(css(".shelves b")) != first
 }

@@ -1,5 +1,5 @@
 import test_tabs { css }
-import ../playing { open_for_tuesday, open_muted, wait_for_closing }
+import ../playing { choose_day, open_for_tuesday, open_muted, wait_for_closing }
 
 with test_tabs
 
@@ -29,6 +29,32 @@ test "an empty board loses money" {
   wait_for_closing()
   expect tab.texts(css(".receipt dd")) == ["€0", "€0", "−€8", "−€8"]
   expect tab.is_visible("An untouched board would have made €152.")
+}
+
+// With nothing sold, all five shelves of the fridge spoil, and the toast burns.
+test "the report lists and charges for every ingredient in Saturday's trash" {
+  set_time_limit(120s)
+  tab = open_muted()
+  choose_day(tab, "Saturday")
+  for dish in tab.texts(css(".line .name")) { tab.click("Cross off {dish}") }
+  tab.click("Open the doors")
+  wait_for_closing()
+  expect tab.texts(css(".trash li")) == [
+    "Eggs × 14: €14", "Cheese × 12: €24", "Cream × 6: €12", "Ham × 6: €18", "Bread × 3: €3",
+    "Beef × 10: €50",
+  ]
+  expect tab.texts(css(".verdicts h3"))[3..] == ["44 Walked out", "51 In the trash"]
+  expect tab.texts(css(".receipt dd")) == ["€0", "€0", "−€121", "−€121"]
+}
+
+test "Sunday's takings are compared with the same Sunday, untouched" {
+  set_time_limit(120s)
+  tab = open_muted()
+  choose_day(tab, "Sunday")
+  tab.click("Open the doors")
+  wait_for_closing()
+  takings = tab.texts(css(".total dd"))[0]
+  expect tab.is_visible("An untouched board would have made {takings}.")
 }
 
 test "playing again starts from a clean board and a full pantry" {
@@ -68,6 +94,7 @@ test "the guest book gives away each ranking, and can be sorted" {
   expect tab.attribute(css("tbody tr:first-child .granted"), "data-tip") == "Onion soup"
   expect tab.texts(css("tbody tr:nth-child(12) > *"))
     == ["Idris", "7:55", "", "Omelet Sent back: Omelet", "Settled", "€9"]
+  expect tab.attribute(css("tbody tr:nth-child(12) .granted"), "data-tip") == "Omelet"
   tab.click("Guest")
   expect tab.texts(css("tbody tr:first-child > *"))[0] == "Anouk"
 }
@@ -75,7 +102,7 @@ test "the guest book gives away each ranking, and can be sorted" {
 test "all thirty of Thursday's guests are in the book, over two pages" {
   set_time_limit(120s)
   tab = open_muted()
-  tab.click(css("[role=tab] span", text: "Thursday"))
+  choose_day(tab, "Thursday")
   tab.click("Open the doors")
   wait_for_closing()
   expect tab.count(css("tbody tr")) == 25

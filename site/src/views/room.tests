@@ -1,5 +1,5 @@
 import test_tabs { css }
-import ../playing { open_for_tuesday, wait_minutes }
+import ../playing { choose_day, open_for_tuesday, open_muted, wait_minutes }
 
 with test_tabs
 
@@ -15,6 +15,27 @@ test "the first table talks in turn, and each card keeps what was said" {
   expect tab.attribute(css("[data-diner=Odile] .reminder"), "aria-label") == "Loves Special"
   expect tab.attribute(css("[data-diner=Inès] .reminder"), "aria-label") == "Loves Ham"
   expect tab.attribute(css("[data-diner=Inès] .thought [role=img]"), "aria-label") == "Quiche"
+}
+
+// Omar has the second of two seats, and wishes for the soup and then the special.
+test "a remark comes from its own diner, and points at their seat" {
+  tab = open_for_tuesday()
+  wait_minutes(28)
+  expect tab.texts(css(`.speech[style*="64%"]`)) == ["Omar: Failing that, the special."]
+}
+
+test "every guest of a full house is seen at a table" {
+  set_time_limit(120s)
+  tab = open_muted()
+  choose_day(tab, "Saturday")
+  tab.click("Open the doors")
+  var seen = Set<Text>()
+  for _ in 0..12 {
+    wait_minutes(10)
+    for name in tab.texts(css(".dining-table .name")) { seen.add(name) }
+  }
+
+  expect seen.size == 44
 }
 
 test "a dish that's crossed off in the last minute isn't ordered, and restoring it is too late" {
