@@ -1,5 +1,5 @@
 import test_tabs { css }
-import ./playing { open_for_tuesday }
+import ./playing { open_for_tuesday, open_muted }
 
 with test_tabs
 
@@ -17,4 +17,22 @@ test "a key that's held down counts once" {
   tab.key_repeat("1")
   tab.key_up("1")
   expect tab.texts(css(".crossed .name")) == ["Omelet"]
+}
+
+test "each line and each substitute has its own key" {
+  tab = open_muted()
+  for i, dish in ["Omelet", "Quiche", "Croque", "Onion soup", "Steak frites"] {
+    tab.press(["q", "w", "e", "r", "t"][i])
+    expect tab.attribute("Star {dish}", "aria-pressed") == "true"
+    tab.press("{i + 1}")
+    expect tab.texts(css(".crossed .name")) == [dish]
+    tab.press("{i + 1}")
+  }
+
+  for (key, dish) in [("a", "Soufflé"), ("s", "Tartine"), ("d", "Gratin"), ("f", "Beef stew")] {
+    tab.reload()
+    tab.press("1")
+    tab.press(key)
+    expect tab.texts(css(".line .name"))[0] == dish
+  }
 }

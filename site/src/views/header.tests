@@ -25,6 +25,14 @@ test "the pace sets how fast the minutes go" {
   expect tab.texts(css("time")) == ["7:10"]
 }
 
+test "a leisurely minute lasts two and a half seconds" {
+  tab = open_muted()
+  tab.click("Leisurely")
+  tab.click("Open the doors")
+  wait(25s)
+  expect tab.texts(css("time")) == ["7:10"]
+}
+
 test "looking at another tab pauses the evening" {
   tab = open_for_tuesday()
   wait_minutes(2)
@@ -64,6 +72,32 @@ test "starting over asks first, and the clock waits for the answer" {
   tab.click("Send everyone home")
   wait_minutes(10)
   expect tab.texts(css("time, .till strong")) == ["7:00", "€0"] and tab.is_visible("Open the doors")
+}
+
+test "carrying on leaves the board and its chalk as they were" {
+  tab = open_for_tuesday()
+  for move in ["Cross off Omelet", "Chalk up Gratin", "Star Gratin", "Cross off Quiche"] {
+    tab.click(move)
+  }
+
+  tab.click("Start over")
+  tab.press("3")
+  tab.click("Carry on")
+  expect tab.texts(css(".crossed .name")) == ["Quiche"] and tab.is_visible("2 pieces of chalk")
+  expect tab.attribute("Star Gratin", "aria-pressed") == "true"
+}
+
+test "the house rules give the tips and the wait that the game uses" {
+  tab = open_muted()
+  tab.click("Read the rules")
+  for words in [
+    "A favorite tips €8.",
+    "third choice tips €3,",
+    "again 6 minutes later",
+    "beef €5.",
+  ] {
+    expect tab.has_text(css(".house-rules"), words)
+  }
 }
 
 test "muting is remembered" {
