@@ -106,11 +106,6 @@ pub fn Service.advance(edit self) {
   // Nobody is served food that has turned.
   claim before Diner.order(_, _, stocked, time) { is_fresh(stocked, time) }
 
-  // Whoever sat down first orders first.
-  claim before Service.take_order_if_due(_, next) {
-    every Service.take_order_if_due(_, earlier) returned _ { earlier < next }
-  }
-
   // Everyone whose minute it is has their turn, and nobody else's order changes.
   claim @diners.size >= old @diners.size
   claim if not old @is_over() {
@@ -135,7 +130,7 @@ pub fn Service.advance(edit self) {
 }
 
 pub fn Service.is_over(self) -> Bool {
-  // So the closing report leaves nobody out.
+  // By closing, every guest has ordered or walked out, so the report leaves nobody out.
   claim if result {
     @diners.map(diner => diner.guest) == guests_of(@night.parties)
       and every diner in @diners { diner.stage is not :choosing(_) }
@@ -211,7 +206,13 @@ fn Service.take_orders(edit self) {
   claim every i in 0..@diners.size { was_refused_fairly((old @diners)[i], @diners[i], @pantry) }
   claim if is_fresh(old @pantry, @now) { is_fresh(@pantry, @now) }
 
+  // Whoever sat down first orders first.
+  claim before Service.take_order_if_due(_, next) {
+    every Service.take_order_if_due(_, earlier) returned _ { earlier < next }
+  }
+
   for i in 0..@diners.size {
+    invariant every Service.take_order_if_due(_, earlier) returned _ { earlier < i }
     invariant if is_fresh(old @pantry, @now) { is_fresh(@pantry, @now) }
     invariant every done in 0..i {
       was_refused_fairly((old @diners)[done], @diners[done], @pantry)
