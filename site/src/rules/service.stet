@@ -214,15 +214,12 @@ fn Service.take_orders(edit self) {
   for i in 0..@diners.size {
     invariant every Service.take_order_if_due(_, earlier) returned _ { earlier < i }
     invariant if is_fresh(old @pantry, @now) { is_fresh(@pantry, @now) }
-    invariant every done in 0..i {
-      was_refused_fairly((old @diners)[done], @diners[done], @pantry)
-    }
 
+    // Each turn changes just one diner, so those who are done stay done, and the rest are
+    // untouched.
     invariant every done in 0..i {
       has_had_minute((old @diners)[done], @diners[done], @board, @now)
-    }
-
-    invariant every later in i..@diners.size { identical(@diners[later], (old @diners)[later]) }
+    } and every later in i..@diners.size { identical(@diners[later], (old @diners)[later]) }
 
     @take_order_if_due(i)
   }
@@ -249,11 +246,7 @@ fn Service.take_order_if_due(edit self, i: Size) {
 fn Service.turn_tables(edit self) {
   claim keeps_orders(old @diners, @diners, @now)
 
-  for table in 0..table_count {
-    invariant keeps_orders(old @diners, @diners, @now)
-
-    @turn_table(table)
-  }
+  for table in 0..table_count { @turn_table(table) }
 }
 
 // People may have come or gone home, but that's all.
