@@ -26,32 +26,62 @@ Point at a dish to see what one more order of it would leave of the others. Your
 
 - **The star changes nobody's ranking.** About half the diners have "whatever has the star" as their first or second wish, and it counts as a place even when nothing is starred.
 - **An order that's sent back** gets one more try, six minutes later, and no tip. A second one, or an empty board, loses the diner.
-- **Within a minute,** deliveries, spoilage and accidents come before orders, and whoever sat down first orders first.
+- **Within a minute,** deliveries, spoilage and accidents come in that order, before anyone orders. Whoever sat down first orders first.
 - **A substitute** replaces the dish that was crossed off last. Crossing off the special rubs out its star.
+- **Food that's still good at closing** isn't trash, even if it was about to spoil.
 - **Tuesday to Saturday** have the same guests every time. Sunday is random, so its goals may be easy or out of reach.
 
 ## What's proved
 
-These hold for any board, pantry and ranking.
+These hold for any board, pantry, ranking and plan of an evening.
 
-- A diner chooses their highest-ranked dish that's on the board, and always has a choice unless the board is empty. The step that takes an order uses that minute's board, and does nothing for a diner whose minute it isn't.
+**Orders**
+- A diner chooses their highest-ranked dish that's on the board, and always has a choice unless the board is empty.
+- Each minute takes every order that's due, from that minute's board, in the order that people sat down. Nobody else's order changes.
 - An order is accepted just when the pantry has its whole recipe. It then reserves exactly those portions, beginning with what spoils first. Any other order is sent back, and leaves the pantry as it was.
+- A diner whose order is sent back tries again in six minutes. They walk out at a second one or at an empty board, and at nothing else.
+- An evening isn't over until every guest has ordered or walked out. No party jumps the queue, and no two people share a chair.
+
+**The pantry**
 - Stock is whole portions, and is never negative. Every portion that came in is on a shelf, reserved or in the trash.
 - All evening, what's reserved equals the recipes of the accepted orders.
-- The board has five different dishes, and the star is never on one that's crossed off. Crossing off, restoring or chalking up a dish puts no other on or off offer. A substitute costs one piece of chalk, and one that's refused changes nothing.
+- Each minute brings just the portions that its deliveries list. Nothing comes in or is thrown out after the minute's first order.
+- Spoilage takes just the portions whose time has come, so none of those is served or stays on a shelf.
+
+**The board**
+- It has five different dishes, and the star is never on one that's crossed off. Crossing off, restoring or chalking up a dish puts no other on or off offer.
+- Of those three, only crossing off the special changes the star. Starring a dish that's on offer moves the star there, or rubs it out if it's there already. The passing of a minute changes nothing on the board.
+- A substitute goes up just when it isn't up already, there's chalk, and a dish is crossed off. It takes the line that was crossed off last, and one piece of chalk. One that's refused changes nothing.
+
+**Hints**
+- Whatever a diner says, in any seat, is true of their ranking, and so is their card. They glance only at their top three. A dish has no more hearts than there are diners still choosing whose favorite it is.
+
+**The report**
+- The takings are the prices of the accepted orders and the tips, less the cost of every portion in the trash. A favorite tips €8, and a second or third choice €3, unless an order was sent back.
+- Each diner is in the group for how they fared, and the trash has every ingredient that was thrown out, with its count.
+- Only a finished evening is saved as a best.
+
+### Where the proofs stop
+
+- They take the menu's recipes, prices and costs as written. A test spells those out.
+- They cover the rules' answers, and not the words and pictures that show them, or which move a click makes.
+- They say nothing of a call that panics, or that an evening ever ends.
+- That a new board has five different dishes is checked on every call.
+- The one about saving relies on Stet's experimental model of a page.
 
 ## What's only tested
 
-- That each minute takes every order that's due, and that deliveries and spoilage come on time. Whole evenings of random moves are compared with a plain model for this.
-- Seating, accidents, walking out after a second try, tips and the report's sums.
-- That hints are true.
+- That accidents happen in their minute, that a crate's food keeps its time to spoil as it's unloaded, when parties sit down and leave, and the kitchen's news. All six days, and hectic evenings where much happens at once, are played with random moves beside a plain model. That has its own board, tables and timers, and after every minute the two are compared, with their money and trash.
+- How hints are worded, whose turn it is to speak, and that the favorite gets the most glances.
+- That Tuesday to Saturday never change, that Sunday does and comes to an end, and how many diners wish for the star.
 - That the goals are fair from Tuesday to Saturday. Doing nothing earns no hat, tidying up after the pantry earns one, and a planner who knows every ranking earns three.
-- What the page shows, its controls and its saved scores. Page tests compare these with Tuesdays that were worked out by hand.
+- The shelves' forecasts, the most wanted dishes and the chef's calls.
+- What the page shows, its controls and its saved scores, even with two tabs playing at once. Page tests compare these with evenings that were worked out by hand, mostly Tuesdays.
 
 The tests check which sound is chosen, but not how it sounds. The drawings were checked by eye.
 
 ## The code
 
-In site/src, rules/ has the game as plain types and functions, with the claims. game.stet has the state and the clock, views/ has the screens, and art/ has the drawings and the chalk handwriting.
+In site/src, rules/ has the game as plain types and functions, with the claims, and the plain model in model.tests. game.stet has the state and the clock, views/ has the screens, and art/ has the drawings and the chalk handwriting.
 
 The page uses Stet's look, icons, data_table, dialog, tabs, toasts, tooltips and shortcuts. Toasts only say why a substitute was refused. The kitchen's news comes from the chef instead, since in a rush a pile of toasts would cover the tables, and would go away during a pause.
