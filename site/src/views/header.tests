@@ -74,6 +74,15 @@ test "starting over asks first, and the clock waits for the answer" {
   expect tab.texts(css("time, .till strong")) == ["7:00", "€0"] and tab.is_visible("Open the doors")
 }
 
+test "backing out of starting over leaves a paused evening paused" {
+  tab = open_for_tuesday()
+  tab.click("Pause")
+  tab.click("Start over")
+  tab.press("escape")
+  wait_minutes(20)
+  expect tab.texts(css("time")) == ["7:00"] and tab.is_visible("Resume")
+}
+
 test "carrying on leaves the board and its chalk as they were" {
   tab = open_for_tuesday()
   for move in ["Cross off Omelet", "Chalk up Gratin", "Star Gratin", "Cross off Quiche"] {
