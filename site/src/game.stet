@@ -74,6 +74,7 @@ pub fn pause_or_resume() {
 pub action start_over() {
   skip if running
 
+  was_serving = @phase == :serving
   pause()
   if await dialog.confirm(
     "Start the evening over?",
@@ -82,8 +83,8 @@ pub action start_over() {
     decline: "Carry on",
   ) {
     prepare(@day)
-  } else {
-    pause_or_resume()
+  } else if was_serving {
+    @phase = :serving
   }
 }
 
