@@ -35,16 +35,22 @@ fn interrupt(tab: BrowserTab, interruption: Interruption) {
   }
 }
 
-test "a paused evening stays paused until the player resumes it" (steps: [Interruption; 6]) {
+// Every pair of interruptions is tried, both during a pause and with the clock running.
+test "a paused evening stays paused until the player resumes it" {
   set_time_limit(120s)
+  (starts_running, first) = (each(true, false), Interruption.all[each(0..Interruption.all.size)])
   tab = open_for_tuesday()
   var is_running = true, now = 0
-  for step in steps {
-    interrupt(tab, step)
-    if step == :pause_key { is_running = not is_running }
-    if step is :read_the_rules | :look_away { is_running = false }
-    wait_minutes(1)
-    if is_running { now += 1 }
-    expect tab.texts(css("time")) == [time_of_day(now)]
+  for second in Interruption.all {
+    if is_running != starts_running { tab.press("p") }
+    is_running = starts_running
+    for step in [first, second] {
+      interrupt(tab, step)
+      if step == :pause_key { is_running = not is_running }
+      if step is :read_the_rules | :look_away { is_running = false }
+      wait_minutes(1)
+      if is_running { now += 1 }
+      expect tab.texts(css("time")) == [time_of_day(now)]
+    }
   }
 }
