@@ -35,3 +35,20 @@ test "pointing at the omelet shows what it uses, and what that costs the other d
   tab.hover("Brisk")
   expect tab.count(css(".needed")) == 0 and tab.count(css("mark")) == 0
 }
+
+test "clicking one dish after another still shows what the second uses" {
+  tab = open_for_tuesday()
+  tab.click("Cross off Quiche")
+  tab.click("Cross off Omelet")
+  expect tab.texts(css(".needed .label")) == ["Eggs 10", "Mushrooms 6"]
+}
+
+test "a substitute that's chalked up with Enter leaves nothing highlighted" {
+  tab = open_for_tuesday()
+  tab.press("1")
+  tab.focus("Star Steak frites")
+  tab.press("tab")
+  expect tab.texts(css(".needed .label")) == ["Eggs 10", "Cheese 8"]
+  tab.press("enter")
+  expect tab.count(css(".needed")) == 0 and tab.count(css("mark")) == 0
+}
