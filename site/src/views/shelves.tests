@@ -1,5 +1,7 @@
-import test_tabs { css, open_tab }
-import ../playing { open_for_tuesday, wait_minutes }
+import random
+import test_tabs { BrowserTab, css, open_tab }
+import ../playing { choose_day, open_for_tuesday, open_muted, wait_minutes }
+import ../rules/menu { Dish }
 
 with test_tabs
 
@@ -51,4 +53,41 @@ test "a substitute that's chalked up with Enter leaves nothing highlighted" {
   expect tab.texts(css(".needed .label")) == ["Eggs 10", "Cheese 8"]
   tab.press("enter")
   expect tab.count(css(".needed")) == 0 and tab.count(css("mark")) == 0
+}
+
+fn dishes_in(tab: BrowserTab, selector: Str) -> List<Dish> {
+  labels = tab.texts(css("{selector} .name"))
+  Dish.all.filter(dish => labels.has(dish.label))
+}
+
+test "the shelves light up for the dish that's pointed at or tabbed to, while it's there" {
+  set_time_limit(120s)
+  var rng = random.new(each(0..6))
+  tab = open_muted()
+
+  // Saturday has the most chalk.
+  choose_day(tab, "Saturday")
+  for _ in 0..12 {
+    dish = Dish.all[rng.below(Dish.all.size)]
+    entry = css("[data-dish={dish.name}] .entry")
+    was_up = dishes_in(tab, ".line").has(dish)
+    tab.hover("Brisk")
+    if rng.below(2) == 0 {
+      if rng.below(2) == 0 { tab.hover(entry) } else { tab.click(entry) }
+    } else {
+      tab.focus(entry)
+      for key in ["shift+tab", "tab"] { tab.press(key) }
+      if rng.below(2) == 0 { tab.press("enter") }
+    }
+
+    // Once a dish is chalked up or written over, another may be under the pointer in its place.
+    var has_moved = dishes_in(tab, ".line").has(dish) != was_up
+    for key in ["{1 + rng.below(5)}", ["a", "s", "d", "f", "q", "w"][rng.below(6)]] {
+      tab.press(key)
+      has_moved = has_moved or dishes_in(tab, ".line").has(dish) != was_up
+      meant = if has_moved { dishes_in(tab, ".entry:hover").first() } else { some(dish) }
+      expect tab.texts(css(".needed .label span"))
+        == (meant?.ingredients() else []).map(it => "{it.label}")
+    }
+  }
 }
