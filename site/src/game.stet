@@ -90,7 +90,12 @@ pub action start_over() {
 
 pub fn set_pace(chosen: Pace) { @pace = chosen }
 
-pub fn consider(dish: Dish?) { @considered = dish }
+pub fn consider(dish: Dish) { @considered = dish }
+
+// The pointer and the focus can be on different dishes, so each lets go only of its own.
+pub fn stop_considering(dish: Dish) {
+  if @considered == dish { @considered = none }
+}
 
 pub fn cross_off_or_restore(dish: Dish) {
   sound.scratch(1)
@@ -107,11 +112,14 @@ pub fn toggle_star(dish: Dish) {
 }
 
 pub fn chalk_up(dish: Dish) {
+  erased = @tonight.board.last_crossed()
   @tonight.board.chalk_up(dish) catch refusal {
     toasts.show(excuse(refusal), duration: 3s)
     return
   }
 
+  // Both of their buttons are removed, so neither will hear the pointer or the focus leave.
+  if @considered == dish or @considered == erased { @considered = none }
   sound.scratch(4)
 }
 

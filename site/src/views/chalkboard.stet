@@ -70,9 +70,9 @@ view Entry(dish: Dish, ...button) {
     class="plain entry"
     aria-describedby="plates-{dish.name} recipe-{dish.name}"
     on.pointerenter={game.consider(dish)}
-    on.pointerleave={game.consider(none)}
+    on.pointerleave={game.stop_considering(dish)}
     on.keyup={if event.key == "Tab" { game.consider(dish) }}
-    on.blur={game.consider(none)}
+    on.blur={game.stop_considering(dish)}
     ...
   >
     <DishPicture dish={dish} class="picture"/>
