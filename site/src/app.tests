@@ -21,3 +21,13 @@ test "random clicks in the middle of the rush break nothing" {
   wait_minutes(40)
   tab.run_random_steps(60)
 }
+
+test "a substitute can be clicked while the toasts that refused it are still up" {
+  set_time_limit(240s)
+  tab = open_for_tuesday()
+  tab.resize(1366, 680)
+  for key in ["d", "d", "d", "1"] { tab.press(key) }
+  expect tab.bounding_boxes(css(".toast")).size == 3
+  tab.click("Chalk up Gratin")
+  expect tab.is_visible("Cross off Gratin")
+}
