@@ -1,5 +1,7 @@
 import test_tabs { css }
 import ./playing { open_for_tuesday, open_muted, wait_for_closing, wait_minutes }
+import ./rules/menu { Dish }
+import ./rules/week { Day }
 
 with test_tabs
 
@@ -30,4 +32,28 @@ test "a substitute can be clicked while the toasts that refused it are still up"
   expect tab.bounding_boxes(css(".toast")).size == 3
   tab.click("Chalk up Gratin")
   expect tab.is_visible("Cross off Gratin")
+}
+
+test "toasts hide none of an open evening's controls" {
+  set_time_limit(240s)
+  (width, height) = each((390, 700), (768, 1024), (800, 380), (1920, 1080))
+  tab = open_for_tuesday()
+  tab.resize(width, height)
+  for key in ["a", "s", "d"] { tab.press(key) }
+  toasts = tab.bounding_boxes(css(".toast"))
+  controls = tab.bounding_boxes(css("header button, main button"))
+  expect toasts.size == 3 and controls.size == 7 + 2 * 5 + 4
+  expect not controls.any(control => toasts.any(toast => toast.overlaps(control)))
+}
+
+// Here the page scrolls under the toasts, so they're sure to lie over some control.
+test "the pointer goes through toasts on a short screen" {
+  set_time_limit(240s)
+  tab = open_muted()
+  tab.resize(360, 320)
+  for key in ["a", "s", "d"] { tab.press(key) }
+  for day in Day.all { tab.hover(css("[role=tab] span", text: day.label)) }
+  for dish in Dish.all { tab.hover(css("[data-dish={dish.name}] .entry")) }
+  tab.hover("Brisk")
+  expect tab.bounding_boxes(css(".toast")).size == 3
 }
