@@ -42,7 +42,10 @@ main {
   padding: 0.75rem;
 }
 
-.toasts { --toasts-inset: auto auto 0.5rem 1rem }
+/* The clock runs while a toast is up, so it keeps clear of the controls and never takes a click. */
+.toasts { --toasts-inset: auto auto 0.5rem 50% }
+.toasts, .toast { pointer-events: none }
+.toast button { display: none }
 
 /* The game is laid out to be 80rem by 50rem, so that on a wide screen all of it is in view. */
 @media (width >= 960px), (width >= 700px) and (orientation: landscape) {
@@ -61,5 +64,5 @@ main {
     padding: 0.35rem;
   }
 
-  .toasts { --toasts-inset: 0.5rem auto auto 1rem }
+  .toasts { --toasts-inset: 4.5rem auto auto 1rem }
 }
