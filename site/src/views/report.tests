@@ -99,6 +99,12 @@ test "the guest book gives away each ranking, and can be sorted" {
   expect tab.texts(css("tbody tr:first-child > *"))[0] == "Anouk"
 }
 
+test "the guest book names each wish, with nothing to point at" {
+  tab = open_for_tuesday()
+  wait_for_closing()
+  expect tab.texts(css("tbody tr:first-child .wishes > *")) == ["Special", "Tartine", "Onion soup"]
+}
+
 test "all thirty of Thursday's guests are in the book, over two pages" {
   set_time_limit(120s)
   tab = open_muted()
