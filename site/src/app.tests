@@ -57,3 +57,18 @@ test "the pointer goes through toasts on a short screen" {
   tab.hover("Brisk")
   expect tab.bounding_boxes(css(".toast")).size == 3
 }
+
+test "on every screen, the keyboard can reach whatever has a tooltip" {
+  set_time_limit(120s)
+  tab = open_muted()
+  mouse_only = css(`[data-tip]:not(button, [tabindex="0"]), [title]`)
+  expect tab.count(css("[data-tip]")) > 0 and tab.count(mouse_only) == 0
+  tab.click("Read the rules")
+  expect tab.count(mouse_only) == 0
+  tab.click("Got it")
+  tab.click("Open the doors")
+  wait_minutes(42)
+  expect tab.count(mouse_only) == 0
+  wait_for_closing()
+  expect tab.count(mouse_only) == 0
+}
