@@ -61,8 +61,9 @@ pub view GuestBook(diners: List<Diner>) {
 view TopWishes(diner: Diner) {
   <span class="wishes">
     for place, wish in diner.guest.ranking.wishes[..3] key place {
-      <span data-tip={wish.label()} class.granted={diner.choice()?.place == place}>
-        <WishPicture wish={wish}/>
+      <span class.granted={diner.choice()?.place == place}>
+        <WishPicture wish={wish} class="picture" aria-hidden="true"/>
+        {wish.label()}
       </span>
     }
   </span>
