@@ -44,3 +44,10 @@ test "two tabs that play different days at once each keep their own day's best" 
   choose_day(first, "Thursday")
   expect not first.screen().contains("Your best")
 }
+
+test "the doors can still be opened when the saved best is the lowest number there is" {
+  tab = open_tab("/")
+  tab.store(:local, "best-takings", `{"tuesday":-9223372036854775808}`)
+  tab.reload()
+  expect tab.is_visible("Open the doors") and tab.is_visible("Your best is −€9223372036854775808.")
+}
