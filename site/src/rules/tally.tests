@@ -32,3 +32,8 @@ test "the trash charges for each ingredient in it, whether it spoiled or was dro
 }
 
 expect euros(12) == "€12" and euros(-3) == "−€3"
+
+// A saved best can be any number at all.
+test "any amount is written with its own sign and digits" (amount: Int) {
+  expect euros(amount).replace("−", "-").replace("€", "") == "{amount}"
+}
