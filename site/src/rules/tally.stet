@@ -86,5 +86,5 @@ pub fn untouched_takings(night: Night) -> Int {
 }
 
 pub fn euros(amount: Int) -> Text {
-  if amount < 0 { "−€{-amount}" } else { "€{amount}" }
+  if amount < 0 { "−€{-i128(amount)}" } else { "€{amount}" }
 }
