@@ -1,5 +1,5 @@
 import test_tabs { css }
-import ./playing { open_for_tuesday, open_muted }
+import ./playing { open_for_tuesday, open_muted, wait_for_closing }
 
 with test_tabs
 
@@ -35,4 +35,14 @@ test "each line and each substitute has its own key" {
     tab.press(key)
     expect tab.texts(css(".line .name"))[0] == dish
   }
+}
+
+// The report has no board, so a refused substitute is the one move that would show.
+test "the keys do nothing on the closing report" {
+  tab = open_for_tuesday()
+  tab.press("a")
+  expect tab.count(css(".toast")) == 1
+  wait_for_closing()
+  for key in ["a", "p"] { tab.press(key) }
+  expect tab.count(css(".toast")) == 0 and tab.is_visible("Closing report")
 }
