@@ -14,6 +14,8 @@ pub type Ranking { pub readonly wishes: List<Wish> }
 
 // Any dishes that `first` leaves out follow it, in the menu's order.
 pub fn Ranking.new(first: [Wish]) -> Ranking {
+  claim every place in 0..first.size { result.wishes.get(place) == first[place] }
+
   rest = Dish.all.map(dish => Wish.dish(dish)).filter(wish => not first.has(wish))
   Ranking { wishes: first + rest }
 }

@@ -79,6 +79,13 @@ spec fn is_fresh(pantry: Pantry, now: Minute) -> Bool {
 }
 
 pub fn Service.new(night: Night) -> Service {
+  claim identical(result.night, night) and identical(result.board, night.board)
+  claim result.now == 0 and result.diners.is_empty()
+  claim every ingredient: Ingredient {
+    result.pantry.stock(ingredient) == portions_in(night.stock, ingredient)
+      and result.pantry.bin(ingredient).trashed == 0
+  }
+
   Service { night, board: night.board, pantry: Pantry(night.stock), unseated: night.parties }
 }
 
