@@ -11,6 +11,19 @@ pub spec fn portions_in(crates: [Crate], ingredient: Ingredient) -> Int {
   crates.sum(crate => if crate.ingredient == ingredient { Int(crate.count) } else { 0 })
 }
 
+// How many of them will still be good at this time.
+pub spec fn good_in(crates: [Crate], ingredient: Ingredient, time: Minute) -> Int {
+  crates.sum(it => if it.ingredient == ingredient and it.spoils_at > time {
+    Int(it.count)
+  } else {
+    0
+  })
+}
+
+pub spec fn good_on_shelf(pantry: Pantry, ingredient: Ingredient, time: Minute) -> Int {
+  pantry.bin(ingredient).shelf.count(spoils_at => spoils_at > time)
+}
+
 // One ingredient's stock. The shelf has an entry for each portion, which is the time when it
 // spoils, so there's no way to write down half a portion or fewer than none.
 pub type Bin {
@@ -99,6 +112,14 @@ pub fn Pantry.unload(edit self, crates: [Crate]) {
     @stock(ingredient) == old @stock(ingredient) + portions_in(crates, ingredient)
       and @bin(ingredient).reserved == (old self).bin(ingredient).reserved
       and @bin(ingredient).trashed == (old self).bin(ingredient).trashed
+  }
+
+  // Each portion keeps its crate's time to spoil.
+  claim every ingredient: Ingredient {
+    every time: Minute {
+      good_on_shelf(self, ingredient, time)
+        == good_on_shelf(old self, ingredient, time) + good_in(crates, ingredient, time)
+    }
   }
 
   for crate in crates { @receive(crate) }

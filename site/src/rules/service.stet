@@ -4,7 +4,7 @@ import ./clock { Minute }
 import ./diner { Diner, Guest, has_had_turn }
 import ./menu { Dish, Ingredient, portions }
 import ./night { Accident, Delivery, Night, Party }
-import ./pantry { Pantry, portions_in }
+import ./pantry { Pantry, good_in, good_on_shelf, portions_in }
 import ./ranking { is_best }
 
 pub const table_count = 6
@@ -72,6 +72,16 @@ spec fn portions_due(deliveries: [Delivery], ingredient: Ingredient, now: Minute
   deliveries.filter(it => it.at == now).sum(delivery => portions_in(delivery.crates, ingredient))
 }
 
+spec fn good_due(deliveries: [Delivery], ingredient: Ingredient, now: Minute) -> Int {
+  deliveries.filter(it => it.at == now).sum(delivery => good_in(delivery.crates, ingredient, now))
+}
+
+spec fn losses_due(accidents: [Accident], ingredient: Ingredient, now: Minute) -> Int {
+  accidents
+    .filter(it => it.at == now)
+    .sum(it => if it.ingredient == ingredient { it.count } else { 0 })
+}
+
 spec fn is_fresh(pantry: Pantry, now: Minute) -> Bool {
   every ingredient: Ingredient {
     every spoils_at in pantry.bin(ingredient).shelf { spoils_at > now }
@@ -106,6 +116,17 @@ pub fn Service.advance(edit self) {
 
   claim if not old @is_over() { is_fresh(@pantry, @now) }
 
+  // Good food goes only to orders and to this minute's accidents, which take all that they can.
+  claim if not old @is_over() {
+    every ingredient: Ingredient {
+      good =
+        good_on_shelf(old @pantry, ingredient, @now) + good_due(@night.deliveries, ingredient, @now)
+      ordered = @pantry.bin(ingredient).reserved - (old @pantry).bin(ingredient).reserved
+      @pantry.stock(ingredient) + ordered
+        == max(good - losses_due(@night.accidents, ingredient, @now), 0)
+    }
+  }
+
   // No food comes in or is thrown out once the minute's first order has been taken.
   claim before Pantry.receive { Diner.order never called }
   claim before Pantry.throw_out { Diner.order never called }
@@ -131,6 +152,12 @@ pub fn Service.advance(edit self) {
   @now += 1
   @receive_deliveries()
   @throw_out_spoiled()
+  prove every ingredient: Ingredient {
+    @pantry.stock(ingredient)
+      == good_on_shelf(old @pantry, ingredient, @now)
+        + good_due(@night.deliveries, ingredient, @now)
+  }
+
   @have_accidents()
   @take_orders()
   @turn_tables()
@@ -165,8 +192,20 @@ fn Service.receive_deliveries(edit self) {
       and @pantry.bin(ingredient).trashed == (old @pantry).bin(ingredient).trashed
   }
 
+  claim every ingredient: Ingredient {
+    good_on_shelf(@pantry, ingredient, @now)
+      == good_on_shelf(old @pantry, ingredient, @now)
+        + good_due(@night.deliveries, ingredient, @now)
+  }
+
   due = @night.deliveries.filter(it => it.at == @now)
   for done, delivery in due {
+    invariant every ingredient: Ingredient {
+      good_on_shelf(@pantry, ingredient, @now)
+        == good_on_shelf(old @pantry, ingredient, @now)
+          + due[..done].sum(it => good_in(it.crates, ingredient, @now))
+    }
+
     invariant every ingredient: Ingredient {
       @pantry.bin(ingredient).delivered
           == (old @pantry).bin(ingredient).delivered
@@ -193,8 +232,7 @@ fn Service.throw_out_spoiled(edit self) {
 
 fn Service.have_accidents(edit self) {
   claim every ingredient: Ingredient {
-    due = @night.accidents.filter(it => it.at == @now)
-    lost = due.sum(it => if it.ingredient == ingredient { it.count } else { 0 })
+    lost = losses_due(@night.accidents, ingredient, @now)
     @pantry.stock(ingredient) == max((old @pantry).stock(ingredient) - lost, 0)
       and @pantry.bin(ingredient).delivered == (old @pantry).bin(ingredient).delivered
   }
@@ -212,6 +250,12 @@ fn Service.take_orders(edit self) {
   claim every i in 0..@diners.size { has_had_minute((old @diners)[i], @diners[i], @board, @now) }
   claim every i in 0..@diners.size { was_refused_fairly((old @diners)[i], @diners[i], @pantry) }
   claim if is_fresh(old @pantry, @now) { is_fresh(@pantry, @now) }
+
+  // Whatever leaves a shelf goes into an order.
+  claim every ingredient: Ingredient {
+    @pantry.stock(ingredient) + @pantry.bin(ingredient).reserved
+      == (old @pantry).stock(ingredient) + (old @pantry).bin(ingredient).reserved
+  }
 
   // Whoever sat down first orders first.
   claim before Service.take_order_if_due(_, next) {
