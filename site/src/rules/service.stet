@@ -224,6 +224,10 @@ fn Service.throw_out_spoiled(edit self) {
       and @pantry.bin(ingredient).delivered == (old @pantry).bin(ingredient).delivered
   }
 
+  claim every ingredient: Ingredient {
+    @pantry.stock(ingredient) == good_on_shelf(old @pantry, ingredient, @now)
+  }
+
   for ingredient in Ingredient.all {
     count = @pantry.throw_out_spoiled(ingredient, @now)
     if count > 0 { @announce(:spoiled(ingredient, count)) }
@@ -239,7 +243,13 @@ fn Service.have_accidents(edit self) {
 
   claim if is_fresh(old @pantry, @now) { is_fresh(@pantry, @now) }
 
-  for accident in @night.accidents.filter(it => it.at == @now) {
+  due = @night.accidents.filter(it => it.at == @now)
+  for done, accident in due {
+    invariant every ingredient: Ingredient {
+      lost = due[..done].sum(it => if it.ingredient == ingredient { it.count } else { 0 })
+      @pantry.stock(ingredient) == max((old @pantry).stock(ingredient) - lost, 0)
+    }
+
     count = @pantry.throw_out(accident.ingredient, accident.count)
     if count > 0 { @announce(:dropped(accident, count)) }
   }
