@@ -9,6 +9,15 @@ It's a page of HTML and SVG, written in Stet. Stet's pages are experimental, and
     stet prove
     stet release        # writes the site to site/dist
 
+## Questions for the owner
+
+The brief doesn't settle these. The first two change who wins, so they want an answer before a release.
+
+1. **Should closing early escape spoilage?** It does, so turning guests away can pay. An untouched Wednesday makes €98. Cross everything off at 8:19, and the last two guests walk out, the bistro closes before the mushrooms turn at 8:30, and it makes €122. The alternative is to charge at closing for all that was due to spoil tonight. The goals would then need checking, and a saved best might be out of reach.
+2. **Is "whatever has the star" a place in a ranking?** It is, even when nothing is starred. So on an untouched Tuesday, Elodie, Henri and Suki get their highest-ranked dish and are reported as having settled. And someone who puts the star first gets "a favorite" even when it's on the dish that they said they dislike. The alternative is to judge a meal by the dish's own place.
+3. **Should Sunday's goals follow its pantry and crowd?** They're fixed. Of 200 Sundays, doing nothing earned a hat on 17, tidying up earned none on 58, and the tests' planner missed the third hat on 34.
+4. **Should a reload keep an evening that's under way?** It's lost, with no warning. The page could save it, or ask before it's left.
+
 ## Playing
 
 Pick a day, and open the doors. Each diner orders when the ring over their head runs out.
@@ -20,7 +29,7 @@ Pick a day, and open the doors. Each diner orders when the ring over their head 
 | Chalk up a substitute, for a piece of chalk | one of the four at the bottom | A S D F |
 | Pause, with the board still in reach | the button at the top | P |
 
-Point at a dish to see what one more order of it would leave of the others. Your takings are the bills and tips, less the trash, and earn up to three chef's hats. The book at the top right has the rules in full. The browser keeps your best for each day, but not an evening that's under way.
+Point at a dish, or tab to it, to see what one more order of it would leave of the others. Your takings are the bills and tips, less the trash, and earn up to three chef's hats. The book at the top right has the rules in full. The browser keeps your best for each day, but not an evening that's under way.
 
 ## Where the brief was silent
 
@@ -36,6 +45,7 @@ Point at a dish to see what one more order of it would leave of the others. Your
 These hold for any board, pantry, ranking and plan of an evening.
 
 **Orders**
+- An evening opens with the board and the number of portions that its plan gives, and a ranking keeps its wishes in the order that they were given.
 - A diner chooses their highest-ranked dish that's on the board, and always has a choice unless the board is empty.
 - Each minute takes every order that's due, from that minute's board, in the order that people sat down. Nobody else's order changes.
 - An order is accepted just when the pantry has its whole recipe. It then reserves exactly those portions, beginning with what spoils first. Any other order is sent back, and leaves the pantry as it was.
@@ -46,7 +56,8 @@ These hold for any board, pantry, ranking and plan of an evening.
 - Stock is whole portions, and is never negative. Every portion that came in is on a shelf, reserved or in the trash.
 - All evening, what's reserved equals the recipes of the accepted orders.
 - Each minute brings just the portions that its deliveries list. Nothing comes in or is thrown out after the minute's first order.
-- Spoilage takes just the portions whose time has come, so none of those is served or stays on a shelf.
+- Spoilage takes just the portions whose time has come, so none of those is served or stays on a shelf. A delivery's food keeps its time to spoil.
+- Good food leaves the shelves only for an order or for that minute's accidents. Those take the portions that the plan says, or all that there are.
 
 **The board**
 - It has five different dishes, and the star is never on one that's crossed off. Crossing off, restoring or chalking up a dish puts no other on or off offer.
@@ -64,6 +75,8 @@ These hold for any board, pantry, ranking and plan of an evening.
 ### Where the proofs stop
 
 - They take the menu's recipes, prices and costs as written. A test spells those out.
+- The first minute that's played is 7:01, so a delivery or an accident that was planned for earlier, or for after closing, would never come. A test checks that no day has one.
+- A diner who never spoke, or a dish that never got a heart, would meet the claims about hints.
 - They cover the rules' answers, and not the words and pictures that show them, or which move a click makes.
 - They say nothing of a call that panics, or that an evening ever ends.
 - That a new board has five different dishes is checked on every call.
@@ -71,12 +84,13 @@ These hold for any board, pantry, ranking and plan of an evening.
 
 ## What's only tested
 
-- That accidents happen in their minute, that a crate's food keeps its time to spoil as it's unloaded, when parties sit down and leave, and the kitchen's news. All six days, and hectic evenings where much happens at once, are played with random moves beside a plain model. That has its own board, tables and timers, and after every minute the two are compared, with their money and trash.
+- That the opening stock keeps its times to spoil, when parties sit down and leave, and the kitchen's news. All six days, and hectic evenings where much happens at once, are played with random moves beside a plain model. That has its own board, tables and timers, and after every minute the two are compared, with their money and trash.
 - How hints are worded, whose turn it is to speak, and that the favorite gets the most glances.
 - That Tuesday to Saturday never change, that Sunday does and comes to an end, and how many diners wish for the star.
 - That the goals are fair from Tuesday to Saturday. Doing nothing earns no hat, tidying up after the pantry earns one, and a planner who knows every ranking earns three.
 - The shelves' forecasts, the most wanted dishes and the chef's calls.
 - What the page shows, its controls and its saved scores, even with two tabs playing at once. Page tests compare these with evenings that were worked out by hand, mostly Tuesdays.
+- That a pause lasts until the player ends it, that toasts block no control, and that the keyboard can reach every tooltip.
 
 The tests check which sound is chosen, but not how it sounds. The drawings were checked by eye.
 
@@ -84,4 +98,4 @@ The tests check which sound is chosen, but not how it sounds. The drawings were 
 
 In site/src, rules/ has the game as plain types and functions, with the claims, and the plain model in model.tests. game.stet has the state and the clock, views/ has the screens, and art/ has the drawings and the chalk handwriting.
 
-The page uses Stet's look, icons, data_table, dialog, tabs, toasts, tooltips and shortcuts. Toasts only say why a substitute was refused. The kitchen's news comes from the chef instead, since in a rush a pile of toasts would cover the tables, and would go away during a pause.
+The page uses Stet's look, icons, data_table, dialog, tabs, toasts, tooltips and shortcuts. Toasts only say why a substitute was refused, and clicks go through them. The kitchen's news comes from the chef instead, since in a rush a pile of toasts would cover the tables, and would go away during a pause.
