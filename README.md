@@ -9,15 +9,6 @@ It's a page of HTML and SVG, written in Stet. Stet's pages are experimental, and
     stet prove
     stet release        # writes the site to site/dist
 
-## Questions for the owner
-
-The brief doesn't settle these. The first two change who wins, so they want an answer before a release.
-
-1. **Should closing early escape spoilage?** It does, so turning guests away can pay. An untouched Wednesday makes €98. Cross everything off at 8:19, and the last two guests walk out, the bistro closes before the mushrooms turn at 8:30, and it makes €122. The alternative is to charge at closing for all that was due to spoil tonight. The goals would then need checking, and a saved best might be out of reach.
-2. **Is "whatever has the star" a place in a ranking?** It is, even when nothing is starred. So on an untouched Tuesday, Elodie, Henri and Suki get their highest-ranked dish and are reported as having settled. And someone who puts the star first gets "a favorite" even when it's on the dish that they said they dislike. The alternative is to judge a meal by the dish's own place.
-3. **Should Sunday's goals follow its pantry and crowd?** They're fixed. Of 200 Sundays, doing nothing earned a hat on 17, tidying up earned none on 58, and the tests' planner missed the third hat on 34.
-4. **Should a reload keep an evening that's under way?** It's lost, with no warning. The page could save it, or ask before it's left.
-
 ## Playing
 
 Pick a day, and open the doors. Each diner orders when the ring over their head runs out.
@@ -29,16 +20,29 @@ Pick a day, and open the doors. Each diner orders when the ring over their head 
 | Chalk up a substitute, for a piece of chalk | one of the four at the bottom | A S D F |
 | Pause, with the board still in reach | the button at the top | P |
 
-Point at a dish, or tab to it, to see what one more order of it would leave of the others. Your takings are the bills and tips, less the trash, and earn up to three chef's hats. The book at the top right has the rules in full. The browser keeps your best for each day, but not an evening that's under way.
+Point at a dish, or tab to it, to see what one more order of it would leave of the others. Your takings are the bills and tips, less the trash, and earn up to three chef's hats. The book at the top right has the rules in full. The browser keeps your best for each day, and an evening that's under way.
+
+## What the owner has settled
+
+- **Closing early doesn't escape spoilage.** At closing, every portion on a shelf that has a time to spoil tonight goes in the trash, at its usual cost. Food that keeps until tomorrow, or is reserved for an order, doesn't.
+- **The star is a place in a ranking,** even when nothing is starred. But a diner who's served the dish that they rank last has "Made do", star or no star. They pay its price, and leave no tip. The guest book explains both.
+- **Each Sunday has its own three goals,** in whole euros, each higher than the last. They're shown before the doors open, and never change. An untouched board earns no hat, and some run of moves earns all three. A Sunday that leaves too little room is dealt again.
+- **Sunday's best takings and its most hats are kept apart.** A best that was saved before Sunday's goals varied keeps its amount and its hats.
+- **A reload keeps the evening,** and so does closing the page and opening it again. It comes back paused at the same minute, and says so. Finishing it, or sending everyone home, forgets it.
+- **Two tabs don't disturb each other,** and a page that's opened afresh takes up the evening that was played last. A saved evening that can't be read, or couldn't have been played, is dropped. Where the browser won't save, the game still plays.
+
+These must always hold:
+- When an evening is over, nothing that was due to spoil that night is on a shelf, and every portion that came in is still accounted for, once.
+- On every Sunday, doing nothing earns no hat, and three hats can be earned.
+- A reload never changes how an evening turns out: the same moves at the same minutes give the same report.
 
 ## Where the brief was silent
 
-- **The star changes nobody's ranking.** About half the diners have "whatever has the star" as their first or second wish, and it counts as a place even when nothing is starred.
+- **The star changes nobody's ranking.** About half the diners have "whatever has the star" as their first or second wish.
 - **An order that's sent back** gets one more try, six minutes later, and no tip. A second one, or an empty board, loses the diner.
 - **Within a minute,** deliveries, spoilage and accidents come in that order, before anyone orders. Whoever sat down first orders first.
 - **A substitute** replaces the dish that was crossed off last. Crossing off the special rubs out its star.
-- **Food that's still good at closing** isn't trash, even if it was about to spoil.
-- **Tuesday to Saturday** have the same guests every time. Sunday is random, so its goals may be easy or out of reach.
+- **Tuesday to Saturday** have the same guests every time. Sunday is random.
 
 ## What's proved
 
