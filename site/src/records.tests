@@ -38,9 +38,9 @@ test "two tabs that play different days at once each keep their own day's best" 
   first.reload()
   expect first.is_visible("Your best is €152.")
 
-  // Twelve mushrooms spoil at 7:55, and everyone has gone before the next twelve turn at 8:30.
+  // Twelve mushrooms spoil at 7:55, and the twelve that would turn at 8:30 go at closing.
   choose_day(first, "Wednesday")
-  expect first.is_visible("Your best is −€24.")
+  expect first.is_visible("Your best is −€48.")
   choose_day(first, "Thursday")
   expect not first.screen().contains("Your best")
 }

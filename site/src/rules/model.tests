@@ -3,7 +3,7 @@
 import ./diner { Guest, Verdict }
 import ./menu { Dish, Ingredient, portions }
 import ./night { Night, Party }
-import ./pantry { Crate }
+import ./pantry { Crate, tomorrow }
 import ./service { Happening, News }
 
 pub type Move = cross_off(Dish) | restore(Dish) | star(Dish) | chalk_up(Dish)
@@ -73,7 +73,10 @@ fn Model.open_line(self, dish: Dish) -> Int? {
 pub fn Model.special(self) -> Dish? { @lines.first_where(line => line.has_star)?.dish }
 
 pub fn Model.is_over(self) -> Bool {
-  @now >= @night.doors_close_at and @queue.is_empty() and @visitors.all(it => it.table is none)
+  @now > 0
+    and @now >= @night.doors_close_at
+    and @queue.is_empty()
+    and @visitors.all(it => it.table is none)
 }
 
 pub fn Model.pass_a_minute(edit self) {
@@ -89,6 +92,10 @@ pub fn Model.pass_a_minute(edit self) {
   }
 
   for table in 0..6 { @wait_on(table) }
+  if @is_over() {
+    @trash.extend(@food.filter(it => it.spoils_at < tomorrow).map(it => it.ingredient))
+    @food.retain(it => it.spoils_at >= tomorrow)
+  }
 }
 
 fn Model.change_the_pantry(edit self) {

@@ -4,10 +4,11 @@ import ./clock { Minute }
 import ./diner { Diner, Guest, has_had_turn }
 import ./menu { Dish, Ingredient, portions }
 import ./night { Accident, Delivery, Night, Party }
-import ./pantry { Pantry, good_in, good_on_shelf, portions_in }
+import ./pantry { Pantry, good_in, good_on_shelf, portions_in, tomorrow }
 import ./ranking { is_best }
 
 pub const table_count = 6
+const end_of_night: Minute = tomorrow - 1
 
 pub type Happening =
   | delivered(Delivery)
@@ -72,8 +73,9 @@ spec fn portions_due(deliveries: [Delivery], ingredient: Ingredient, now: Minute
   deliveries.filter(it => it.at == now).sum(delivery => portions_in(delivery.crates, ingredient))
 }
 
-spec fn good_due(deliveries: [Delivery], ingredient: Ingredient, now: Minute) -> Int {
-  deliveries.filter(it => it.at == now).sum(delivery => good_in(delivery.crates, ingredient, now))
+// How many of the portions that come now will still be good at `time`.
+spec fn good_due(deliveries: [Delivery], ingredient: Ingredient, now: Minute, time: Minute) -> Int {
+  deliveries.filter(it => it.at == now).sum(delivery => good_in(delivery.crates, ingredient, time))
 }
 
 spec fn losses_due(accidents: [Accident], ingredient: Ingredient, now: Minute) -> Int {
@@ -90,7 +92,7 @@ spec fn is_fresh(pantry: Pantry, now: Minute) -> Bool {
 
 pub fn Service.new(night: Night) -> Service {
   claim identical(result.night, night) and identical(result.board, night.board)
-  claim result.now == 0 and result.diners.is_empty()
+  claim result.now == 0 and result.diners.is_empty() and not result.is_over()
   claim every ingredient: Ingredient {
     result.pantry.stock(ingredient) == portions_in(night.stock, ingredient)
       and result.pantry.bin(ingredient).trashed == 0
@@ -116,14 +118,20 @@ pub fn Service.advance(edit self) {
 
   claim if not old @is_over() { is_fresh(@pantry, @now) }
 
+  // However early the evening ends, nothing that was due to spoil tonight is left on a shelf.
+  claim if @is_over() and not old @is_over() { is_fresh(@pantry, tomorrow - 1) }
+
   // Good food goes only to orders and to this minute's accidents, which take all that they can.
+  // At closing, what's left of it stays only if it keeps until tomorrow.
   claim if not old @is_over() {
     every ingredient: Ingredient {
-      good =
-        good_on_shelf(old @pantry, ingredient, @now) + good_due(@night.deliveries, ingredient, @now)
+      good = good_on_shelf(old @pantry, ingredient, @now)
+        + good_due(@night.deliveries, ingredient, @now, @now)
       ordered = @pantry.bin(ingredient).reserved - (old @pantry).bin(ingredient).reserved
-      @pantry.stock(ingredient) + ordered
-        == max(good - losses_due(@night.accidents, ingredient, @now), 0)
+      left = max(good - losses_due(@night.accidents, ingredient, @now), 0) - ordered
+      keeping = good_on_shelf(old @pantry, ingredient, end_of_night)
+        + good_due(@night.deliveries, ingredient, @now, end_of_night)
+      @pantry.stock(ingredient) == if @is_over() { min(left, keeping) } else { left }
     }
   }
 
@@ -155,12 +163,13 @@ pub fn Service.advance(edit self) {
   prove every ingredient: Ingredient {
     @pantry.stock(ingredient)
       == good_on_shelf(old @pantry, ingredient, @now)
-        + good_due(@night.deliveries, ingredient, @now)
+        + good_due(@night.deliveries, ingredient, @now, @now)
   }
 
   @have_accidents()
   @take_orders()
   @turn_tables()
+  if @is_over() { @clear_the_shelves() }
 }
 
 pub fn Service.is_over(self) -> Bool {
@@ -170,7 +179,10 @@ pub fn Service.is_over(self) -> Bool {
       and every diner in @diners { diner.stage is not :choosing(_) }
   }
 
-  @now >= @night.doors_close_at and @unseated.is_empty() and @diners.all(it => it.has_gone_home)
+  // Even an evening with no guests lasts a minute, at the end of which its shelves are cleared.
+  @now >= max(@night.doors_close_at, 1)
+    and @unseated.is_empty()
+    and @diners.all(it => it.has_gone_home)
 }
 
 pub fn Service.seated_at(self, table: Int) -> List<Diner> {
@@ -195,7 +207,7 @@ fn Service.receive_deliveries(edit self) {
   claim every ingredient: Ingredient {
     good_on_shelf(@pantry, ingredient, @now)
       == good_on_shelf(old @pantry, ingredient, @now)
-        + good_due(@night.deliveries, ingredient, @now)
+        + good_due(@night.deliveries, ingredient, @now, @now)
   }
 
   due = @night.deliveries.filter(it => it.at == @now)
@@ -345,6 +357,11 @@ fn Service.seat_next_party(edit self, table: Int) {
     until = @now + guest.browsing_minutes
     @diners.push(Diner { guest, table, seat, seated_at: @now, stage: :choosing(until) })
   }
+}
+
+// Whatever would have spoiled later tonight is trash too, so closing early saves none of it.
+fn Service.clear_the_shelves(edit self) {
+  for ingredient in Ingredient.all { _ = @pantry.throw_out_spoiled(ingredient, end_of_night) }
 }
 
 fn Service.announce(edit self, take happening: Happening) {

@@ -1,9 +1,10 @@
 import random { Rng }
+import ./clock { time_of_day }
 import ./model { Model, Move }
 import ./pantry { Crate }
 import ./ranking { Ranking, Wish }
 import ./samples { guest, night_for }
-import ./tally { Tally }
+import ./tally { Tally, Waste }
 import ./week { Day }
 
 fn Service.run_until(edit self, time: Minute) {
@@ -74,6 +75,52 @@ test "a seventh party waits for a table, and the evening waits for them" {
   expect service.still_to_come() == 0 and service.seated_at(0).size == 1
   service.run_until(100)
   expect service.is_over() and service.now == 42
+}
+
+fn Service.cross_everything_off(edit self) {
+  for dish in Dish.all { @board.cross_off(dish) }
+}
+
+test "turning Wednesday's last guests away closes early, and saves no mushrooms" {
+  (turns_away, closes_at) = each((true, "8:26"), (false, "8:32"))
+  var service = Service(Day.wednesday.night())
+  service.run_until(79)
+  if turns_away { service.cross_everything_off() }
+  service.run_until(200)
+  expect time_of_day(service.now) == closes_at and Tally(service).takings() == 98
+  expect Tally(service).trash == [Waste { ingredient: :mushrooms, count: 19 }]
+}
+
+test "with nothing sold, the trash is just what was due to spoil tonight" {
+  (day, waste, takings) = each(
+    (Day.wednesday, Waste { ingredient: :mushrooms, count: 24 }, -48),
+    (Day.tuesday, Waste { ingredient: :cream, count: 4 }, -8),
+  )
+  var service = Service(day.night())
+  service.cross_everything_off()
+  service.run_until(200)
+  expect Tally(service).trash == [waste] and Tally(service).takings() == takings
+}
+
+test "closing spares what's reserved or keeps until tomorrow, and happens once" {
+  var night = night_for([guest("Odile", [:omelet])], eggs: 2)
+  night.stock.push(Crate { ingredient: :eggs, count: 7, spoils_at: tomorrow - 1 })
+  var service = Service(night)
+  service.run_until(29)
+  expect service.pantry.stock(:eggs) == 6
+  for _ in 0..3 {
+    service.advance()
+    eggs = service.pantry.bin(:eggs)
+    expect service.is_over() and (eggs.shelf.size, eggs.reserved, eggs.trashed) == (2, 3, 4)
+  }
+}
+
+test "the shelves are cleared even if the doors close at once, with no guests" {
+  var night = Night { ..night_for([]), parties: [], doors_close_at: 0 }
+  night.stock.push(Crate { ingredient: :ham, count: 2, spoils_at: 50 })
+  var service = Service(night)
+  service.run_until(200)
+  expect Tally(service).trash == [Waste { ingredient: :ham, count: 2 }]
 }
 
 fn make(move: Move, edit board: Board) {

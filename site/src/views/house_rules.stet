@@ -31,6 +31,10 @@ pub view HouseRules(on.close) {
         <b>"The till. "</b>
         "A favorite tips €{Verdict.favorite.tip}. Someone who settles for a second or third choice tips €{Verdict.settled.tip}, and anyone else makes do and leaves nothing. You pay for each portion in the trash: {costs}."
       </li>
+      <li>
+        <b>"Closing. "</b>
+        "However early you close, all that's still on a shelf and due to spoil tonight goes in the trash. Food that keeps until tomorrow, or is reserved for an order, doesn't."
+      </li>
     </ul>
     <shortcuts.Sheet commands={keys.commands} class="keys wide-only"/>
     <button class="primary" on.click={on.close()}>"Got it"</button>

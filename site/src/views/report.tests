@@ -1,5 +1,5 @@
 import test_tabs { css }
-import ../playing { choose_day, open_for_tuesday, open_muted, wait_for_closing }
+import ../playing { choose_day, open_for_tuesday, open_muted, wait_for_closing, wait_minutes }
 
 with test_tabs
 
@@ -29,6 +29,22 @@ test "an empty board loses money" {
   wait_for_closing()
   expect tab.texts(css(".receipt dd")) == ["€0", "€0", "−€8", "−€8"]
   expect tab.is_visible("An untouched board would have made €152.")
+}
+
+test "the till, the report and the saved best all count what's thrown out at closing, once" {
+  set_time_limit(120s)
+  tab = open_muted()
+  choose_day(tab, "Wednesday")
+  tab.click("Open the doors")
+  wait_minutes(79)
+  for dish in tab.texts(css(".line .name")) { tab.click("Cross off {dish}") }
+  wait_for_closing()
+  expect tab.is_visible("Wednesday, closed at 8:26")
+  expect tab.texts(css(".trash li")) == ["Mushrooms × 19: €38"]
+  expect tab.texts(css(".till strong, .total dd")) == ["€98", "€98"]
+  expect tab.is_visible("An untouched board would have made €98.")
+  tab.click("Play Wednesday again")
+  expect tab.is_visible("Your best is €98.")
 }
 
 // With nothing sold, all five shelves of the fridge spoil, and the toast burns.
