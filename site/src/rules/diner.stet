@@ -97,12 +97,17 @@ pub fn Diner.has_finished(self, now: Minute) -> Bool {
   }
 }
 
+// The star can get someone to order the dish that they rank last, but not to enjoy it.
+pub fn Diner.got_least_liked(self) -> Bool {
+  @stage is :ordered(choice, _) and @guest.ranking.wishes.last() == :dish(choice.dish)
+}
+
 // This is none until they've ordered or given up.
 pub fn Diner.verdict(self) -> Verdict? {
   match @stage {
     :choosing(_) => none
     :left(_) => :walked_out
-    :ordered(choice, _) => verdict_at(choice.place)
+    :ordered(choice, _) => if @got_least_liked() { :made_do } else { verdict_at(choice.place) }
   }
 }
 

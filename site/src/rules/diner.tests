@@ -41,6 +41,17 @@ test "the special wins only from its own place in the ranking" {
   expect after_ordering([:dish(:soup), :special], board).choice()?.dish == :soup
 }
 
+// Each of these rankings ends with the stew, and has the steak just above it.
+test "the star sells the dish that's ranked last, but earns no tip for it" {
+  wishes: List<Wish> = if each(true, false) { [:special] } else { [:dish(:gratin), :special] }
+  var board = Board([:omelet, :quiche, :croque, :steak, :stew], 2)
+  board.toggle_star(:stew)
+  diner = after_ordering(wishes, board)
+  expect diner.verdict() == :made_do and diner.bill() == 15 and diner.tip() == 0
+  board.toggle_star(:steak)
+  expect after_ordering(wishes, board).tip() == if wishes[0] == :special { 8 } else { 3 }
+}
+
 test "an order that's sent back uses nothing, and the next one earns no tip" {
   var diner = diner_who_wants([:dish(:omelet), :dish(:quiche)])
   var board = usual_board(), pantry = pantry_with(2)

@@ -137,8 +137,12 @@ fn Model.serve(edit self, edit visitor: Visitor) {
     dish = (if wish is :dish(named) { some(named) } else { @special() }) else continue
     if @open_line(dish) is none { continue }
     if @cook(dish) {
-      (verdict, tip) =
+      (verdict, tip) = if visitor.guest.ranking.wishes.reversed()[0] == :dish(dish) {
+        (Verdict.made_do, 0)
+      } else {
         [(Verdict.favorite, 8), (:settled, 3), (:settled, 3)].get(place) else (:made_do, 0)
+      }
+
       @sales += dish.price
       if visitor.sent_back.is_empty() { @tips += tip }
       visitor = Visitor { ..visitor, served: dish, verdict, minutes_left: 10 }

@@ -1,6 +1,6 @@
 // The evening's figures, for the till and the closing report.
 import ./diner { Diner, Verdict }
-import ./menu { Ingredient }
+import ./menu { Dish, Ingredient }
 import ./night { Night }
 import ./service { Service }
 
@@ -14,9 +14,16 @@ spec fn owed_for_food(diner: Diner) -> Int {
   if diner.stage is :ordered(choice, _) { choice.dish.price } else { 0 }
 }
 
-// A favorite tips €8, and a second or third choice €3, unless an order was sent back.
+spec fn ranks_last(diner: Diner, dish: Dish) -> Bool {
+  wishes = diner.guest.ranking.wishes
+  wishes.get(wishes.size - 1) == :dish(dish)
+}
+
+// A favorite tips €8, and a second or third choice €3, unless an order was sent back or the dish is
+// the one that they rank last.
 spec fn owed_as_tip(diner: Diner) -> Int {
   :ordered(choice, _) = diner.stage else return 0
+  if ranks_last(diner, choice.dish) { return 0 }
   if diner.sent_back.size > 0 or choice.place > 2 { 0 } else if choice.place == 0 { 8 } else { 3 }
 }
 
@@ -64,6 +71,10 @@ pub fn Tally.takings(self) -> Int {
 }
 
 spec fn has_fared(diner: Diner, verdict: Verdict) -> Bool {
+  if diner.stage is :ordered(served, _) and ranks_last(diner, served.dish) {
+    return verdict == :made_do
+  }
+
   match verdict {
     :favorite => diner.stage is :ordered(choice, _) and choice.place == 0
     :settled => diner.stage is :ordered(choice, _) and 1 <= choice.place <= 2

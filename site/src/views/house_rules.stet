@@ -13,7 +13,7 @@ pub view HouseRules(on.close) {
     <ul>
       <li>
         <b>"Ordering. "</b>
-        "When their ring runs out, each diner orders the dish on the board that they rank highest. About half of them rank “whatever has the star” first or second."
+        "When their ring runs out, each diner orders the dish on the board that they rank highest. About half of them rank “whatever has the star” first or second, and that counts as a place even when nothing is starred. Someone who's served the dish that they rank last makes do and won't tip, star or no star."
       </li>
       <li>
         <b>"Hints. "</b>

@@ -23,6 +23,20 @@ test "the report says who got a favorite, who settled and what was thrown out" {
   expect tab.is_visible("You were €88 short of the next hat.")
 }
 
+test "those who are served the dish that they rank last make do, and look it" {
+  tab = open_for_tuesday()
+  tab.click("Star Quiche")
+  wait_minutes(22)
+  expect tab.texts(css("[data-diner=Elodie] .outcome:not(.best)")) == ["+€14"]
+  expect tab.count(css("[data-mood=glum]")) == 1
+  wait_for_closing()
+  expect tab.texts(css(".verdicts h3"))[..4]
+    == ["6 Got a favorite", "2 Settled", "2 Made do", "8 Walked out"]
+  expect tab.texts(css("[data-verdict=made_do] li")) == ["Elodie", "Henri"]
+  expect tab.count(css("[data-verdict=made_do] [data-mood=glum]")) == 2
+  expect tab.texts(css(".total dd")) == ["€169"]
+}
+
 test "an empty board loses money" {
   tab = open_for_tuesday()
   for dish in tab.texts(css(".line .name")) { tab.click("Cross off {dish}") }
