@@ -72,6 +72,10 @@ pub fn Diner.order(edit self, board: Board, edit pantry: Pantry, now: Minute) {
     identical(pantry, old pantry)
   }
 
+  // The order alone is enough to tell afterward that there was no star.
+  claim @missed_the_special()
+    == (@stage is :ordered(_, _) and @guest.ranking.wishes[0] == :special and board.special is none)
+
   choice = @guest.ranking.choose(board) else {
     @stage = :left(now)
     return
@@ -100,6 +104,11 @@ pub fn Diner.has_finished(self, now: Minute) -> Bool {
 // The star can get someone to order the dish that they rank last, but not to enjoy it.
 pub fn Diner.got_least_liked(self) -> Bool {
   @stage is :ordered(choice, _) and @guest.ranking.wishes.last() == :dish(choice.dish)
+}
+
+// Whether they put the special first, and were served while nothing had the star.
+pub fn Diner.missed_the_special(self) -> Bool {
+  @stage is :ordered(choice, _) and choice.place > 0 and @guest.ranking.wishes.first() == :special
 }
 
 // This is none until they've ordered or given up.

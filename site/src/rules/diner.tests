@@ -52,6 +52,13 @@ test "the star sells the dish that's ranked last, but earns no tip for it" {
   expect after_ordering(wishes, board).tip() == if wishes[0] == :special { 8 } else { 3 }
 }
 
+test "a diner can both miss the special and get the dish that they like least" {
+  var board = Board([:omelet, :quiche, :croque, :steak, :stew], 2)
+  for dish in [Dish.omelet, :quiche, :croque, :steak] { board.cross_off(dish) }
+  diner = after_ordering([:special], board)
+  expect diner.missed_the_special() and diner.got_least_liked()
+}
+
 test "an order that's sent back uses nothing, and the next one earns no tip" {
   var diner = diner_who_wants([:dish(:omelet), :dish(:quiche)])
   var board = usual_board(), pantry = pantry_with(2)

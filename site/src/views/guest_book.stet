@@ -33,7 +33,7 @@ pub view GuestBook(diners: List<Diner>) {
     data_table.column("time", "Chose at"),
     data_table.column("ranking", "Top three wishes", has_data: false),
     data_table.column("served", "Served", cell_class: "wrap"),
-    data_table.column("verdict", "Verdict"),
+    data_table.column("verdict", "Verdict", cell_class: "wrap"),
     data_table.column("paid", "Paid"),
   ]
   live book = data_table.table(@visits, visit => "{visit.number}", @columns, default_sort: "time")
@@ -49,7 +49,13 @@ pub view GuestBook(diners: List<Diner>) {
             <small>" Sent back: {diner.sent_back.map(dish => dish.label).join(", ")}"</small>
           }
         }
-        "verdict" => "{visit.verdict?.label else ""}"
+        "verdict" => {
+          "{visit.verdict?.label else ""}"
+          if diner.missed_the_special() {
+            <small>" Wanted the special, and nothing had the star."</small>
+          }
+          if diner.got_least_liked() { <small>" It's the dish they like least."</small> }
+        }
         "paid" => "{euros(visit.paid)}"
         else => "{@book.cell_text(visit, field)}"
       }

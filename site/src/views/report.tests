@@ -1,4 +1,4 @@
-import test_tabs { css }
+import test_tabs { BrowserTab, css }
 import ../playing { choose_day, open_for_tuesday, open_muted, wait_for_closing, wait_minutes }
 
 with test_tabs
@@ -111,12 +111,42 @@ test "each day leads to the next, until Sunday" {
   expect tab.texts(css(".receipt button")) == ["Play Sunday again"]
 }
 
+const no_star = "Wanted the special, and nothing had the star."
+const least_liked = "It's the dish they like least."
+
+// The guests whose rows in the book have these words.
+fn guests_with(tab: BrowserTab, words: Str) -> List<Text> {
+  tab.texts(css("tbody tr")).filter(row => row.contains(words)).map(row => "{row.cut(' ').0}")
+}
+
+test "the guest book says who was served the dish that they like least" {
+  tab = open_for_tuesday()
+  tab.click("Star Quiche")
+  wait_for_closing()
+  expect guests_with(tab, least_liked) == ["Elodie", "Henri"]
+  expect guests_with(tab, "Quiche Made do {least_liked} €14") == ["Elodie", "Henri"]
+  expect guests_with(tab, "Quiche Got a favorite €22").has("Odile")
+  expect guests_with(tab, no_star).is_empty()
+}
+
+test "the guest book says who wanted the special while nothing had the star" {
+  tab = open_for_tuesday()
+
+  // The last order is in by now, so this star is too late for anyone.
+  wait_minutes(77)
+  if each(false, true) { tab.click("Star Quiche") }
+  wait_for_closing()
+  expect guests_with(tab, no_star) == ["Odile", "Elodie", "Henri", "Suki"]
+  expect guests_with(tab, "Settled {no_star}").size == 4
+  expect guests_with(tab, least_liked).is_empty()
+}
+
 test "the guest book gives away each ranking, and can be sorted" {
   tab = open_for_tuesday()
   wait_for_closing()
   expect tab.count(css("tbody tr")) == 18
   expect tab.texts(css("tbody tr:first-child > :not(:nth-child(3))"))
-    == ["Odile", "7:16", "Onion soup", "Settled", "€13"]
+    == ["Odile", "7:16", "Onion soup", "Settled {no_star}", "€13"]
   expect tab.texts(css("tbody tr:first-child .granted")) == ["Onion soup"]
   expect tab.texts(css("tbody tr:nth-child(12) > :not(:nth-child(3))"))
     == ["Idris", "7:55", "Omelet Sent back: Omelet", "Settled", "€9"]
