@@ -42,6 +42,9 @@ main {
   padding: 0.75rem;
 }
 
+/* These keep their places while Sunday is dealt, but have nothing to show yet. */
+.dealing :is(.clock, .till, .chalkboard, .shelves) > * { visibility: hidden }
+
 /* The clock runs while a toast is up, so it keeps clear of the controls and never takes a click. */
 .toasts { --toasts-inset: auto auto 0.5rem 50% }
 .toasts, .toast { pointer-events: none }

@@ -12,7 +12,7 @@ import ./views/room { Room }
 import ./views/shelves { Shelves }
 
 view Page() {
-  <div class="bistro light" on.keydown={keys.press(event)}>
+  <div class="bistro light" class.dealing={game.phase == :dealing} on.keydown={keys.press(event)}>
     <Header/>
     <main>
       if game.phase == :closed {

@@ -1,16 +1,17 @@
 // The evening that's being played, and the player's moves.
 import widgets/dialog
 import widgets/toasts
+import worker
 import ./records
 import ./rules/board { Refusal }
 import ./rules/cues { cue_for }
+import ./rules/evening { Evening }
 import ./rules/menu { Dish }
-import ./rules/service { Service }
 import ./rules/tally { Tally }
 import ./rules/week { Day }
 import ./sound
 
-pub type Phase = briefing | serving | paused | closed
+pub type Phase = dealing | briefing | serving | paused | closed
 
 // `minute` is how long one of the evening's minutes lasts.
 pub table Pace | label: Str  | minute: Duration {
@@ -20,13 +21,16 @@ pub table Pace | label: Str  | minute: Duration {
 }
 
 pub var day = Day.tuesday
-pub var tonight = Service(Day.tuesday.night())
+
+// While a day is being dealt, this is still the evening before it.
+pub var evening = Evening.deal(:tuesday, 0) else panic("Tuesday's goals are fixed")
 pub var phase = Phase.briefing
 pub var pace = Pace.steady
 
 // This is the dish that the player is pointing at, whose cost to the others is shown.
 pub var considered: Dish? = none
 
+pub live tonight = @evening.run.service
 pub live tally = Tally(@tonight)
 pub live is_open = @phase is :serving | :paused
 
@@ -36,7 +40,7 @@ task run_the_clock {
   while not @tonight.is_over() {
     // Once the last order is in there's nothing left to decide, so the clock hurries to closing.
     await sleep(if @tonight.has_orders_to_come() { @pace.minute } else { 400ms })
-    @tonight.advance()
+    @evening.make(:wait)
     if cue_for(@tonight) is some(cue) { sound.play(cue) }
   }
 
@@ -52,11 +56,23 @@ task pause_when_hidden {
 }
 
 // Lays the tables for a day, and forgets any evening that was under way.
-pub fn prepare(chosen: Day) {
+pub action prepare(chosen: Day) {
+  restart if running
+
   @day = chosen
-  @tonight = Service(chosen.night(luck: Random.below(1_000_000_000)))
-  @phase = :briefing
+  @phase = :dealing
   @considered = none
+  @evening = await deal(chosen)
+  @phase = :briefing
+}
+
+// Finding a Sunday's goals means playing it hundreds of times, so a worker does it if there is one.
+fn deal(chosen: Day) -> Evening {
+  loop {
+    luck = Random.below(1_000_000_000)
+    from_worker = if chosen == :sunday { await worker.run(() => Evening.deal(chosen, luck)) } else { none }
+    if (from_worker else Evening.deal(chosen, luck)) is some(dealt) { return dealt }
+  }
 }
 
 pub fn open_doors() {
@@ -100,20 +116,20 @@ pub fn stop_considering(dish: Dish) {
 pub fn cross_off_or_restore(dish: Dish) {
   sound.scratch(1)
   if @tonight.board.offers(dish) {
-    @tonight.board.cross_off(dish)
+    @evening.make(:cross_off(dish))
   } else {
-    @tonight.board.restore(dish)
+    @evening.make(:restore(dish))
   }
 }
 
 pub fn toggle_star(dish: Dish) {
   if @tonight.board.offers(dish) { sound.scratch(2) }
-  @tonight.board.toggle_star(dish)
+  @evening.make(:star(dish))
 }
 
 pub fn chalk_up(dish: Dish) {
   erased = @tonight.board.last_crossed()
-  @tonight.board.chalk_up(dish) catch refusal {
+  if @evening.make(:chalk_up(dish)) is some(refusal) {
     toasts.show(excuse(refusal), duration: 3s)
     return
   }

@@ -42,7 +42,7 @@ fn commands_for(board: Board) -> List<Command<Move>> {
 }
 
 pub fn press(event: KeyEvent) {
-  if game.phase == :closed or event.repeat { return }
+  if game.phase is :dealing | :closed or event.repeat { return }
   match @listener.press(event, @commands) else return {
     :cross_off_or_restore(dish) => game.cross_off_or_restore(dish)
     :star(dish) => game.toggle_star(dish)

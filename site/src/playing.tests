@@ -1,5 +1,5 @@
 // Steps that the page tests share.
-import test_tabs { BrowserTab, css, open_tab, wait }
+import test_tabs { BrowserTab, becomes_true, css, open_tab, wait }
 
 // A test that makes a sound has to run in Chromium, which is much slower.
 pub fn open_muted() -> BrowserTab {
@@ -14,7 +14,15 @@ pub fn open_for_tuesday() -> BrowserTab {
   tab
 }
 
-pub fn choose_day(tab: BrowserTab, day: Str) { tab.click(css("[role=tab] span", text: day)) }
+pub fn choose_day(tab: BrowserTab, day: Str) {
+  tab.click(css("[role=tab] span", text: day))
+  wait_for_the_deal(tab)
+}
+
+// Sunday takes a moment.
+pub fn wait_for_the_deal(tab: BrowserTab) {
+  expect becomes_true(30s, () => tab.is_visible("Open the doors"))
+}
 
 // The board is left just as it is, until the closing report.
 pub fn wait_for_closing() { wait_minutes(200) }

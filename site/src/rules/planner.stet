@@ -12,12 +12,12 @@ pub fn planned_run(night: Night) -> Run {
   while not run.service.is_over() {
     if is_order_due(run.service) {
       tidy(edit run)
-      outcomes = changes(run.service).map(change => (change, takings_after(run, change)))
+      outcomes = changes(run.service).map(change => (change, takings_after(copy run, change)))
       best = outcomes.min_by(outcome => -outcome.1) else panic("no change is always a choice")
-      make_all(edit run, best.0)
+      for step in best.0 { run.make(step) }
     }
 
-    make_all(edit run, [:wait])
+    run.make(:wait)
   }
 
   run
@@ -26,7 +26,7 @@ pub fn planned_run(night: Night) -> Run {
 pub fn tidy_takings(take run: Run) -> Int {
   while not run.service.is_over() {
     if is_order_due(run.service) { tidy(edit run) }
-    make_all(edit run, [:wait])
+    run.make(:wait)
   }
 
   Tally(run.service).takings()
@@ -37,13 +37,13 @@ fn tidy(edit run: Run) {
   for dish in Dish.all {
     if not run.service.board.lines.has(dish) { continue }
     step: Step = if run.service.pantry.can_make(dish) { :restore(dish) } else { :cross_off(dish) }
-    make_all(edit run, [step])
+    run.make(step)
   }
 
   board = run.service.board
   if board.chalk == 0 or board.lines.count(dish => board.offers(dish)) >= 3 { return }
   spare = board.substitutes().first_where(dish => run.service.pantry.can_make(dish)) else return
-  make_all(edit run, [:chalk_up(spare)])
+  run.make(:chalk_up(spare))
 }
 
 // The changes that are worth trying, where a substitute has to be the next diner's first wish.
@@ -63,15 +63,9 @@ fn changes(service: Service) -> List<List<Step>> {
 }
 
 fn takings_after(take run: Run, change: [Step]) -> Int {
-  make_all(edit run, change)
-  make_all(edit run, [:wait])
+  for step in change { run.make(step) }
+  run.make(:wait)
   tidy_takings(run)
-}
-
-fn make_all(edit run: Run, steps: [Step]) {
-  for step in steps {
-    run.make(step) catch _ { panic("a substitute is tried only with chalk and a crossed line") }
-  }
 }
 
 fn orders_next(diner: Diner, service: Service) -> Bool { diner.stage == :choosing(service.now + 1) }

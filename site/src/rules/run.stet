@@ -1,4 +1,5 @@
 // An evening, together with every step that brought it to where it is.
+import ./board { Refusal }
 import ./menu { Dish }
 import ./night { Night }
 import ./service { Service }
@@ -11,18 +12,19 @@ pub type Run { pub readonly service: Service, pub readonly steps: List<Step> = [
 
 pub fn Run.new(night: Night) -> Run { Run { service: Service(night) } }
 
-// A step that would change nothing is left out, and a substitute that's refused fails.
-pub fn Run.make(edit self, step: Step) {
-  if not has_effect(step, @service) { return }
+// A step that would change nothing is left out. If it's a refused substitute, this says why.
+pub fn Run.make(edit self, step: Step) -> ignorable Refusal? {
+  if not has_effect(step, @service) { return none }
   match step {
     :cross_off(dish) => @service.board.cross_off(dish)
     :restore(dish) => @service.board.restore(dish)
     :star(dish) => @service.board.toggle_star(dish)
-    :chalk_up(dish) => @service.board.chalk_up(dish)
+    :chalk_up(dish) => @service.board.chalk_up(dish) catch refusal { return refusal }
     :wait => @service.advance()
   }
 
   @steps.push(step)
+  none
 }
 
 fn has_effect(step: Step, service: Service) -> Bool {

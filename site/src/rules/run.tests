@@ -1,11 +1,10 @@
-import ./board { Refusal }
 import ./samples { guest, night_for }
 
 fn short_run() -> Run { Run(night_for([guest("Odile", [:soup])])) }
 
 test "a run keeps the steps that changed something, and no others" {
   var run = short_run()
-  expect run.make(:chalk_up(:stew)) fails Refusal.no_free_line
+  expect run.make(:chalk_up(:stew)) == :no_free_line
   for step in [Step.restore(:soup), :cross_off(:soup), :cross_off(:soup), :star(:soup), :wait] {
     run.make(step)
   }

@@ -3,18 +3,19 @@ import random
 import ./board { Board }
 import ./clock { Minute }
 import ./crowd
+import ./goals { Goals }
 import ./menu { Dish, Ingredient }
 import ./night { Accident, Delivery, Night }
 import ./pantry { Crate, tomorrow }
 
-// `goals` are the takings that earn one, two and three chef's hats.
-pub table Day | label: Str  | title: Str            | goals: [Int; 3] {
+// Each Sunday has goals of its own.
+pub table Day | label: Str  | title: Str            | fixed_goals: Goals? {
   tuesday     | "Tuesday"   | "Not enough eggs"     | [240, 290, 330]
   wednesday   | "Wednesday" | "A glut of mushrooms" | [300, 360, 410]
   thursday    | "Thursday"  | "The cheese is late"  | [390, 450, 500]
   friday      | "Friday"    | "The rugby club"      | [490, 550, 600]
   saturday    | "Saturday"  | "The fridge gives up" | [540, 610, 665]
-  sunday      | "Sunday"    | "Pot luck"            | [380, 450, 510]
+  sunday      | "Sunday"    | "Pot luck"            | none
 }
 
 pub table story(day: Day) -> Str {
@@ -25,8 +26,6 @@ pub table story(day: Day) -> Str {
   :saturday  => "It's a full house in a heat wave, and the fridge is dying a shelf at a time. Cook whatever turns next."
   :sunday    => "You get whatever the market had left, and whoever walks by. It's a new pantry and a new crowd every time."
 }
-
-pub fn Day.hats_for(self, takings: Int) -> Int { @goals.count(goal => takings >= goal) }
 
 pub fn Day.next(self) -> Day? { Day.all.get(Int(self) + 1) }
 

@@ -1,5 +1,6 @@
 // Three kinds of player show that the goals are fair: one who does nothing, one who only tidies up
 // after the pantry, and one who plans ahead.
+import ./goals { hats_for }
 import ./planner { planned_run, tidy_takings }
 import ./run { Run }
 import ./service { Service }
@@ -8,9 +9,10 @@ import ./tally { Tally, untouched_takings }
 test "doing nothing earns no hat, tidying one and planning three" {
   set_time_limit(120s)
   day = each(Day.tuesday, Day.wednesday, Day.thursday, Day.friday, Day.saturday)
-  expect day.hats_for(untouched_takings(day.night())) == 0
-  expect day.hats_for(tidy_takings(Run(day.night()))) == 1
-  expect day.hats_for(Tally(planned_run(day.night()).service).takings()) == 3
+  goals = day.fixed_goals else panic("no goals")
+  expect hats_for(goals, untouched_takings(day.night())) == 0
+  expect hats_for(goals, tidy_takings(Run(day.night()))) == 1
+  expect hats_for(goals, Tally(planned_run(day.night()).service).takings()) == 3
 }
 
 test "any Sunday ends, with a verdict from all thirty guests" (luck: Int) {
@@ -44,4 +46,4 @@ test "the stories give the right times for the late deliveries" {
   }
 }
 
-expect [239, 240, 329, 330].map(takings => Day.tuesday.hats_for(takings)) == [0, 1, 2, 3]
+expect [239, 240, 329, 330].map(takings => hats_for([240, 290, 330], takings)) == [0, 1, 2, 3]

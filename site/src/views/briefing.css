@@ -48,6 +48,14 @@ button { min-height: 3rem; padding: 0 2rem; font-size: 1.2rem }
 .wanted span { display: flex; align-items: center; gap: 0.3rem }
 .picture { width: 2.3rem; height: auto }
 
+.goals { display: flex; gap: 1.2rem; font-size: 1rem }
+.goals > span { display: grid; justify-items: center }
+
+/* On a wide screen, the till shows them. */
+@media (width >= 960px) {
+  .goals { display: none }
+}
+
 .example {
   display: grid;
   grid-template-columns: minmax(0, 21.5rem);

@@ -38,18 +38,31 @@ view Story() {
   <div class="story">
     <h2>{game.day.title}</h2>
     <p>{story(game.day)}</p>
-    <p class="wanted">
-      <small>"Most wanted tonight"</small>
-      for dish in most_wanted(game.tonight.night) {
-        <span><DishPicture dish={dish} class="picture" aria-hidden="true"/>{dish.label}</span>
-      }
-    </p>
-    <div class="row">
-      <button class="primary" on.click={game.open_doors()}>"Open the doors"</button>
-      if records.best(game.day) is some(best) {
-        <span class="muted">"Your best is {euros(best)}."</span>
-      }
-    </div>
+    if game.phase == :dealing {
+      <p class="muted" role="status">"The chef is at the market…"</p>
+    } else {
+      <Prospects/>
+    }
+  </div>
+}
+
+view Prospects() {
+  <p class="wanted">
+    <small>"Most wanted tonight"</small>
+    for dish in most_wanted(game.tonight.night) {
+      <span><DishPicture dish={dish} class="picture" aria-hidden="true"/>{dish.label}</span>
+    }
+  </p>
+  <p class="goals">
+    for i, goal in game.evening.goals key i {
+      <span><Hats count={i + 1}/>{euros(goal)}</span>
+    }
+  </p>
+  <div class="row">
+    <button class="primary" on.click={game.open_doors()}>"Open the doors"</button>
+    if records.best(game.day) is some(best) {
+      <span class="muted">"Your best is {euros(best)}."</span>
+    }
   </div>
 }
 

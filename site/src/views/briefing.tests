@@ -61,7 +61,8 @@ test "a well-played evening earns hats, which outlast a worse one and a reload" 
   wait_for_closing()
   tab.reload()
   expect tab.is_visible("Your best is €331.")
-  expect tab.count(css("[data-day=tuesday] .earned")) == 3 and tab.count(css(".earned")) == 3
+  expect tab.count(css("[data-day=tuesday] .earned")) == 3
+    and tab.count(css("[data-day] .earned")) == 3
 }
 
 test "with one hat, the report says how far off the second was" {
@@ -87,4 +88,40 @@ test "Sunday's pantry is different each time" {
   choose_day(tab, "Friday")
   choose_day(tab, "Sunday")
   expect tab.texts(css(".shelves b")) != first
+}
+
+test "each Sunday has its own goals, which last all evening" {
+  set_time_limit(120s)
+  tab = open_muted()
+  choose_day(tab, "Sunday")
+  goals = tab.texts(css(".goal"))
+  expect goals.size == 3
+  tab.click("Open the doors")
+  wait_minutes(40)
+  expect tab.texts(css(".goal")) == goals
+  wait_for_closing()
+  expect tab.texts(css(".goal")) == goals
+  expect tab.attribute(css(".award"), "aria-label") == "0 of 3 hats"
+  tab.click("Play Sunday again")
+  expect tab.count(css(".goal")) == 3 and tab.texts(css(".goal")) != goals
+}
+
+test "a phone, whose till has no room for the goals, shows them before the doors open" {
+  set_time_limit(120s)
+  tab = open_muted()
+  choose_day(tab, "Sunday")
+  goals = tab.texts(css(".goal"))
+  tab.resize(360, 760)
+  expect goals.size == 3 and tab.texts(css(".goals > span")) == goals
+}
+
+test "the page answers while Sunday is dealt, and a day that's picked meanwhile wins" {
+  tab = open_muted()
+  tab.click(css("[role=tab] span", text: "Sunday"))
+  tab.press("a")
+  expect tab.is_visible("The chef is at the market…") and not tab.is_visible("Open the doors")
+  expect tab.texts(css(".goal, .line .name, .shelves b, .toast")).is_empty()
+  choose_day(tab, "Friday")
+  wait_minutes(20)
+  expect tab.is_visible("The rugby club") and tab.texts(css(".goal")) == ["€490", "€550", "€600"]
 }

@@ -80,7 +80,7 @@ view Till() {
     <strong>{euros(takings)}</strong>
     <div class="gauge">
       <div class="filled" style.width="{percent_of_gauge(takings)}%"></div>
-      for goal in game.day.goals {
+      for goal in game.evening.goals {
         <span class="goal" class.reached={takings >= goal} style.left="{percent_of_gauge(goal)}%">
           <Icon name={icons.chef_hat}/>
           <small>{euros(goal)}</small>
@@ -91,4 +91,4 @@ view Till() {
 }
 
 // The gauge runs a little way past the last goal.
-fn percent_of_gauge(amount: Int) -> Int { (amount * 95 / game.day.goals[2]).clamp(0, 100) }
+fn percent_of_gauge(amount: Int) -> Int { (amount * 95 / game.evening.goals[2]).clamp(0, 100) }

@@ -35,6 +35,10 @@ pub view HouseRules(on.close) {
         <b>"Closing. "</b>
         "However early you close, all that's still on a shelf and due to spoil tonight goes in the trash. Food that keeps until tomorrow, or is reserved for an order, doesn't."
       </li>
+      <li>
+        <b>"Sunday. "</b>
+        "Each Sunday has its own three goals, which are set before the doors open. An untouched board earns no hat, and there's always a way to earn all three."
+      </li>
     </ul>
     <shortcuts.Sheet commands={keys.commands} class="keys wide-only"/>
     <button class="primary" on.click={on.close()}>"Got it"</button>

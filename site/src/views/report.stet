@@ -30,7 +30,7 @@ pub view Report() {
 }
 
 view Receipt() {
-  live hats = game.day.hats_for(game.tally.takings())
+  live hats = game.evening.hats()
   live untouched = untouched_takings(game.tonight.night)
 
   <div class="receipt">
@@ -45,7 +45,7 @@ view Receipt() {
       <div class="total"><dt>"Takings"</dt><dd>{euros(game.tally.takings())}</dd></div>
     </dl>
     <p>"An untouched board would have made {euros(@untouched)}."</p>
-    if game.day.goals.get(@hats) is some(goal) {
+    if game.evening.goals.get(@hats) is some(goal) {
       <p>"You were {euros(goal - game.tally.takings())} short of the next hat."</p>
     }
     <footer>
