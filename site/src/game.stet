@@ -44,7 +44,7 @@ task run_the_clock {
     if cue_for(@tonight) is some(cue) { sound.play(cue) }
   }
 
-  records.record(@day, @tonight)
+  records.record(@evening)
   @phase = :closed
 }
 

@@ -1,5 +1,7 @@
 import test_tabs { css, open_tab }
-import ./playing { choose_day, open_for_tuesday, wait_for_closing, wait_minutes }
+import ./playing {
+  choose_day, open_for_tuesday, open_muted, wait_for_closing, wait_for_the_deal, wait_minutes,
+}
 
 with test_tabs
 
@@ -50,4 +52,21 @@ test "the doors can still be opened when the saved best is the lowest number the
   tab.store(:local, "best-takings", `{"tuesday":-9223372036854775808}`)
   tab.reload()
   expect tab.is_visible("Open the doors") and tab.is_visible("Your best is −€9223372036854775808.")
+}
+
+test "bests that were saved while Sunday's goals were fixed keep their amounts and hats" {
+  set_time_limit(120s)
+  tab = open_muted()
+  tab.store(:local, "best-takings", `{"wednesday":441,"saturday":660,"sunday":455}`)
+  tab.reload()
+  choose_day(tab, "Sunday")
+  if each(false, true) {
+    tab.click("Open the doors")
+    wait_for_closing()
+    tab.click("Play Sunday again")
+    wait_for_the_deal(tab)
+  }
+
+  expect tab.is_visible("Your best is €455.")
+  expect Day.all.map(day => tab.count(css("[data-day={day.name}] .earned"))) == [0, 3, 0, 0, 2, 2]
 }

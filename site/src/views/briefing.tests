@@ -1,5 +1,7 @@
 import test_tabs { BrowserTab, css }
-import ../playing { choose_day, open_for_tuesday, open_muted, wait_for_closing, wait_minutes }
+import ../playing {
+  choose_day, open_for_tuesday, open_muted, wait_for_closing, wait_for_the_deal, wait_minutes,
+}
 
 with test_tabs
 
@@ -103,6 +105,7 @@ test "each Sunday has its own goals, which last all evening" {
   expect tab.texts(css(".goal")) == goals
   expect tab.attribute(css(".award"), "aria-label") == "0 of 3 hats"
   tab.click("Play Sunday again")
+  wait_for_the_deal(tab)
   expect tab.count(css(".goal")) == 3 and tab.texts(css(".goal")) != goals
 }
 

@@ -37,7 +37,7 @@ pub view HouseRules(on.close) {
       </li>
       <li>
         <b>"Sunday. "</b>
-        "Each Sunday has its own three goals, which are set before the doors open. An untouched board earns no hat, and there's always a way to earn all three."
+        "Each Sunday has its own three goals, which are set before the doors open. An untouched board earns no hat, and there's always a way to earn all three. Your best takings and your most hats are kept apart."
       </li>
     </ul>
     <shortcuts.Sheet commands={keys.commands} class="keys wide-only"/>
