@@ -5,7 +5,7 @@ import worker
 import ./records
 import ./rules/board { Refusal }
 import ./rules/cues { cue_for }
-import ./rules/evening { Evening }
+import ./rules/evening { Evening, deal_count }
 import ./rules/menu { Dish }
 import ./rules/tally { Tally }
 import ./rules/week { Day }
@@ -69,7 +69,7 @@ pub action prepare(chosen: Day) {
 // Finding a Sunday's goals means playing it hundreds of times, so a worker does it if there is one.
 fn deal(chosen: Day) -> Evening {
   loop {
-    luck = Random.below(1_000_000_000)
+    luck = Random.below(deal_count)
     from_worker = if chosen == :sunday { await worker.run(() => Evening.deal(chosen, luck)) } else { none }
     if (from_worker else Evening.deal(chosen, luck)) is some(dealt) { return dealt }
   }

@@ -1,16 +1,30 @@
 // One day's game: what was dealt, and how far it has been played.
+import json { Json }
 import ./board { Refusal }
 import ./goals { Goals, fair_goals, hats_for }
 import ./run { Run, Step }
 import ./tally { Tally }
 import ./week { Day }
 
-pub type Evening { pub readonly day: Day, pub readonly goals: Goals, pub readonly run: Run }
+pub const deal_count = 1_000_000_000
+pub type Luck = Int where 0 <= it < deal_count
+
+// Nothing is left to chance after the deal, so this is enough to play an evening over again.
+pub data Save { day: Day, luck: Luck, steps: List<Step> }
+
+pub Save is Json { is_saved = true }
+
+pub type Evening {
+  pub readonly day: Day,
+  luck: Luck,
+  pub readonly goals: Goals,
+  pub readonly run: Run,
+}
 
 // This is none for a Sunday that leaves too little room for three goals.
-pub fn Evening.deal(day: Day, luck: Int) -> Evening? {
+pub fn Evening.deal(day: Day, luck: Luck) -> Evening? {
   night = day.night(luck)
-  Evening { day, goals: day.fixed_goals else try fair_goals(night), run: Run(night) }
+  Evening { day, luck, goals: day.fixed_goals else try fair_goals(night), run: Run(night) }
 }
 
 pub fn Evening.make(edit self, step: Step) -> ignorable Refusal? {
@@ -20,3 +34,14 @@ pub fn Evening.make(edit self, step: Step) -> ignorable Refusal? {
 }
 
 pub fn Evening.hats(self) -> Int { hats_for(@goals, Tally(@run.service).takings()) }
+
+pub fn Evening.save(self) -> Save { Save { day: @day, luck: @luck, steps: @run.steps } }
+
+// This is none unless a player could have made those steps, and the evening would still be under
+// way.
+pub fn Evening.resume(save: Save) -> Evening? {
+  var evening = try Evening.deal(save.day, save.luck)
+  for step in save.steps { evening.make(step) }
+  if evening.run.steps != save.steps or evening.run.service.is_over() { return none }
+  evening
+}
