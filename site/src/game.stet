@@ -1,12 +1,14 @@
 // The evening that's being played, and the player's moves.
+import worker
 import widgets/dialog
 import widgets/toasts
-import worker
+import ./bookmark
 import ./records
 import ./rules/board { Refusal }
 import ./rules/cues { cue_for }
 import ./rules/evening { Evening, deal_count }
 import ./rules/menu { Dish }
+import ./rules/run { Step }
 import ./rules/tally { Tally }
 import ./rules/week { Day }
 import ./sound
@@ -27,6 +29,9 @@ pub var evening = Evening.deal(:tuesday, 0) else panic("Tuesday's goals are fixe
 pub var phase = Phase.briefing
 pub var pace = Pace.steady
 
+// Whether this is the pause that the page opened on.
+pub var has_just_come_back = false
+
 // This is the dish that the player is pointing at, whose cost to the others is shown.
 pub var considered: Dish? = none
 
@@ -34,17 +39,27 @@ pub live tonight = @evening.run.service
 pub live tally = Tally(@tonight)
 pub live is_open = @phase is :serving | :paused
 
+task come_back {
+  @evening = bookmark.take_up() else return
+  @day = @evening.day
+  @phase = :paused
+  @has_just_come_back = true
+}
+
 task run_the_clock {
   run while @phase == :serving
 
+  @has_just_come_back = false
+  bookmark.keep(@evening)
   while not @tonight.is_over() {
     // Once the last order is in there's nothing left to decide, so the clock hurries to closing.
     await sleep(if @tonight.has_orders_to_come() { @pace.minute } else { 400ms })
-    @evening.make(:wait)
+    make(:wait)
     if cue_for(@tonight) is some(cue) { sound.play(cue) }
   }
 
   records.record(@evening)
+  bookmark.forget()
   @phase = :closed
 }
 
@@ -59,6 +74,7 @@ task pause_when_hidden {
 pub action prepare(chosen: Day) {
   restart if running
 
+  bookmark.forget()
   @day = chosen
   @phase = :dealing
   @considered = none
@@ -70,7 +86,12 @@ pub action prepare(chosen: Day) {
 fn deal(chosen: Day) -> Evening {
   loop {
     luck = Random.below(deal_count)
-    from_worker = if chosen == :sunday { await worker.run(() => Evening.deal(chosen, luck)) } else { none }
+    from_worker = if chosen == :sunday {
+      await worker.run(() => Evening.deal(chosen, luck))
+    } else {
+      none
+    }
+
     if (from_worker else Evening.deal(chosen, luck)) is some(dealt) { return dealt }
   }
 }
@@ -113,23 +134,26 @@ pub fn stop_considering(dish: Dish) {
   if @considered == dish { @considered = none }
 }
 
+// A board that's set up before the doors open is kept once they do.
+fn make(step: Step) -> ignorable Refusal? {
+  refusal = @evening.make(step)
+  if @is_open { bookmark.keep(@evening) }
+  refusal
+}
+
 pub fn cross_off_or_restore(dish: Dish) {
   sound.scratch(1)
-  if @tonight.board.offers(dish) {
-    @evening.make(:cross_off(dish))
-  } else {
-    @evening.make(:restore(dish))
-  }
+  if @tonight.board.offers(dish) { make(:cross_off(dish)) } else { make(:restore(dish)) }
 }
 
 pub fn toggle_star(dish: Dish) {
   if @tonight.board.offers(dish) { sound.scratch(2) }
-  @evening.make(:star(dish))
+  make(:star(dish))
 }
 
 pub fn chalk_up(dish: Dish) {
   erased = @tonight.board.last_crossed()
-  if @evening.make(:chalk_up(dish)) is some(refusal) {
+  if make(:chalk_up(dish)) is some(refusal) {
     toasts.show(excuse(refusal), duration: 3s)
     return
   }

@@ -24,6 +24,11 @@ pub fn wait_for_the_deal(tab: BrowserTab) {
   expect becomes_true(30s, () => tab.is_visible("Open the doors"))
 }
 
+pub fn send_everyone_home(tab: BrowserTab) {
+  tab.click("Start over")
+  tab.click("Send everyone home")
+}
+
 // The board is left just as it is, until the closing report.
 pub fn wait_for_closing() { wait_minutes(200) }
 

@@ -1,6 +1,7 @@
 import test_tabs { css, open_tab }
 import ./playing {
-  choose_day, open_for_tuesday, open_muted, wait_for_closing, wait_for_the_deal, wait_minutes,
+  choose_day, open_for_tuesday, open_muted, send_everyone_home, wait_for_closing, wait_for_the_deal,
+  wait_minutes,
 }
 
 with test_tabs
@@ -21,11 +22,11 @@ test "a loss is kept as a best until an evening beats it" {
 test "an evening that's abandoned or reloaded leaves no best" {
   tab = open_for_tuesday()
   wait_minutes(25)
-  tab.click("Start over")
-  tab.click("Send everyone home")
+  send_everyone_home(tab)
   tab.click("Open the doors")
   wait_minutes(25)
   tab.reload()
+  send_everyone_home(tab)
   expect tab.is_visible("Open the doors") and not tab.screen().contains("Your best")
 }
 
@@ -33,6 +34,7 @@ test "two tabs that play different days at once each keep their own day's best" 
   set_time_limit(120s)
   first = open_for_tuesday()
   second = open_tab("/")
+  send_everyone_home(second)
   choose_day(second, "Wednesday")
   for dish in second.texts(css(".line .name")) { second.click("Cross off {dish}") }
   second.click("Open the doors")

@@ -39,6 +39,10 @@ pub view HouseRules(on.close) {
         <b>"Sunday. "</b>
         "Each Sunday has its own three goals, which are set before the doors open. An untouched board earns no hat, and there's always a way to earn all three. Your best takings and your most hats are kept apart."
       </li>
+      <li>
+        <b>"Coming back. "</b>
+        "If you reload the page, or close it and open it again, your evening comes back paused at the same minute. Finishing it, or sending everyone home, forgets it. Each tab has its own, and a new one takes up the evening that was played last."
+      </li>
     </ul>
     <shortcuts.Sheet commands={keys.commands} class="keys wide-only"/>
     <button class="primary" on.click={on.close()}>"Got it"</button>

@@ -3,6 +3,7 @@ import ../art/people { Chef }
 import ../art/window { StreetWindow }
 import ../game
 import ../rules/chef
+import ../rules/clock { time_of_day }
 import ../rules/service { table_count }
 import ./dining_table { DiningTable }
 
@@ -20,8 +21,13 @@ pub view Room() {
         />
       }
     </div>
-    if game.phase == :paused { <p class="paused">"Paused. You can still use the chalk."</p> }
+    if game.phase == :paused { <p class="paused">{pause_notice()}</p> }
   </section>
+}
+
+fn pause_notice() -> Text {
+  if not game.has_just_come_back { return "Paused. You can still use the chalk." }
+  "Your evening is back, paused at {time_of_day(game.tonight.now)}."
 }
 
 view Wall() {
