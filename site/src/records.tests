@@ -1,8 +1,10 @@
-import test_tabs { css, open_tab }
+import test_tabs { BrowserTab, css, open_tab }
 import ./playing {
   choose_day, open_for_tuesday, open_muted, send_everyone_home, wait_for_closing, wait_for_the_deal,
   wait_minutes,
 }
+import ./rules/evening { Luck, Save }
+import ./rules/planner { planned_run }
 
 with test_tabs
 
@@ -71,4 +73,29 @@ test "bests that were saved while Sunday's goals were fixed keep their amounts a
 
   expect tab.is_visible("Your best is €455.")
   expect Day.all.map(day => tab.count(css("[data-day={day.name}] .earned"))) == [0, 3, 0, 0, 2, 2]
+}
+
+// The page takes up a Sunday on which the planner has made so many steps, and plays out the rest.
+fn finish_sunday(tab: BrowserTab, luck: Luck, step_count: Size) {
+  steps = planned_run(Day.sunday.night(luck)).steps
+  save = json.encode(Save { day: :sunday, luck, steps: steps[..step_count] })
+  tab.store(:session, "evening", `{"name":"","save":` + save + "}")
+  tab.reload()
+  tab.click("Resume")
+  wait_for_closing()
+}
+
+test "Sunday's best takings and its most hats are saved apart" {
+  set_time_limit(240s)
+  tab = open_muted()
+  tab.store(:local, "best-takings", `{"sunday":455}`)
+  for (luck, step_count, takings, hats, kept) in [(819, 77, 440, 3, 455), (10, 52, 470, 1, 470)] {
+    finish_sunday(tab, luck, step_count)
+    expect tab.texts(css(".total dd")) == ["€{takings}"]
+      and tab.count(css(".award .earned")) == hats
+    tab.reload()
+    choose_day(tab, "Sunday")
+    expect tab.is_visible("Your best is €{kept}.")
+    expect tab.count(css("[data-day=sunday] .earned")) == 3
+  }
 }
