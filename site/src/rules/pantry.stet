@@ -4,6 +4,7 @@ import ./menu { Dish, Ingredient, portions }
 
 // Food that spoils at this time outlasts any evening.
 pub const tomorrow: Minute = 24 * 60
+pub const end_of_night: Minute = tomorrow - 1
 
 pub data Crate { ingredient: Ingredient, count: u8, spoils_at: Minute = tomorrow }
 
@@ -53,9 +54,29 @@ fn Bin.reserve(edit self, count: Size) {
 
 fn Bin.trash(edit self, count: Size) {
   proved require count <= @shelf.size
+  claim keeping(@shelf) == min(@shelf.size, keeping(old @shelf))
 
+  proof front_goes_first(@shelf, count)
   @shelf.remove_range(0, count)
   @trashed += count
+}
+
+spec fn keeping(shelf: [Minute]) -> Int { shelf.count(spoils_at => spoils_at > end_of_night) }
+
+// Food that keeps until tomorrow is at the back, so it goes only once all the rest has.
+proof fn front_goes_first(shelf: [Minute], count: Size) {
+  require count <= shelf.size
+  require every i in 1..shelf.size { shelf[i - 1] <= shelf[i] }
+  claim keeping(shelf[count..]) == min(shelf.size - count, keeping(shelf))
+
+  prove shelf == shelf[..count] + shelf[count..]
+
+  count_join(shelf[..count], shelf[count..], spoils_at => spoils_at > end_of_night)
+  if count > 0 and shelf[count - 1] > end_of_night {
+    prove every spoils_at in shelf[count..] { spoils_at > end_of_night }
+  } else {
+    prove every spoils_at in shelf[..count] { spoils_at <= end_of_night }
+  }
 }
 
 // How many of the portions on the shelf will have spoiled by this time.
@@ -149,6 +170,8 @@ pub spec fn has_reserved(before: Pantry, after: Pantry, dish: Dish) -> Bool {
 pub fn Pantry.throw_out(edit self, ingredient: Ingredient, count: Size) -> Size {
   claim result == min(count, old @stock(ingredient))
   claim @bin(ingredient).shelf == (old self).bin(ingredient).shelf[result..]
+  claim good_on_shelf(self, ingredient, end_of_night)
+    == min(@stock(ingredient), good_on_shelf(old self, ingredient, end_of_night))
   claim @bin(ingredient).trashed == (old self).bin(ingredient).trashed + result
   claim differ_only_in(old self, self, ingredient)
 

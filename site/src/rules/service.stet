@@ -4,11 +4,10 @@ import ./clock { Minute }
 import ./diner { Diner, Guest, has_had_turn }
 import ./menu { Dish, Ingredient, portions }
 import ./night { Accident, Delivery, Night, Party }
-import ./pantry { Pantry, good_in, good_on_shelf, portions_in, tomorrow }
+import ./pantry { Pantry, end_of_night, good_in, good_on_shelf, portions_in, tomorrow }
 import ./ranking { is_best }
 
 pub const table_count = 6
-const end_of_night: Minute = tomorrow - 1
 
 pub type Happening =
   | delivered(Delivery)
@@ -87,6 +86,21 @@ spec fn losses_due(accidents: [Accident], ingredient: Ingredient, now: Minute) -
 spec fn is_fresh(pantry: Pantry, now: Minute) -> Bool {
   every ingredient: Ingredient {
     every spoils_at in pantry.bin(ingredient).shelf { spoils_at > now }
+  }
+}
+
+// No food that keeps until tomorrow has gone, unless all the rest of its shelf has.
+spec fn spares_what_keeps(before: Pantry, after: Pantry) -> Bool {
+  every ingredient: Ingredient {
+    good_on_shelf(after, ingredient, end_of_night)
+      == min(after.stock(ingredient), good_on_shelf(before, ingredient, end_of_night))
+  }
+}
+
+// Someone isn't ready to go, so the evening can't close this minute.
+spec fn is_anyone_busy(diners: [Diner], now: Minute) -> Bool {
+  any i in 0..diners.size {
+    not diners[i].has_gone_home and not diners[i].has_finished(now)
   }
 }
 
@@ -205,17 +219,21 @@ fn Service.receive_deliveries(edit self) {
   }
 
   claim every ingredient: Ingredient {
-    good_on_shelf(@pantry, ingredient, @now)
-      == good_on_shelf(old @pantry, ingredient, @now)
-        + good_due(@night.deliveries, ingredient, @now, @now)
+    every time: Minute {
+      good_on_shelf(@pantry, ingredient, time)
+        == good_on_shelf(old @pantry, ingredient, time)
+          + good_due(@night.deliveries, ingredient, @now, time)
+    }
   }
 
   due = @night.deliveries.filter(it => it.at == @now)
   for done, delivery in due {
     invariant every ingredient: Ingredient {
-      good_on_shelf(@pantry, ingredient, @now)
-        == good_on_shelf(old @pantry, ingredient, @now)
-          + due[..done].sum(it => good_in(it.crates, ingredient, @now))
+      every time: Minute {
+        good_on_shelf(@pantry, ingredient, time)
+          == good_on_shelf(old @pantry, ingredient, time)
+            + due[..done].sum(it => good_in(it.crates, ingredient, time))
+      }
     }
 
     invariant every ingredient: Ingredient {
@@ -240,6 +258,8 @@ fn Service.throw_out_spoiled(edit self) {
     @pantry.stock(ingredient) == good_on_shelf(old @pantry, ingredient, @now)
   }
 
+  claim spares_what_keeps(old @pantry, @pantry)
+
   for ingredient in Ingredient.all {
     count = @pantry.throw_out_spoiled(ingredient, @now)
     if count > 0 { @announce(:spoiled(ingredient, count)) }
@@ -254,6 +274,7 @@ fn Service.have_accidents(edit self) {
   }
 
   claim if is_fresh(old @pantry, @now) { is_fresh(@pantry, @now) }
+  claim spares_what_keeps(old @pantry, @pantry)
 
   due = @night.accidents.filter(it => it.at == @now)
   for done, accident in due {
@@ -279,6 +300,11 @@ fn Service.take_orders(edit self) {
       == (old @pantry).stock(ingredient) + (old @pantry).bin(ingredient).reserved
   }
 
+  // Nobody orders in the minute of closing.
+  claim if not is_anyone_busy(@diners, @now) {
+    Diner.order never called and identical(@pantry, old @pantry)
+  }
+
   // Whoever sat down first orders first.
   claim before Service.take_order_if_due(_, next) {
     every Service.take_order_if_due(_, earlier) returned _ { earlier < next }
@@ -287,6 +313,9 @@ fn Service.take_orders(edit self) {
   for i in 0..@diners.size {
     invariant every Service.take_order_if_due(_, earlier) returned _ { earlier < i }
     invariant if is_fresh(old @pantry, @now) { is_fresh(@pantry, @now) }
+    invariant if not is_anyone_busy(@diners, @now) {
+      Diner.order never called and identical(@pantry, old @pantry)
+    }
 
     // Each turn changes just one diner, so those who are done stay done, and the rest are
     // untouched.
@@ -300,6 +329,8 @@ fn Service.take_orders(edit self) {
 
 fn Service.take_order_if_due(edit self, i: Size) {
   require i < @diners.size
+  claim identical(self, old self) or is_anyone_busy(@diners, @now)
+  claim if not is_anyone_busy(@diners, @now) { Diner.order never called }
 
   // Nobody orders early or changes an order, and the board that counts is this minute's.
   claim if old @diners[i].stage != :choosing(@now) {
@@ -311,6 +342,12 @@ fn Service.take_order_if_due(edit self, i: Size) {
   if @diners[i].stage != :choosing(@now) { return }
   refusals = @diners[i].sent_back.size
   @diners[i].order(@board, edit @pantry, @now)
+  prove every ingredient: Ingredient {
+    @diners.sum(diner => portions_for(diner, ingredient))
+      == (old @diners).sum(diner => portions_for(diner, ingredient))
+        + portions_for(@diners[i], ingredient)
+  }
+
   if @diners[i].sent_back.get(refusals) is some(dish) {
     @announce(:sent_back(@diners[i].guest.name, dish))
   }
@@ -318,6 +355,7 @@ fn Service.take_order_if_due(edit self, i: Size) {
 
 fn Service.turn_tables(edit self) {
   claim keeps_orders(old @diners, @diners, @now)
+  claim if is_anyone_busy(old @diners, @now) { not @is_over() }
 
   for table in 0..table_count { @turn_table(table) }
 }
@@ -328,6 +366,7 @@ spec fn keeps_orders(before: [Diner], after: [Diner], now: Minute) -> Bool {
   every i in 0..after.size {
     if i < before.size {
       identical(before[i], Diner { ..after[i], has_gone_home: before[i].has_gone_home })
+        and (after[i].has_gone_home == before[i].has_gone_home or before[i].has_finished(now))
     } else {
       after[i].stage is :choosing(until) and until > now
     }
@@ -361,6 +400,13 @@ fn Service.seat_next_party(edit self, table: Int) {
 
 // Whatever would have spoiled later tonight is trash too, so closing early saves none of it.
 fn Service.clear_the_shelves(edit self) {
+  claim is_fresh(@pantry, end_of_night)
+  claim if is_fresh(old @pantry, @now) { is_fresh(@pantry, @now) }
+  claim every ingredient: Ingredient {
+    @pantry.stock(ingredient) == good_on_shelf(old @pantry, ingredient, end_of_night)
+      and @pantry.bin(ingredient).delivered == (old @pantry).bin(ingredient).delivered
+  }
+
   for ingredient in Ingredient.all { _ = @pantry.throw_out_spoiled(ingredient, end_of_night) }
 }
 
