@@ -20,6 +20,9 @@ pub type Evening {
   pub readonly goals: Goals,
   pub readonly run: Run,
 }
+  // The plan and the goals are those that were dealt, all evening.
+  claim identical(@run.service.night, @day.night(@luck))
+  claim @goals == if @day == :sunday { fair_goals(@run.service.night) } else { @day.fixed_goals }
 
 // This is none for a Sunday that leaves too little room for three goals.
 pub fn Evening.deal(day: Day, luck: Luck) -> Evening? {
@@ -40,8 +43,17 @@ pub fn Evening.save(self) -> Save { Save { day: @day, luck: @luck, steps: @run.s
 // This is none unless a player could have made those steps, and the evening would still be under
 // way.
 pub fn Evening.resume(save: Save) -> Evening? {
+  claim if result is some(resumed) {
+    identical(resumed.save(), save) and not resumed.run.service.is_over()
+  }
+
   var evening = try Evening.deal(save.day, save.luck)
   for step in save.steps { evening.make(step) }
   if evening.run.steps != save.steps or evening.run.service.is_over() { return none }
   evening
+}
+
+// What comes back from a save is the very evening that was saved.
+pub proof fn resuming_changes_nothing(evening: Evening) {
+  claim if Evening.resume(evening.save()) is some(resumed) { identical(resumed, evening) }
 }

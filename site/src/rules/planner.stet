@@ -8,6 +8,8 @@ import ./tally { Tally }
 
 // This player knows every ranking, but makes at most one clever change before each order.
 pub fn planned_run(night: Night) -> Run {
+  claim result.service.is_over() and identical(result.service.night, night)
+
   var run = Run(night)
   while not run.service.is_over() {
     if is_order_due(run.service) {

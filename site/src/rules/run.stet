@@ -7,23 +7,47 @@ import ./service { Service }
 // All that a player can do. `wait` lets a minute pass.
 pub type Step = cross_off(Dish) | restore(Dish) | star(Dish) | chalk_up(Dish) | wait
 
-// Only `make` changes a Run, so a player could repeat any that there is.
 pub type Run { pub readonly service: Service, pub readonly steps: List<Step> = [] }
+  // A player who made the same steps would have the same evening, to the last detail.
+  claim identical(some(@service), played(@service.night, @steps))
+
+spec fn played(night: Night, steps: [Step]) -> Service? {
+  last = steps.last() else return at_opening(night)
+  after_step(try played(night, steps[..steps.size - 1]), last)
+}
+
+// These two are optional only because a proof reads a call that doesn't return as none.
+fn at_opening(night: Night) -> Service? { Service(night) }
+
+fn after_step(take service: Service, step: Step) -> Service? {
+  _ = apply(step, edit service)
+  service
+}
 
 pub fn Run.new(night: Night) -> Run { Run { service: Service(night) } }
 
 // A step that would change nothing is left out. If it's a refused substitute, this says why.
 pub fn Run.make(edit self, step: Step) -> ignorable Refusal? {
+  claim identical(@service.night, old @service.night)
+
   if not has_effect(step, @service) { return none }
+  refusal = apply(step, edit @service)
+  if refusal is none { @steps.push(step) }
+  refusal
+}
+
+fn apply(step: Step, edit service: Service) -> Refusal? {
+  claim identical(service.night, old service.night)
+  claim result is none or identical(service, old service)
+
   match step {
-    :cross_off(dish) => @service.board.cross_off(dish)
-    :restore(dish) => @service.board.restore(dish)
-    :star(dish) => @service.board.toggle_star(dish)
-    :chalk_up(dish) => @service.board.chalk_up(dish) catch refusal { return refusal }
-    :wait => @service.advance()
+    :cross_off(dish) => service.board.cross_off(dish)
+    :restore(dish) => service.board.restore(dish)
+    :star(dish) => service.board.toggle_star(dish)
+    :chalk_up(dish) => service.board.chalk_up(dish) catch refusal { return refusal }
+    :wait => service.advance()
   }
 
-  @steps.push(step)
   none
 }
 
