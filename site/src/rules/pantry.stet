@@ -68,15 +68,6 @@ proof fn front_goes_first(shelf: [Minute], count: Size) {
   require count <= shelf.size
   require every i in 1..shelf.size { shelf[i - 1] <= shelf[i] }
   claim keeping(shelf[count..]) == min(shelf.size - count, keeping(shelf))
-
-  prove shelf == shelf[..count] + shelf[count..]
-
-  count_join(shelf[..count], shelf[count..], spoils_at => spoils_at > end_of_night)
-  if count > 0 and shelf[count - 1] > end_of_night {
-    prove every spoils_at in shelf[count..] { spoils_at > end_of_night }
-  } else {
-    prove every spoils_at in shelf[..count] { spoils_at <= end_of_night }
-  }
 }
 
 // How many of the portions on the shelf will have spoiled by this time.

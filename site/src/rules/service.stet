@@ -317,6 +317,11 @@ fn Service.take_orders(edit self) {
       Diner.order never called and identical(@pantry, old @pantry)
     }
 
+    // The reserve matches the orders after every turn.
+    invariant every ingredient: Ingredient {
+      @pantry.bin(ingredient).reserved == @diners.sum(diner => portions_for(diner, ingredient))
+    }
+
     // Each turn changes just one diner, so those who are done stay done, and the rest are
     // untouched.
     invariant every done in 0..i {
@@ -407,7 +412,18 @@ fn Service.clear_the_shelves(edit self) {
       and @pantry.bin(ingredient).delivered == (old @pantry).bin(ingredient).delivered
   }
 
-  for ingredient in Ingredient.all { _ = @pantry.throw_out_spoiled(ingredient, end_of_night) }
+  for done, ingredient in Ingredient.all {
+    // The shelves are cleared one at a time.
+    invariant every other: Ingredient {
+      if Int(other) < done {
+        @pantry.stock(other) == good_on_shelf(old @pantry, other, end_of_night)
+      } else {
+        identical(@pantry.bin(other), (old @pantry).bin(other))
+      }
+    }
+
+    _ = @pantry.throw_out_spoiled(ingredient, end_of_night)
+  }
 }
 
 fn Service.announce(edit self, take happening: Happening) {
