@@ -109,6 +109,18 @@ test "the house rules give the tips and the wait that the game uses" {
   }
 }
 
+test "the house rules cover closing, the star, Sunday and reloads, and fit a laptop's screen" {
+  set_time_limit(120s)
+  tab = open_muted()
+  tab.click("Read the rules")
+  for words in ["due to spoil tonight", "rank last", "own three goals", "comes back paused"] {
+    expect tab.has_text(css(".house-rules"), words)
+  }
+
+  button = tab.bounding_box("Got it")
+  expect button.y + button.height < 780.0
+}
+
 test "muting is remembered" {
   tab = open_tab("/")
   tab.click("Mute")

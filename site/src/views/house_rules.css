@@ -1,4 +1,4 @@
-.house-rules { width: 48rem; max-width: 94vw; background: var(--paper) }
+.house-rules { width: 62rem; max-width: 94vw; background: var(--paper) }
 h2 { margin: 0; font-size: 1.7rem; color: var(--wine); outline: none }
 
 ul {
