@@ -43,6 +43,10 @@ These must always hold:
 - **Within a minute,** deliveries, spoilage and accidents come in that order, before anyone orders. Whoever sat down first orders first.
 - **A substitute** replaces the dish that was crossed off last. Crossing off the special rubs out its star.
 - **Tuesday to Saturday** have the same guests every time. Sunday is random.
+- **Sunday's third goal** is 95% of what a planner makes who knows every ranking. On the other days it's 93% to 98%. The goals climb to it in equal steps from what an untouched board makes, and a Sunday is dealt again if those would be under €50. On a narrow screen, the briefing shows the goals.
+- **A reload gives a tab its own evening,** or none if it had none. A new tab takes up a copy of the unfinished evening that was played last, even if another tab is still playing it. From there the two go their own ways.
+- **The pace isn't kept** by a reload, and nor is a board before the doors open.
+- **If the browser stops saving** during an evening, a reload loses that evening, and doesn't go back to an earlier minute.
 
 ## What's proved
 
@@ -60,8 +64,9 @@ These hold for any board, pantry, ranking and plan of an evening.
 - Stock is whole portions, and is never negative. Every portion that came in is on a shelf, reserved or in the trash.
 - All evening, what's reserved equals the recipes of the accepted orders.
 - Each minute brings just the portions that its deliveries list. Nothing comes in or is thrown out after the minute's first order.
-- Spoilage takes just the portions whose time has come, so none of those is served or stays on a shelf. A delivery's food keeps its time to spoil.
-- Good food leaves the shelves only for an order or for that minute's accidents. Those take the portions that the plan says, or all that there are.
+- Until closing, spoilage takes just the portions whose time has come, so none of those is served or stays on a shelf. A delivery's food keeps its time to spoil.
+- Good food leaves the shelves only for an order, for that minute's accidents, or at closing. Accidents take the portions that the plan says, or all that there are.
+- Closing leaves nothing on a shelf that was due to spoil tonight, and takes nothing that keeps until tomorrow.
 
 **The board**
 - It has five different dishes, and the star is never on one that's crossed off. Crossing off, restoring or chalking up a dish puts no other on or off offer.
@@ -72,9 +77,14 @@ These hold for any board, pantry, ranking and plan of an evening.
 - Whatever a diner says, in any seat, is true of their ranking, and so is their card. They glance only at their top three. A dish has no more hearts than there are diners still choosing whose favorite it is.
 
 **The report**
-- The takings are the prices of the accepted orders and the tips, less the cost of every portion in the trash. A favorite tips €8, and a second or third choice €3, unless an order was sent back.
-- Each diner is in the group for how they fared, and the trash has every ingredient that was thrown out, with its count.
-- Only a finished evening is saved as a best.
+- The takings are the prices of the accepted orders and the tips, less the cost of every portion in the trash. A favorite tips €8, and a second or third choice €3, unless an order was sent back or they rank the dish last.
+- Each diner is in the group for how they fared, which is "Made do" for the dish that they rank last. The trash has every ingredient that was thrown out, with its count.
+- A diner has missed the special just when they put it first, and were served while nothing had the star.
+
+**Goals and saves**
+- On any Sunday that's dealt, each goal is higher than the last, the untouched board's takings earn no hat, and the planner's earn three. A player who makes the planner's moves gets the planner's evening. No move or minute changes the goals.
+- Only a finished evening is saved as a best. The day's best becomes the higher of the two, and so do Sunday's hats. No day loses a hat, and no other day's record changes.
+- If a saved evening is resumed, it's identical to the one that was saved. Whatever a save holds, it resumes only as an unfinished evening that its moves lead to.
 
 ### Where the proofs stop
 
@@ -82,9 +92,10 @@ These hold for any board, pantry, ranking and plan of an evening.
 - The first minute that's played is 7:01, so a delivery or an accident that was planned for earlier, or for after closing, would never come. A test checks that no day has one.
 - A diner who never spoke, or a dish that never got a heart, would meet the claims about hints.
 - They cover the rules' answers, and not the words and pictures that show them, or which move a click makes.
+- Code that dealt no Sunday, or dropped every save, would meet the claims about those. They take the untouched board's takings as given, and stop short of the browser's storage.
 - They say nothing of a call that panics, or that an evening ever ends.
 - That a new board has five different dishes is checked on every call.
-- The one about saving relies on Stet's experimental model of a page.
+- That only a finished evening is a best relies on Stet's experimental model of a page.
 
 ## What's only tested
 
@@ -92,6 +103,8 @@ These hold for any board, pantry, ranking and plan of an evening.
 - How hints are worded, whose turn it is to speak, and that the favorite gets the most glances.
 - That Tuesday to Saturday never change, that Sunday does and comes to an end, and how many diners wish for the star.
 - That the goals are fair from Tuesday to Saturday. Doing nothing earns no hat, tidying up after the pantry earns one, and a planner who knows every ranking earns three.
+- That most Sundays leave room for goals, and the untouched board's takings. The plain model plays 200 Sundays, both untouched and with the planner's moves.
+- That an unfinished evening does come back, and which one a tab gets: after a reload, in a new tab, beside another, with a damaged save, and with full storage.
 - The shelves' forecasts, the most wanted dishes and the chef's calls.
 - What the page shows, its controls and its saved scores, even with two tabs playing at once. Page tests compare these with evenings that were worked out by hand, mostly Tuesdays.
 - That a pause lasts until the player ends it, that toasts block no control, and that the keyboard can reach every tooltip.
@@ -100,6 +113,8 @@ The tests check which sound is chosen, but not how it sounds. The drawings were 
 
 ## The code
 
-In site/src, rules/ has the game as plain types and functions, with the claims, and the plain model in model.tests. game.stet has the state and the clock, views/ has the screens, and art/ has the drawings and the chalk handwriting.
+In site/src, rules/ has the game as plain types and functions, with the claims, and the plain model in model.tests. game.stet has the state and the clock, records.stet and bookmark.stet have what the browser keeps, views/ has the screens, and art/ has the drawings and the chalk handwriting.
+
+An evening is saved as its day, its luck and its steps, and is resumed by playing those again. So a release that changes the rules, a day's plan or the planner also changes the evenings that are saved, unless it gives bookmark.stet new keys.
 
 The page uses Stet's look, icons, data_table, dialog, tabs, toasts, tooltips and shortcuts. Toasts only say why a substitute was refused, and clicks go through them. The kitchen's news comes from the chef instead, since in a rush a pile of toasts would cover the tables, and would go away during a pause.
