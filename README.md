@@ -36,6 +36,23 @@ These must always hold:
 - On every Sunday, doing nothing earns no hat, and three hats can be earned.
 - A reload never changes how an evening turns out: the same moves at the same minutes give the same report.
 
+## Running the week
+
+"Run the week" plays Tuesday to Saturday in order, each with its usual board, chalk, stock, guests and events. Sunday stays on its own.
+
+- **Leftovers.** Whatever is on the shelves after closing joins the next day's opening stock, and spoils at 7:45. What's left on Saturday costs nothing.
+- **Booking.** A diner is pleased if their first wish is a dish, not the special, and they're served it with nothing sent back. Up to three book for the next evening: tonight's pleased regulars in their present order, and then the others, beginning with whoever ordered last. Nobody books on Saturday.
+- **Regulars** keep their names, faces and rankings. They come as one party at 8:00, behind any that's due by then, and wait for a table. They choose 13, 16 and 19 minutes after sitting down, and nothing is held back for them. A guest who shares a regular's name gets another.
+- **A pleased regular tips** €8 for each evening in a row that they've come, from €16 to €40. Any other tips as anyone would, and doesn't return.
+- **The week's takings** earn hats at €2,000, €2,600 and €2,800, and the browser keeps the best finished week. Its evenings earn no hats, and change no day's record.
+- **"Start over"** replays only the current evening, with the same leftovers and regulars. A finished evening stands. "Give up the week" asks first.
+- **A week survives a reload** or a closed page, between evenings too. Tabs, damaged saves and full storage work as for an evening.
+
+These must always hold:
+- Over a week, every portion that came in is served, thrown out or still on a shelf, counted once, and none is carried over twice.
+- Single evenings have no leftovers or regulars, and play and score as if there were no week.
+- A reload never changes how a week turns out.
+
 ## Where the brief was silent
 
 - **The star changes nobody's ranking.** About half the diners have "whatever has the star" as their first or second wish.
