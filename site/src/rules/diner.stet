@@ -13,8 +13,19 @@ const storming_out_minutes = 3
 
 pub type Browsing = Int where it >= 1
 
-// `seed` decides how they look and what they let slip.
-pub data Guest { name: Text, ranking: Ranking, browsing_minutes: Browsing, seed: Size = 0 }
+pub data Guest {
+  name: Text,
+  ranking: Ranking,
+  browsing_minutes: Browsing,
+  // This decides how they look and what they let slip.
+  seed: Size = 0,
+  // This counts tonight.
+  evenings_in_a_row: Int = 1,
+}
+
+pub fn Guest.is_regular(self) -> Bool { @evenings_in_a_row > 1 }
+
+pub fn Guest.promised_tip(self) -> Int { Verdict.favorite.tip * @evenings_in_a_row }
 
 pub type Stage = choosing(until: Minute) | ordered(choice: Choice, at: Minute) | left(at: Minute)
 
@@ -111,6 +122,13 @@ pub fn Diner.missed_the_special(self) -> Bool {
   @stage is :ordered(choice, _) and choice.place > 0 and @guest.ranking.wishes.first() == :special
 }
 
+// Only someone who's pleased books for the next evening.
+pub fn Diner.is_pleased(self) -> Bool {
+  @stage is :ordered(choice, _)
+    and @guest.ranking.wishes.first() == :dish(choice.dish)
+    and @sent_back.is_empty()
+}
+
 // This is none until they've ordered or given up.
 pub fn Diner.verdict(self) -> Verdict? {
   match @stage {
@@ -130,5 +148,6 @@ pub fn Diner.bill(self) -> Int { @choice()?.dish.price else 0 }
 
 // Someone whose order was sent back leaves no tip, whatever they got in the end.
 pub fn Diner.tip(self) -> Int {
+  if @guest.is_regular() and @is_pleased() { return @guest.promised_tip() }
   if @sent_back.is_empty() { @verdict()?.tip else 0 } else { 0 }
 }

@@ -81,3 +81,28 @@ test "a diner walks out if everything is crossed off" {
   for dish in Dish.all { board.cross_off(dish) }
   expect after_ordering([], board).verdict() == :walked_out
 }
+
+test "a diner is pleased only by a dish that they put first, and not by the special" {
+  var board = usual_board()
+  board.toggle_star(:soup)
+  expect after_ordering([:dish(:soup)], board).is_pleased()
+  expect not after_ordering([:special, :dish(:soup)], board).is_pleased()
+  expect not after_ordering([:dish(:stew), :dish(:soup)], board).is_pleased()
+}
+
+test "a pleased regular tips €8 for each evening in a row, and one who settles as anyone would" {
+  (evenings, promised) = each((2, 16), (3, 24), (4, 32), (5, 40))
+  (favorite, tip) = each((Dish.steak, promised), (Dish.stew, 3))
+  var regular = after_ordering([:dish(favorite)], usual_board())
+  regular.guest.evenings_in_a_row = evenings
+  expect regular.tip() == tip
+}
+
+test "a regular who gets their favorite at the second try isn't pleased, and leaves no tip" {
+  var regular = diner_who_wants([:dish(:omelet)]), pantry = pantry_with(2)
+  regular.guest.evenings_in_a_row = 3
+  regular.order(usual_board(), edit pantry, 10)
+  pantry.receive(Crate { ingredient: :eggs, count: 1 })
+  regular.order(usual_board(), edit pantry, 16)
+  expect regular.verdict() == :favorite and not regular.is_pleased() and regular.tip() == 0
+}

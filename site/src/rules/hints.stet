@@ -52,11 +52,14 @@ pub fn remark(diner: Diner, party_size: Int, now: Minute) -> Remark? {
   }
 }
 
-// What they've said about their favorite so far, while it's still of use.
+// What they've said about their favorite so far, while it's still of use. A regular's is known
+// from the start.
 pub fn overheard(diner: Diner, now: Minute) -> Remark? {
   claim if result is some(said) { is_true_of(said, diner) and said is :loves(_) | :craves(_) }
 
-  if diner.stage is not :choosing(_) or turn_of_talk(diner, now) < diner.seat { return none }
+  if diner.stage is not :choosing(_) { return none }
+  if diner.guest.is_regular() { return :loves(diner.guest.ranking.wishes[0]) }
+  if turn_of_talk(diner, now) < diner.seat { return none }
   opening_remark(diner)
 }
 

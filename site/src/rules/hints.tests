@@ -1,4 +1,5 @@
 import ./crowd
+import ./diner { Guest }
 import ./samples { guest }
 
 fn soup_lover(seat: Int) -> Diner {
@@ -71,6 +72,13 @@ test "a coy diner's card has just the ingredient that they named, and earns no h
   coy.guest.seed = 6
   expect remark(coy, 1, 11) == :craves(:onions) and overheard(coy, 20) == :craves(:onions)
   expect known_fans([coy], :soup, 20) == 0
+}
+
+test "a regular's card has their favorite as they sit down, even if they're coy or speak last" {
+  var regular = soup_lover(2)
+  regular.guest = Guest { ..regular.guest, seed: 6, evenings_in_a_row: 2 }
+  expect overheard(regular, 10) == :loves(:dish(:soup)) and known_fans([regular], :soup, 10) == 1
+  expect overheard(Diner { ..regular, stage: :left(30) }, 30) is none
 }
 
 fn Remark.sentences(self) -> List<Text> {

@@ -144,7 +144,8 @@ fn Model.serve(edit self, edit visitor: Visitor) {
       }
 
       @sales += dish.price
-      if visitor.sent_back.is_empty() { @tips += tip }
+      evenings = if place == 0 and wish != :special { visitor.guest.evenings_in_a_row } else { 1 }
+      if visitor.sent_back.is_empty() { @tips += tip * evenings }
       visitor = Visitor { ..visitor, served: dish, verdict, minutes_left: 10 }
       return
     }

@@ -20,9 +20,12 @@ spec fn ranks_last(diner: Diner, dish: Dish) -> Bool {
 }
 
 // A favorite tips €8, and a second or third choice €3, unless an order was sent back or the dish is
-// the one that they rank last.
+// the one that they rank last. A pleased regular tips €8 for each evening in a row.
 spec fn owed_as_tip(diner: Diner) -> Int {
   :ordered(choice, _) = diner.stage else return 0
+  evenings = diner.guest.evenings_in_a_row
+  is_first_wish = diner.guest.ranking.wishes.get(0) == :dish(choice.dish)
+  if evenings > 1 and is_first_wish and diner.sent_back.size == 0 { return 8 * evenings }
   if ranks_last(diner, choice.dish) { return 0 }
   if diner.sent_back.size > 0 or choice.place > 2 { 0 } else if choice.place == 0 { 8 } else { 3 }
 }
