@@ -36,6 +36,10 @@ pub fn parties(seed: Int, size: Size, cravings: [Dish], last_arrival: Minute) ->
   found
 }
 
+pub fn spare_name(taken: [Text]) -> Text {
+  names.first_where(name => not taken.has(name)) else panic("no evening has so many guests")
+}
+
 // The curve is flattest in the middle of the crowd, which packs those arrivals into a rush.
 fn arrival(share_before: F64, last_arrival: Minute) -> Minute {
   centered = 2.0 * share_before - 1.0

@@ -104,6 +104,13 @@ pub fn Diner.choice(self) -> Choice? {
   if @stage is :ordered(choice, _) { choice } else { none }
 }
 
+// This is when they ordered or gave up, or else when they next will.
+pub fn Diner.chooses_at(self) -> Minute {
+  match @stage {
+    :choosing(at) | :ordered(_, at) | :left(at) => at
+  }
+}
+
 pub fn Diner.has_finished(self, now: Minute) -> Bool {
   match @stage {
     :choosing(_) => false

@@ -12,13 +12,9 @@ data Visit { number: Int, time: Text, name: Text, served: Text, verdict: Verdict
 Visit is fields.Fields
 
 fn Visit.new(number: Int, diner: Diner) -> Visit {
-  minute = match diner.stage {
-    :choosing(at) | :ordered(_, at) | :left(at) => at
-  }
-
   Visit {
     number,
-    time: time_of_day(minute),
+    time: time_of_day(diner.chooses_at()),
     name: diner.guest.name,
     served: diner.choice()?.dish.label else "Nothing",
     verdict: diner.verdict(),
