@@ -1,0 +1,82 @@
+// Tuesday to Saturday as one game, in which each evening hands its leftovers and regulars on.
+import ./board { Refusal }
+import ./clock { Minute }
+import ./diner { Guest }
+import ./goals { Goals }
+import ./menu { Ingredient }
+import ./night { Night }
+import ./pantry { Crate, Pantry }
+import ./regulars { bookings, with_regulars }
+import ./run { Run, Step }
+import ./service { Service }
+import ./tally { Tally }
+import ./week { Day }
+
+pub const week_days: [Day; 5] = [:tuesday, :wednesday, :thursday, :friday, :saturday]
+pub const week_goals: Goals = [2000, 2600, 2800]
+pub const leftovers_spoil_at: Minute = 45
+
+pub fn leftovers(pantry: Pantry) -> List<Crate> {
+  Ingredient.all.map(ingredient => Crate {
+    ingredient,
+    count: u8(pantry.stock(ingredient)),
+    spoils_at: leftovers_spoil_at,
+  })
+}
+
+fn carried_into(usual: Night, last_night: Service) -> Night {
+  Night {
+    ..usual,
+    stock: usual.stock + leftovers(last_night.pantry),
+    parties: with_regulars(usual.parties, bookings(last_night.diners)),
+  }
+}
+
+pub type Week {
+  // These are the evenings before tonight, from Tuesday on.
+  pub readonly earlier: List<Run> = [],
+  pub readonly tonight: Run,
+  pub readonly has_opened: Bool = false,
+}
+  claim @earlier.size < week_days.size
+
+pub fn Week.new() -> Week { Week { tonight: Run(Day.tuesday.night()) } }
+
+pub fn Week.day(self) -> Day { week_days[@earlier.size] }
+
+pub fn Week.tomorrow(self) -> Day? { week_days.get(@earlier.size + 1) }
+
+pub fn Week.is_finished(self) -> Bool { @tomorrow() is none and @tonight.service.is_over() }
+
+pub fn Week.open_doors(edit self) { @has_opened = true }
+
+// The board can be set up before the doors open, but no time passes.
+pub fn Week.make(edit self, step: Step) -> ignorable Refusal? {
+  if step == :wait and not @has_opened { return none }
+  @tonight.make(step)
+}
+
+// A finished evening stands.
+pub fn Week.start_over(edit self) {
+  if @tonight.service.is_over() { return }
+  @tonight = Run(@tonight.service.night)
+  @has_opened = false
+}
+
+// Goes on from a finished evening to the next one's briefing.
+pub fn Week.move_on(edit self) {
+  if not @tonight.service.is_over() { return }
+  day = @tomorrow() else return
+  next = Run(carried_into(day.night(), @tonight.service))
+  @earlier.push(replace(edit @tonight, next))
+  @has_opened = false
+}
+
+// Who has booked for tomorrow, once tonight is over.
+pub fn Week.booked(self) -> List<Guest> {
+  if @tomorrow() is none { [] } else { bookings(@tonight.service.diners) }
+}
+
+pub fn Week.takings(self) -> Int {
+  @earlier.sum(run => Tally(run.service).takings()) + Tally(@tonight.service).takings()
+}
