@@ -46,6 +46,13 @@ pub fn Week.day(self) -> Day { week_days[@earlier.size] }
 
 pub fn Week.tomorrow(self) -> Day? { week_days.get(@earlier.size + 1) }
 
+// `number` counts the evenings from 0, which is Tuesday.
+pub fn Week.service(self, number: Size) -> read Service {
+  require number <= @earlier.size
+
+  if number < @earlier.size { @earlier[number].service } else { @tonight.service }
+}
+
 pub fn Week.is_finished(self) -> Bool { @tomorrow() is none and @tonight.service.is_over() }
 
 pub fn Week.open_doors(edit self) { @has_opened = true }

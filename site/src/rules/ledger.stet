@@ -1,0 +1,74 @@
+// The week's figures, for its report.
+import ./diner { Diner, Verdict }
+import ./menu { Ingredient }
+import ./service { Service }
+import ./tally { Tally, diners_who }
+import ./week { Day }
+import ./whole_week { Week, week_days }
+
+pub data Entry { key day: Day, takings: Int, favorites: Int, walkouts: Int, trashed: Int }
+
+pub fn entries(week: Week) -> List<Entry> {
+  List.filled_by(week.earlier.size + 1, i => Entry(week_days[i], week.service(i)))
+}
+
+fn Entry.new(day: Day, service: Service) -> Entry {
+  tally = Tally(service)
+  Entry {
+    day,
+    takings: tally.takings(),
+    favorites: diners_who(service, :favorite).size,
+    walkouts: diners_who(service, :walked_out).size,
+    trashed: tally.trash.sum(waste => waste.count),
+  }
+}
+
+pub data Portions { came_in: Int, served: Int, trashed: Int, left: Int }
+
+pub fn all_portions(week: Week) -> Portions {
+  parts = Ingredient.all.map(ingredient => portions_of(week, ingredient))
+  Portions {
+    came_in: parts.sum(it => it.came_in),
+    served: parts.sum(it => it.served),
+    trashed: parts.sum(it => it.trashed),
+    left: parts.sum(it => it.left),
+  }
+}
+
+fn portions_of(week: Week, ingredient: Ingredient) -> Portions {
+  var found = Portions { came_in: 0, served: 0, trashed: 0, left: 0 }
+  for i in 0..=week.earlier.size {
+    bin = week.service(i).pantry.bin(ingredient)
+
+    // The bin counts last night's leftovers as delivered, but they've come in already.
+    found.came_in += bin.delivered - found.left
+    found.served += bin.reserved
+    found.trashed += bin.trashed
+    found.left = bin.shelf.size
+  }
+
+  found
+}
+
+// `tips` has every evening in a row that they came, from the one on which they first booked.
+pub data Regular { last_visit: Diner, tips: List<(Day, Int)> }
+
+// A name can pass to someone else once its regular has gone, so it stands for the latest to have
+// it.
+pub fn regulars_of(week: Week) -> List<Regular> {
+  var found = List<Regular>()
+  for i in 1..=week.earlier.size {
+    for diner in week.service(i).diners.filter(it => it.guest.is_regular()) {
+      if diner.guest.evenings_in_a_row == 2 {
+        found.push(Regular { last_visit: diner, tips: [(week_days[i - 1], Verdict.favorite.tip)] })
+      }
+
+      place = found.find_last_where(it => it.last_visit.guest.name == diner.guest.name)
+        else panic("a regular came last night too")
+      found[place].last_visit = diner
+      found[place].tips.push((week_days[i], diner.tip()))
+    }
+  }
+
+  found
+}
