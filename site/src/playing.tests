@@ -34,3 +34,9 @@ pub fn wait_for_closing() { wait_minutes(200) }
 
 // Waits for so many of the evening's minutes, at the steady pace.
 pub fn wait_minutes(minutes: Int) { wait(1500ms * minutes) }
+
+// Whether there's a clear gap between each of these and the next, from left to right.
+pub fn are_apart(tab: BrowserTab, selector: Str) -> Bool {
+  boxes = tab.bounding_boxes(css(selector))
+  every i in 1..boxes.size { boxes[i - 1].x + boxes[i - 1].width + 6.0 <= boxes[i].x }
+}

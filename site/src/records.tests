@@ -55,7 +55,8 @@ test "the doors can still be opened when the saved best is the lowest number the
   tab = open_tab("/")
   tab.store(:local, "best-takings", `{"tuesday":-9223372036854775808}`)
   tab.reload()
-  expect tab.is_visible("Open the doors") and tab.is_visible("Your best is −€9223372036854775808.")
+  expect tab.is_visible("Open the doors")
+    and tab.is_visible("Your best is −€9,223,372,036,854,775,808.")
 }
 
 test "bests that were saved while Sunday's goals were fixed keep their amounts and hats" {

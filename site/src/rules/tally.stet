@@ -100,5 +100,6 @@ pub fn untouched_takings(night: Night) -> Int {
 }
 
 pub fn euros(amount: Int) -> Text {
-  if amount < 0 { "−€{-i128(amount)}" } else { "€{amount}" }
+  written = amount.with_commas()
+  if written.strip_prefix("-") is some(digits) { "−€{digits}" } else { "€{written}" }
 }

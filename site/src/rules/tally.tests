@@ -32,8 +32,9 @@ test "the trash charges for each ingredient in it, whether it spoiled or was dro
 }
 
 expect euros(12) == "€12" and euros(-3) == "−€3"
+expect [999, 1402, -1000].map(euros) == ["€999", "€1,402", "−€1,000"]
 
 // A saved best can be any number at all.
 test "any amount is written with its own sign and digits" (amount: Int) {
-  expect euros(amount).replace("−", "-").replace("€", "") == "{amount}"
+  expect euros(amount).replace("−", "-").replace("€", "").replace(",", "") == "{amount}"
 }

@@ -3,6 +3,7 @@ import icons { Drawing, Icon }
 import ../art/chalk { Chalked }
 import ../game { Pace }
 import ../rules/clock { time_of_day }
+import ../rules/goals { Goals }
 import ../rules/tally { euros }
 import ../sound
 import ./house_rules { HouseRules }
@@ -78,17 +79,32 @@ view Till() {
 
   <div class="till" role="group" aria-label="Takings, and the goals for chef's hats">
     <strong>{euros(takings)}</strong>
-    <div class="gauge">
-      <div class="filled" style.width="{percent_of_gauge(takings)}%"></div>
-      for goal in game.evening.goals {
-        <span class="goal" class.reached={takings >= goal} style.left="{percent_of_gauge(goal)}%">
-          <Icon name={icons.chef_hat}/>
-          <small>{euros(goal)}</small>
-        </span>
-      }
-    </div>
+    <Gauge takings={takings} goals={game.evening.goals}/>
   </div>
 }
 
-// The gauge runs a little way past the last goal.
-fn percent_of_gauge(amount: Int) -> Int { (amount * 95 / game.evening.goals[2]).clamp(0, 100) }
+view Gauge(takings: Int, goals: Goals) {
+  <div class="gauge">
+    <div class="filled" style.width="{percent_of_gauge(takings, goals)}%"></div>
+    for i, goal in goals key i {
+      <span class="goal" class.reached={takings >= goal} style.left="{goal_marks[i]}%">
+        <Icon name={icons.chef_hat}/>
+        <small>{euros(goal)}</small>
+      </span>
+    }
+  </div>
+}
+
+// However close the goals are, they stand this far along the gauge, which keeps their amounts
+// apart.
+const goal_marks = [42, 67, 92]
+
+fn percent_of_gauge(takings: Int, goals: Goals) -> Int {
+  next = goals.find_where(goal => takings < goal) else return 100
+  (passed, mark) = if next == 0 { (0, 0) } else { (goals[next - 1], goal_marks[next - 1]) }
+  if takings <= passed { return mark }
+  mark + (takings - passed) * (goal_marks[next] - mark) / (goals[next] - passed)
+}
+
+expect [-8, 120, 239, 240, 265, 329, 330].map(it => percent_of_gauge(it, [240, 290, 330]))
+  == [0, 21, 41, 42, 54, 91, 100]

@@ -1,5 +1,5 @@
 import test_tabs { css, open_tab, wait }
-import ../playing { open_for_tuesday, open_muted, wait_minutes }
+import ../playing { are_apart, choose_day, open_for_tuesday, open_muted, wait_minutes }
 
 with test_tabs
 
@@ -47,8 +47,19 @@ test "the till rings up each bill and tip" {
   tab = open_for_tuesday()
   wait_minutes(22)
   expect tab.texts(css(".till strong")) == ["€{10 + 3 + 14 + 8 + 9 + 3}"]
-  expect tab.count(css(`.filled[style*="13%"]`)) == 1
+  expect tab.count(css(`.filled[style*=" 8%"]`)) == 1
   expect tab.texts(css(".goal")) == ["€240", "€290", "€330"] and tab.is_visible("10 still to come")
+}
+
+test "Saturday's goals don't run together" {
+  set_time_limit(120s)
+  tab = open_muted()
+  choose_day(tab, "Saturday")
+  for (width, height) in [(960, 700), (1280, 800), (1920, 1080)] {
+    tab.resize(width, height)
+    expect tab.texts(css(".goal small")) == ["€540", "€610", "€665"]
+    expect are_apart(tab, ".goal small")
+  }
 }
 
 test "reading the rules pauses the evening" {
