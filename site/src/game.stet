@@ -1,4 +1,4 @@
-// The evening that's being played, and the player's moves.
+// The evening or the week that's being played, and the player's moves.
 import worker
 import widgets/dialog
 import widgets/toasts
@@ -8,9 +8,11 @@ import ./rules/board { Refusal }
 import ./rules/cues { cue_for }
 import ./rules/evening { Evening, deal_count }
 import ./rules/menu { Dish }
+import ./rules/play { Play }
 import ./rules/run { Step }
 import ./rules/tally { Tally }
 import ./rules/week { Day }
+import ./rules/whole_week { Week }
 import ./sound
 
 pub type Phase = dealing | briefing | serving | paused | closed
@@ -24,8 +26,8 @@ pub table Pace | label: Str  | minute: Duration {
 
 pub var day = Day.tuesday
 
-// While a day is being dealt, this is still the evening before it.
-pub var evening = Evening.deal(:tuesday, 0) else panic("Tuesday's goals are fixed")
+// While a day is being dealt, this is still what came before it.
+pub var play = Play.single(Evening.deal(:tuesday, 0) else panic("Tuesday's goals are fixed"))
 pub var phase = Phase.briefing
 pub var pace = Pace.steady
 
@@ -35,13 +37,14 @@ pub var has_just_come_back = false
 // This is the dish that the player is pointing at, whose cost to the others is shown.
 pub var considered: Dish? = none
 
-pub live tonight = @evening.run.service
+pub live tonight = @play.tonight()
+pub live week: Week? = if @play is :week(running) { running } else { none }
 pub live tally = Tally(@tonight)
 pub live is_open = @phase is :serving | :paused
 
 task come_back {
-  @evening = bookmark.take_up() else return
-  @day = @evening.day
+  @play = :single(bookmark.take_up() else return)
+  @day = @play.day()
   @phase = :paused
   @has_just_come_back = true
 }
@@ -50,7 +53,7 @@ task run_the_clock {
   run while @phase == :serving
 
   @has_just_come_back = false
-  bookmark.keep(@evening)
+  if @play is :single(evening) { bookmark.keep(evening) }
   while not @tonight.is_over() {
     // Once the last order is in there's nothing left to decide, so the clock hurries to closing.
     await sleep(if @tonight.has_orders_to_come() { @pace.minute } else { 400ms })
@@ -58,7 +61,7 @@ task run_the_clock {
     if cue_for(@tonight) is some(cue) { sound.play(cue) }
   }
 
-  records.record(@evening)
+  records.record(@play)
   bookmark.forget()
   @phase = :closed
 }
@@ -70,7 +73,7 @@ task pause_when_hidden {
   @phase = :paused
 }
 
-// Lays the tables for a day, and forgets any evening that was under way.
+// Lays the tables for a day, and forgets any evening or week that was under way.
 pub action prepare(chosen: Day) {
   restart if running
 
@@ -78,7 +81,7 @@ pub action prepare(chosen: Day) {
   @day = chosen
   @phase = :dealing
   @considered = none
-  @evening = await deal(chosen)
+  @play = :single(await deal(chosen))
   @phase = :briefing
 }
 
@@ -96,8 +99,28 @@ fn deal(chosen: Day) -> Evening {
   }
 }
 
+pub fn run_the_week() {
+  prepare.stop()
+  @play = :week(Week())
+  brief()
+}
+
+pub fn move_on() {
+  if edit @play is :week(running) { running.move_on() }
+  brief()
+}
+
+// Shows the briefing for the evening that the week has come to.
+fn brief() {
+  @day = @play.day()
+  @phase = :briefing
+  @considered = none
+}
+
 pub fn open_doors() {
-  if @phase == :briefing { @phase = :serving }
+  if @phase != :briefing { return }
+  if edit @play is :week(running) { running.open_doors() }
+  @phase = :serving
 }
 
 pub fn pause() {
@@ -119,7 +142,31 @@ pub action start_over() {
     accept: "Send everyone home",
     decline: "Carry on",
   ) {
-    prepare(@day)
+    send_everyone_home()
+  } else if was_serving {
+    @phase = :serving
+  }
+}
+
+fn send_everyone_home() {
+  if @play is :single(_) { return prepare(@day) }
+  if edit @play is :week(running) { running.start_over() }
+  brief()
+}
+
+pub action give_up_the_week() {
+  skip if running
+
+  was_serving = @phase == :serving
+  pause()
+  if await dialog.confirm(
+    "Give up the week?",
+    detail: "Its takings, leftovers and regulars will be lost.",
+    accept: "Give up",
+    decline: "Carry on",
+    is_destructive: true,
+  ) {
+    prepare(:tuesday)
   } else if was_serving {
     @phase = :serving
   }
@@ -136,8 +183,8 @@ pub fn stop_considering(dish: Dish) {
 
 // A board that's set up before the doors open is kept once they do.
 fn make(step: Step) -> ignorable Refusal? {
-  refusal = @evening.make(step)
-  if @is_open { bookmark.keep(@evening) }
+  refusal = @play.make(step)
+  if @is_open and @play is :single(evening) { bookmark.keep(evening) }
   refusal
 }
 

@@ -1,5 +1,8 @@
 import test_tabs { BrowserTab, css }
-import ./playing { open_for_tuesday, wait_minutes }
+import ./playing {
+  choose_day, open_for_tuesday, open_muted, play_on_to, play_the_evening, reach_wednesday,
+  start_a_week, wait_minutes, week_so_far,
+}
 import ./rules/clock { time_of_day }
 
 with test_tabs
@@ -53,4 +56,62 @@ test "a paused evening stays paused until the player resumes it" {
       expect tab.texts(css("time")) == [time_of_day(now)]
     }
   }
+}
+
+test "a week goes from Tuesday to Saturday, and leaves the single evenings as they were" {
+  set_time_limit(240s)
+  tab = start_a_week()
+  for day in ["Wednesday", "Thursday", "Friday", "Saturday"] { play_on_to(tab, day) }
+  expect tab.texts(css(".progress li"))
+    == ["Tuesday €152", "Wednesday €111", "Thursday €412", "Friday €337", "Saturday Tonight"]
+  play_the_evening(tab)
+  expect tab.texts(css(".amount")) == ["€390 tonight", "€1,402 this week"]
+  expect tab.texts(css(".goal")) == ["€2,000", "€2,600", "€2,800"]
+  expect tab.is_visible("The week stands at €1,402.") and tab.count(css(".award")) == 0
+  expect tab.is_visible("An untouched board would have made €390.")
+
+  tab.click("Back to single evenings")
+  for day in ["Saturday", "Friday", "Thursday", "Tuesday", "Wednesday"] {
+    choose_day(tab, day)
+    expect not tab.screen().contains("Your best is")
+  }
+
+  expect tab.is_visible("Eggs 16") and tab.is_visible("24 still to come")
+  play_the_evening(tab)
+  expect tab.texts(css(".till strong")) == ["€98"] and tab.count(css(".award")) == 1
+}
+
+test "starting over in a week replays only the current evening" {
+  set_time_limit(120s)
+  tab = reach_wednesday()
+  briefing = tab.texts(css("header, main"))
+  for move in ["Cross off Quiche", "Open the doors"] { tab.click(move) }
+  wait_minutes(50)
+  playing.send_everyone_home(tab)
+  expect tab.texts(css("header, main")) == briefing and tab.is_visible("Cross off Quiche")
+  expect tab.is_visible("Eggs 18") and tab.is_visible("27 still to come")
+  expect week_so_far(tab) == "€152"
+}
+
+test "giving up the week asks first, and the next week starts from nothing" {
+  set_time_limit(120s)
+  tab = reach_wednesday()
+  tab.click("Open the doors")
+  tab.click("Give up the week")
+  wait_minutes(10)
+  tab.click("Carry on")
+  wait_minutes(1)
+  expect tab.texts(css("time")) == ["7:01"] and week_so_far(tab) == "€152"
+  playing.give_up_the_week(tab)
+  tab.click("Run the week")
+  expect tab.is_visible("Eggs 10") and tab.is_visible("18 still to come")
+  expect week_so_far(tab) == "€0"
+}
+
+test "a week that's begun while Sunday is being dealt isn't replaced by it" {
+  tab = open_muted()
+  tab.click(css("[role=tab] span", text: "Sunday"))
+  tab.click("Run the week")
+  wait_minutes(20)
+  expect tab.is_visible("Not enough eggs") and week_so_far(tab) == "€0"
 }

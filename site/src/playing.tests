@@ -14,6 +14,37 @@ pub fn open_for_tuesday() -> BrowserTab {
   tab
 }
 
+pub fn start_a_week() -> BrowserTab {
+  tab = open_muted()
+  tab.click("Run the week")
+  tab
+}
+
+// This is the week's briefing that follows an untouched Tuesday.
+pub fn reach_wednesday() -> BrowserTab {
+  tab = start_a_week()
+  play_on_to(tab, "Wednesday")
+  tab
+}
+
+// These two begin at a briefing, and leave the board as it is.
+pub fn play_the_evening(tab: BrowserTab) {
+  tab.click("Open the doors")
+  wait_for_closing()
+}
+
+pub fn play_on_to(tab: BrowserTab, next_day: Str) {
+  play_the_evening(tab)
+  tab.click("On to {next_day}")
+}
+
+pub fn week_so_far(tab: BrowserTab) -> Text { tab.texts(css(".so-far strong")).join("") }
+
+pub fn give_up_the_week(tab: BrowserTab) {
+  tab.click("Give up the week")
+  tab.click("Give up")
+}
+
 pub fn choose_day(tab: BrowserTab, day: Str) {
   tab.click(css("[role=tab] span", text: day))
   wait_for_the_deal(tab)

@@ -2,7 +2,7 @@
 import json { Json }
 import storage
 import ./rules/bests { add_score, most_hats }
-import ./rules/evening { Evening }
+import ./rules/play { Play }
 import ./rules/tally { Tally }
 import ./rules/week { Day }
 
@@ -17,10 +17,11 @@ pub fn best(day: Day) -> Int? { @by_day.get(day.name) }
 
 pub fn hats(day: Day) -> Int { most_hats(@by_day, day) }
 
-pub fn record(evening: Evening) {
+pub fn record(play: Play) {
   // An evening that's abandoned, or still under way, never counts.
-  proved require evening.run.service.is_over()
+  proved require play.tonight().is_over()
 
+  :single(evening) = play else return
   takings = Tally(evening.run.service).takings()
   @bests.change(saved => add_score(edit saved.value, evening.day, takings, evening.hats()))
 }

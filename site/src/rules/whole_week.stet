@@ -66,7 +66,7 @@ pub fn Week.make(edit self, step: Step) -> ignorable Refusal? {
 // A finished evening stands.
 pub fn Week.start_over(edit self) {
   if @tonight.service.is_over() { return }
-  @tonight = Run(@tonight.service.night)
+  @tonight = Run(copy @tonight.service.night)
   @has_opened = false
 }
 

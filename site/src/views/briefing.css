@@ -10,7 +10,9 @@
   box-shadow: 0 0.4rem 1rem #0007;
 }
 
-.briefing :global([role="tablist"]) { flex: none; gap: 0; margin: 0 }
+.choices { display: flex; flex-wrap: wrap; justify-content: center; gap: 0.5rem 1rem }
+.whole-week { display: grid; align-content: center; justify-items: center; gap: 0.2rem }
+.briefing :global([role="tablist"]) { flex: 1 1 32rem; gap: 0; margin: 0 }
 
 .briefing :global([role="tab"]) {
   flex: 1;
@@ -20,6 +22,20 @@
   height: auto;
   padding: 0.5rem 0.2rem;
 }
+
+.progress { display: flex; margin: 0; padding: 0; list-style: none; color: #7b6552 }
+
+.progress li {
+  flex: 1;
+  margin: 0;
+  padding: 0.3rem 0.2rem;
+  border-bottom: 2px solid #e6d9c0;
+  line-height: 1.3;
+  text-align: center;
+}
+
+.progress b { display: block }
+.progress .current { border-color: var(--wine); color: var(--wine) }
 
 .tonight {
   flex: 1;
@@ -34,6 +50,7 @@
 h2 { margin: 0; font-size: 2.2rem; line-height: 1.1; color: var(--wine) }
 p { margin: 0; font: 1.12rem/1.35 var(--font-heading) }
 button { min-height: 3rem; padding: 0 2rem; font-size: 1.2rem }
+button.minor { min-height: 2.2rem; padding: 0 1rem; font-size: 1rem }
 
 .wanted { display: flex; flex-wrap: wrap; gap: 0 0.9rem; font-size: 1rem }
 
@@ -83,5 +100,6 @@ h3 { margin: 0 0 0.2rem; font-size: 1.15rem }
   .briefing { padding: 0.4rem 1rem 1rem }
   .briefing :global([role="tablist"]) { display: grid; grid-template-columns: repeat(3, 1fr) }
   .tonight { grid-template-columns: repeat(auto-fit, minmax(16rem, 1fr)); gap: 1rem }
+  .progress { font-size: 0.78rem }
   h2 { font-size: 1.8rem }
 }

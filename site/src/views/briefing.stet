@@ -5,15 +5,30 @@ import ../art/hats { Hats }
 import ../game
 import ../records
 import ../rules/diner { Diner, Guest, Verdict }
+import ../rules/ledger
 import ../rules/menu { Dish }
 import ../rules/outlook { most_wanted }
 import ../rules/ranking { Choice, Ranking }
 import ../rules/tally { euros }
 import ../rules/week { Day, story }
+import ../rules/whole_week { Week, week_days }
 import ./dining_table { DiningTable }
 
 pub view Briefing() {
   <section class="briefing" aria-label="Before opening">
+    if game.week is some(week) {
+      <Progress week={week}/>
+      <div class="tonight"><Story/><Example/></div>
+    } else {
+      <Choices/>
+      <tabs.Panel id="days" class="tonight"><Story/><Example/></tabs.Panel>
+    }
+    <Lessons/>
+  </section>
+}
+
+view Choices() {
+  <div class="choices">
     <tabs.Tabs
       id="days"
       aria-label="Day"
@@ -26,12 +41,28 @@ pub view Briefing() {
         <Hats count={records.hats(day)} data-day={day.name}/>
       }
     </tabs.Tabs>
-    <tabs.Panel id="days" class="tonight">
-      <Story/>
-      <div class="example" aria-hidden="true"><DiningTable party={example_party()} now={5}/></div>
-    </tabs.Panel>
-    <Lessons/>
-  </section>
+    <div class="whole-week">
+      <button class="minor" on.click={game.run_the_week()}>"Run the week"</button>
+    </div>
+  </div>
+}
+
+view Progress(week: Week) {
+  live finished = ledger.entries(week).filter(entry => entry.day != week.day())
+
+  <ol class="progress" aria-label="The week so far">
+    for i, day in week_days key i {
+      <li class.current={day == week.day()}>
+        "{day.label} "
+        if @finished.get(i) is some(entry) { <b>{euros(entry.takings)}</b> }
+        if day == week.day() { <b>"Tonight"</b> }
+      </li>
+    }
+  </ol>
+}
+
+view Example() {
+  <div class="example" aria-hidden="true"><DiningTable party={example_party()} now={5}/></div>
 }
 
 view Story() {
@@ -54,13 +85,15 @@ view Prospects() {
     }
   </p>
   <p class="goals">
-    for i, goal in game.evening.goals key i {
+    for i, goal in game.play.goals() key i {
       <span><Hats count={i + 1}/>{euros(goal)}</span>
     }
   </p>
   <div class="row">
     <button class="primary" on.click={game.open_doors()}>"Open the doors"</button>
-    if records.best(game.day) is some(best) {
+    if game.week is not none {
+      <button class="minor" on.click={game.give_up_the_week()}>"Give up the week"</button>
+    } else if records.best(game.day) is some(best) {
       <span class="muted">"Your best is {euros(best)}."</span>
     }
   </div>

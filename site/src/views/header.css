@@ -37,6 +37,10 @@ small { font-size: 0.8rem; line-height: 1.2; color: #e3cfb8 }
 
 .till { flex: 1; display: flex; align-items: center; gap: 0.7rem }
 .till strong { min-width: 4ch; text-align: right; color: var(--brass) }
+.amount { display: grid; margin: 0; text-align: right; white-space: nowrap }
+.amount:not(.so-far) strong { color: inherit }
+.so-far strong { min-width: 5.5ch }
+.in-week { column-gap: 0.8rem }
 
 .gauge {
   position: relative;
@@ -97,4 +101,14 @@ button:disabled { opacity: 0.35 }
   .gauge { margin: 0 }
   .goal { top: -0.2rem }
   .goal :global(svg) { width: 1rem; height: 1rem; padding: 0.1rem }
+
+  /* The week has a row of its own, on which there's room for its goals. */
+  .in-week { column-gap: 0.4rem }
+  .in-week .till { display: contents }
+  .in-week .clock { flex: 1 0 55% }
+  .amount { order: 1; display: flex; align-items: baseline; justify-content: end; gap: 0.3rem }
+  .amount:not(.so-far) { flex: 1 0 35% }
+  .so-far strong { text-align: left }
+  .in-week .gauge { order: 1; margin: 0 0.3rem 0.8rem 0 }
+  .in-week .goal small { display: block; font-size: 0.7rem; line-height: 1 }
 }

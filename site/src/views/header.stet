@@ -9,7 +9,7 @@ import ../sound
 import ./house_rules { HouseRules }
 
 pub view Header() {
-  <header>
+  <header class.in-week={game.week is not none}>
     <h1><Chalked text="Cross It Off"/></h1>
     <p class="clock">
       <time>{time_of_day(game.tonight.now)}</time>
@@ -47,6 +47,10 @@ view Controls() {
       disabled={not game.is_open}
       on.click={game.start_over()}
     />
+    // Between evenings, the briefing and the report offer this.
+    if game.week is not none and game.is_open {
+      <Control label="Give up the week" icon={icons.flag} on.click={game.give_up_the_week()}/>
+    }
     <Control
       label={if sound.is_muted { "Unmute" } else { "Mute" }}
       icon={if sound.is_muted { icons.volume_x } else { icons.volume_2 }}
@@ -78,8 +82,13 @@ view Till() {
   takings = game.tally.takings()
 
   <div class="till" role="group" aria-label="Takings, and the goals for chef's hats">
-    <strong>{euros(takings)}</strong>
-    <Gauge takings={takings} goals={game.evening.goals}/>
+    if game.week is some(week) {
+      <p class="amount"><strong>{euros(takings)}</strong><small>" tonight"</small></p>
+      <p class="amount so-far"><strong>{euros(week.takings())}</strong><small>" this week"</small></p>
+    } else {
+      <strong>{euros(takings)}</strong>
+    }
+    <Gauge takings={game.week?.takings() else takings} goals={game.play.goals()}/>
   </div>
 }
 

@@ -6,6 +6,7 @@ import ../game
 import ../rules/clock { time_of_day }
 import ../rules/diner { Verdict }
 import ../rules/tally { diners_who, euros, untouched_takings }
+import ../rules/whole_week { Week }
 import ./guest_book { GuestBook }
 
 table review(hats: Int) -> Str {
@@ -30,33 +31,56 @@ pub view Report() {
 }
 
 view Receipt() {
-  live hats = game.evening.hats()
-  live untouched = untouched_takings(game.tonight.night)
-
   <div class="receipt">
     <h2 tabindex="-1" autofocus>"Closing report"</h2>
     <p>"{game.day.label}, closed at {time_of_day(game.tonight.now)}"</p>
-    <Hats count={@hats} class="award"/>
-    <blockquote>{review(@hats)}</blockquote>
-    <dl>
-      <div><dt>"Dishes sold"</dt><dd>{euros(game.tally.sales)}</dd></div>
-      <div><dt>"Tips"</dt><dd>{euros(game.tally.tips)}</dd></div>
-      <div><dt>"Trash"</dt><dd>{euros(-game.tally.trash_cost())}</dd></div>
-      <div class="total"><dt>"Takings"</dt><dd>{euros(game.tally.takings())}</dd></div>
-    </dl>
-    <p>"An untouched board would have made {euros(@untouched)}."</p>
-    if game.evening.goals.get(@hats) is some(goal) {
-      <p>"You were {euros(goal - game.tally.takings())} short of the next hat."</p>
+    match game.play {
+      :single(evening) => <SingleEvening hats={evening.hats()}/>
+      :week(week) => <WeekSoFar week={week}/>
     }
-    <footer>
-      <button class.primary={@hats == 0} on.click={game.prepare(game.day)}>
-        "Play {game.day.label} again"
-      </button>
-      if game.day.next() is some(day) {
-        <button class.primary={@hats > 0} on.click={game.prepare(day)}>"On to {day.label}"</button>
-      }
-    </footer>
   </div>
+}
+
+view SingleEvening(hats: Int) {
+  <Hats count={hats} class="award"/>
+  <blockquote>{review(hats)}</blockquote>
+  <Takings/>
+  if game.play.goals().get(hats) is some(goal) {
+    <p>"You were {euros(goal - game.tally.takings())} short of the next hat."</p>
+  }
+  <footer>
+    <button class.primary={hats == 0} on.click={game.prepare(game.day)}>
+      "Play {game.day.label} again"
+    </button>
+    if game.day.next() is some(day) {
+      <button class.primary={hats > 0} on.click={game.prepare(day)}>"On to {day.label}"</button>
+    }
+  </footer>
+}
+
+view WeekSoFar(week: Week) {
+  <Takings/>
+  <p>"The week stands at {euros(week.takings())}."</p>
+  <footer>
+    if week.tomorrow() is some(day) {
+      <button class="primary" on.click={game.move_on()}>"On to {day.label}"</button>
+      <button on.click={game.give_up_the_week()}>"Give up the week"</button>
+    } else {
+      <button on.click={game.prepare(:tuesday)}>"Back to single evenings"</button>
+    }
+  </footer>
+}
+
+view Takings() {
+  live untouched = untouched_takings(game.tonight.night)
+
+  <dl>
+    <div><dt>"Dishes sold"</dt><dd>{euros(game.tally.sales)}</dd></div>
+    <div><dt>"Tips"</dt><dd>{euros(game.tally.tips)}</dd></div>
+    <div><dt>"Trash"</dt><dd>{euros(-game.tally.trash_cost())}</dd></div>
+    <div class="total"><dt>"Takings"</dt><dd>{euros(game.tally.takings())}</dd></div>
+  </dl>
+  <p>"An untouched board would have made {euros(@untouched)}."</p>
 }
 
 view Group(verdict: Verdict) {
