@@ -3,21 +3,7 @@ import ./run { Step }
 import ./week { Day }
 
 // The plain model does the playing here, so the goals aren't judged by the code that set them.
-fn takings_by_model(night: Night, steps: [Step]) -> Int {
-  var model = Model(night)
-  for step in steps {
-    match step {
-      :cross_off(dish) => model.make(:cross_off(dish))
-      :restore(dish) => model.make(:restore(dish))
-      :star(dish) => model.make(:star(dish))
-      :chalk_up(dish) => model.make(:chalk_up(dish))
-      :wait => model.pass_a_minute()
-    }
-  }
-
-  while not model.is_over() { model.pass_a_minute() }
-  model.sales + model.tips - model.trash.sum(it => it.cost)
-}
+fn takings_by_model(night: Night, steps: [Step]) -> Int { Model.played(night, steps).takings() }
 
 test "of 200 Sundays, none earns a hat untouched, and each has a run that earns three" {
   set_time_limit(240s)

@@ -4,6 +4,7 @@ import ./diner { Guest, Verdict }
 import ./menu { Dish, Ingredient, portions }
 import ./night { Night, Party }
 import ./pantry { Crate, tomorrow }
+import ./run { Step }
 import ./service { Happening, News }
 
 pub type Move = cross_off(Dish) | restore(Dish) | star(Dish) | chalk_up(Dish)
@@ -37,6 +38,8 @@ pub data Model {
   news: List<News> = [],
   sales: Int = 0,
   tips: Int = 0,
+  // These are positions in `visitors`, beginning with whoever ordered last.
+  pleased: List<Int> = [],
 }
 
 pub fn Model.new(night: Night) -> Model {
@@ -88,6 +91,8 @@ pub fn Model.pass_a_minute(edit self) {
       var visitor = @visitors[i]
       @serve(edit visitor)
       @visitors[i] = visitor
+      is_happy = visitor.verdict == :favorite and visitor.sent_back.is_empty()
+      if is_happy and visitor.guest.ranking.wishes[0] != :special { @pleased.insert(0, i) }
     }
   }
 
@@ -186,3 +191,43 @@ fn Model.wait_on(edit self, table: Int) {
 }
 
 fn Model.tell(edit self, take happening: Happening) { @news.push(News { at: @now, happening }) }
+
+// Makes these steps, and then leaves the board alone until closing.
+pub fn Model.played(night: Night, steps: [Step]) -> Model {
+  var model = Model(night)
+  for step in steps {
+    match step {
+      :cross_off(dish) => model.make(:cross_off(dish))
+      :restore(dish) => model.make(:restore(dish))
+      :star(dish) => model.make(:star(dish))
+      :chalk_up(dish) => model.make(:chalk_up(dish))
+      :wait => model.pass_a_minute()
+    }
+  }
+
+  while not model.is_over() { model.pass_a_minute() }
+  model
+}
+
+pub fn Model.takings(self) -> Int { @sales + @tips - @trash.sum(it => it.cost) }
+
+// The next evening of a week. Names decide nothing, so nobody gets another here.
+pub fn Model.hand_on(self, take night: Night) -> Night {
+  for portion in @food {
+    night.stock.push(Crate { ingredient: portion.ingredient, count: 1, spoils_at: 45 })
+  }
+
+  var keen = @pleased.sorted().filter(i => @visitors[i].guest.evenings_in_a_row > 1)
+  keen += @pleased.filter(i => not keen.has(i))
+  var guests = List<Guest>()
+  for minutes in [13, 16, 19] {
+    var guest = @visitors[keen.get(guests.size) else break].guest
+    guest.browsing_minutes = minutes
+    guest.evenings_in_a_row += 1
+    guests.push(guest)
+  }
+
+  if guests.size > 0 { night.parties.push(Party { arrives_at: 60, guests }) }
+  night.parties.sort_by(party => party.arrives_at)
+  night
+}

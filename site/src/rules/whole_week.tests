@@ -1,6 +1,11 @@
+import random
 import ./clock { time_of_day }
 import ./diner { Diner }
-import ./weeks { cross_everything_off, on_wednesday, play_out, play_until }
+import ./goals { hats_for }
+import ./ledger { Portions, all_portions }
+import ./menu { Dish, portions }
+import ./model { Model }
+import ./weeks { cross_everything_off, fine_week, on_wednesday, play_out, play_until }
 
 fn Week.promises(self) -> List<Text> {
   @booked().map(it => "{it.name} {it.ranking.wishes[0].label()} {it.promised_tip()}")
@@ -90,4 +95,50 @@ test "an evening that's under way can be started over but not left, and a finish
   play_out(edit week)
   week.start_over()
   expect week.takings() == 152 + 111
+}
+
+// The model is given only the days' usual plans and the steps of a finished week.
+fn expect_the_model_to_agree(week: Week) {
+  var last_night: Model? = none, takings = 0
+  var counted = Portions { came_in: 0, served: 0, trashed: 0, left: 0 }
+  for i, run in week.earlier + [week.tonight] {
+    usual = week_days[i].night()
+    model = Model.played(last_night?.hand_on(usual) else usual, run.steps)
+    expect (run.service.now, Tally(run.service).takings()) == (model.now, model.takings())
+    expect run.service.diners.map(it => (Guest { ..it.guest, name: "" }, it.choice()?.dish))
+      == model.visitors.map(it => (Guest { ..it.guest, name: "" }, it.served))
+    expect Set.of(run.service.diners.map(it => it.guest.name)).size == model.visitors.size
+
+    crates = usual.stock + usual.deliveries.flat_map(it => it.crates)
+    plates = model.visitors.filter_map(it => it.served)
+    counted.came_in += crates.sum(it => Int(it.count))
+    counted.served += plates.sum(dish => Ingredient.all.sum(it => portions(dish, it)))
+    counted.trashed += model.trash.size
+    counted.left = model.food.size
+    takings += model.takings()
+    last_night = model
+  }
+
+  expect week.is_finished() and week.takings() == takings and all_portions(week) == counted
+}
+
+test "a week of random moves matches the plain model" (seed: Int) {
+  set_time_limit(240s)
+  var rng = random.new(seed), week = Week()
+  while not week.is_finished() {
+    week.open_doors()
+    dish = Dish.all[rng.below(Dish.all.size)]
+    moves: List<Step> = [:cross_off(dish), :restore(dish), :star(dish), :chalk_up(dish)]
+    week.make(moves.get(rng.below(8)) else :wait)
+    week.move_on()
+  }
+
+  expect_the_model_to_agree(week)
+}
+
+test "some run of moves earns all three of the week's hats" {
+  week = fine_week()
+  expect_the_model_to_agree(week)
+  expect week.takings() == 3093 and hats_for(week_goals, week.takings()) == 3
+  expect week.regulars().map(it => it.tip()) == [40, 40, 40] and week.booked().is_empty()
 }
