@@ -1,11 +1,13 @@
-// Keeps the evening that's under way in the browser, twice. The tab has a copy of its own, for a
-// reload. Another outlasts the tab, for a page that's opened afresh.
+// Keeps the evening or the week that's under way in the browser, twice. The tab has a copy of its
+// own, for a reload. Another outlasts the tab, for a page that's opened afresh.
 //
 // Each lasting copy gets a new key, and a tab removes only the one that it last wrote or took up.
 // So two tabs never write over each other, even if they began with the same evening.
 import json { Json }
 import page
 import ./rules/evening { Evening, Save }
+import ./rules/play { Play }
+import ./rules/whole_week { Week, WeekSave }
 
 const own_key = "evening"
 const lasting_prefix = "evening/"
@@ -13,18 +15,18 @@ const lasting_prefix = "evening/"
 // A tab with no evening says so, or a reload would take up another tab's.
 const no_evening = "none"
 
-// `name` is the rest of the lasting copy's key.
-data Bookmark { name: Text, save: Save }
+// `name` is the rest of the lasting copy's key. `save` is a single evening's.
+data Bookmark { name: Text, save: Save? = none, week: WeekSave? = none }
 
 Bookmark is Json { is_saved = true }
 
 var lasting_name: Text? = none
 
-// The evening that this page should open on, if there is one.
-pub fn take_up() -> Evening? {
+// What this page should open on, if there's anything.
+pub fn take_up() -> Play? {
   if Storage.get(:session, own_key) is some(text) { return adopt(text) }
   for key in reverse lasting_keys() {
-    if adopt(Storage.get(:local, key) else continue) is some(evening) { return evening }
+    if adopt(Storage.get(:local, key) else continue) is some(play) { return play }
     _ = Storage.set(:local, key, none)
   }
 
@@ -32,9 +34,13 @@ pub fn take_up() -> Evening? {
   none
 }
 
-pub fn keep(evening: Evening) {
+pub fn keep(play: Play) {
   name = next_name()
-  text = json.encode(Bookmark { name, save: evening.save() })
+  text = json.encode(match play {
+    :single(evening) => Bookmark { name, save: evening.save() }
+    :week(week) => Bookmark { name, week: week.save() }
+  })
+
   store(:local, lasting_prefix + name, text)
   store(:session, own_key, text)
   move_on_to(name)
@@ -45,12 +51,17 @@ pub fn forget() {
   move_on_to(none)
 }
 
-fn adopt(text: Str) -> Evening? {
+fn adopt(text: Str) -> Play? {
   bookmark = try json.try_decode<Bookmark>(text)
-  evening = try Evening.resume(bookmark.save)
+  play: Play = match (bookmark.save, bookmark.week) {
+    (some(save), none) => :single(try Evening.resume(save))
+    (none, some(save)) => :week(try Week.resume(save))
+    else => return none
+  }
+
   store(:session, own_key, text)
   @lasting_name = bookmark.name
-  evening
+  play
 }
 
 fn move_on_to(take name: Text?) {

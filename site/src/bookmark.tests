@@ -1,6 +1,7 @@
 import test_tabs { BrowserTab, TabStorageArea, css, open_tab }
 import ./playing {
-  choose_day, open_for_tuesday, open_muted, send_everyone_home, wait_for_closing, wait_minutes,
+  choose_day, give_up_the_week, open_for_tuesday, open_muted, play_on_to, play_the_evening,
+  reach_wednesday, send_everyone_home, start_a_week, wait_for_closing, wait_minutes, week_so_far,
 }
 
 with test_tabs
@@ -129,6 +130,14 @@ test "an evening that's taken up by a new page and ended there doesn't come back
   expect open_tab("/").is_visible("Open the doors")
 }
 
+fn damage_saves(tab: BrowserTab, good: Str, bad: Str) {
+  for area in [TabStorageArea.local, :session] {
+    for key in tab.stored_keys(area).filter(it => it.starts_with("evening")) {
+      tab.store(area, key, tab.stored(area, key)?.replace(good, bad))
+    }
+  }
+}
+
 test "a saved evening that can't be read, or couldn't have been played, is dropped" {
   set_time_limit(120s)
   (good, bad) = each(
@@ -142,12 +151,7 @@ test "a saved evening that can't be read, or couldn't have been played, is dropp
   tab.store(:local, "best-takings", `{"tuesday":250}`)
   tab.click("Cross off Omelet")
   wait_minutes(1)
-  for area in [TabStorageArea.local, :session] {
-    for key in tab.stored_keys(area).filter(it => it.starts_with("evening")) {
-      tab.store(area, key, tab.stored(area, key)?.replace(good, bad))
-    }
-  }
-
+  damage_saves(tab, good, bad)
   tab.reload()
   for opened in [tab, open_tab("/")] {
     expect opened.is_visible("Open the doors") and opened.is_visible("Your best is €250.")
@@ -165,4 +169,100 @@ test "if the browser stops saving, the game plays on, and a reload doesn't turn 
   expect tab.texts(css("time, .crossed .name")) == ["7:10", "Omelet"]
   tab.reload()
   expect tab.is_visible("Open the doors")
+}
+
+test "an evening that was saved before there were weeks still comes back" {
+  steps = List.filled(30, `"wait"`).join(",")
+  text = `{"name":"0000000031-5","save":{"day":"tuesday","luck":7,"steps":[` + steps + "]}}"
+  tab = open_muted()
+  tab.store(:session, "evening", text)
+  tab.store(:local, "evening/0000000031-5", text)
+  tab.reload()
+  expect is_back_at(tab, "7:30") and is_back_at(open_tab("/"), "7:30")
+}
+
+fn survives_a_reload(tab: BrowserTab) -> Bool {
+  before = tab.texts(css("header, main"))
+  tab.reload()
+  tab.texts(css("header, main")) == before
+}
+
+fn has_no_week(tab: BrowserTab) -> Bool {
+  tab.reload()
+  [tab, open_tab("/")].all(opened => opened.is_visible("Run the week"))
+}
+
+test "a week goes on after a reload at a report, at a briefing or in the rush, and in a new page" {
+  set_time_limit(240s)
+  first = start_a_week()
+  play_the_evening(first)
+  expect survives_a_reload(first)
+  first.click("On to Wednesday")
+  play_on_to(first, "Thursday")
+  expect survives_a_reload(first)
+  play_on_to(first, "Friday")
+  first.click("Open the doors")
+  wait_minutes(65)
+  first.reload()
+  expect is_back_at(first, "8:05")
+  first.click("Resume")
+  wait_for_closing()
+  first.close()
+
+  second = open_tab("/")
+  second.click("On to Saturday")
+  play_the_evening(second)
+  expect week_so_far(second) == "€1,402" and has_no_week(second)
+}
+
+test "a reload keeps a week's early board, its starting over and its giving up" {
+  set_time_limit(120s)
+  tab = reach_wednesday()
+  tab.click("Cross off Quiche")
+  tab.reload()
+  tab.click("Open the doors")
+  wait_minutes(50)
+  expect tab.is_visible("Restore Quiche")
+  send_everyone_home(tab)
+  tab.reload()
+  expect tab.is_visible("Open the doors") and tab.is_visible("Cross off Quiche")
+  expect week_so_far(tab) == "€152"
+  give_up_the_week(tab)
+  expect has_no_week(tab)
+}
+
+test "two tabs that play the same week at once go their own ways" {
+  set_time_limit(120s)
+  first = reach_wednesday()
+  second = open_tab("/")
+  for dish in second.texts(css(".line .name")) { second.click("Cross off {dish}") }
+  for tab in [first, second] { tab.click("Open the doors") }
+  wait_for_closing()
+  expect survives_a_reload(first) and survives_a_reload(second)
+
+  // With nothing sold, the trash has €80 of leftovers and €48 of mushrooms.
+  expect week_so_far(first) == "€{152 + 111}" and week_so_far(second) == "€{152 - 80 - 48}"
+  first.click("On to Thursday")
+  give_up_the_week(second)
+  second.reload()
+  expect second.is_visible("Run the week") and open_tab("/").is_visible("The cheese is late")
+}
+
+test "a saved week that can't be read, or couldn't have been played, is dropped" {
+  set_time_limit(120s)
+  (good, bad) = each(("\{", "nonsense"), (`[["wait",`, "[["), ("quiche", "stew"), ("week", "month"))
+  tab = reach_wednesday()
+  tab.store(:local, "best-takings", `{"tuesday":250}`)
+  tab.click("Cross off Quiche")
+  damage_saves(tab, good, bad)
+  expect has_no_week(tab) and tab.is_visible("Your best is €250.")
+  expect not tab.stored_keys(:local).any(key => key.starts_with("evening"))
+}
+
+test "if the browser stops saving, a week plays on, and a reload doesn't replay an evening" {
+  set_time_limit(120s)
+  tab = reach_wednesday()
+  tab.set_storage_full(true)
+  play_on_to(tab, "Thursday")
+  expect week_so_far(tab) == "€263" and has_no_week(tab)
 }

@@ -43,9 +43,13 @@ pub live tally = Tally(@tonight)
 pub live is_open = @phase is :serving | :paused
 
 task come_back {
-  @play = :single(bookmark.take_up() else return)
+  @play = bookmark.take_up() else return
   @day = @play.day()
-  @phase = :paused
+  @phase = match @play {
+    :week(running) if not running.has_opened => :briefing
+    else => if @tonight.is_over() { :closed } else { :paused }
+  }
+
   @has_just_come_back = true
 }
 
@@ -53,7 +57,7 @@ task run_the_clock {
   run while @phase == :serving
 
   @has_just_come_back = false
-  if @play is :single(evening) { bookmark.keep(evening) }
+  bookmark.keep(@play)
   while not @tonight.is_over() {
     // Once the last order is in there's nothing left to decide, so the clock hurries to closing.
     await sleep(if @tonight.has_orders_to_come() { @pace.minute } else { 400ms })
@@ -62,7 +66,7 @@ task run_the_clock {
   }
 
   records.record(@play)
-  bookmark.forget()
+  if @play.is_finished() { bookmark.forget() }
   @phase = :closed
 }
 
@@ -112,6 +116,7 @@ pub fn move_on() {
 
 // Shows the briefing for the evening that the week has come to.
 fn brief() {
+  bookmark.keep(@play)
   @day = @play.day()
   @phase = :briefing
   @considered = none
@@ -181,10 +186,10 @@ pub fn stop_considering(dish: Dish) {
   if @considered == dish { @considered = none }
 }
 
-// A board that's set up before the doors open is kept once they do.
+// A single evening is kept only once its doors have opened, and a week from its first briefing on.
 fn make(step: Step) -> ignorable Refusal? {
   refusal = @play.make(step)
-  if @is_open and @play is :single(evening) { bookmark.keep(evening) }
+  if @is_open or @play is :week(_) { bookmark.keep(@play) }
   refusal
 }
 

@@ -30,6 +30,13 @@ pub fn Play.goals(self) -> Goals {
   }
 }
 
+pub fn Play.is_finished(self) -> Bool {
+  match self {
+    :single(evening) => evening.run.service.is_over()
+    :week(week) => week.is_finished()
+  }
+}
+
 pub fn Play.make(edit self, step: Step) -> ignorable Refusal? {
   match edit self {
     :single(evening) => evening.make(step)

@@ -1,4 +1,5 @@
 // Tuesday to Saturday as one game, in which each evening hands its leftovers and regulars on.
+import json { Json }
 import ./board { Refusal }
 import ./clock { Minute }
 import ./diner { Guest }
@@ -86,4 +87,32 @@ pub fn Week.booked(self) -> List<Guest> {
 
 pub fn Week.takings(self) -> Int {
   @earlier.sum(run => Tally(run.service).takings()) + Tally(@tonight.service).takings()
+}
+
+// The leftovers, the regulars and the takings all follow from the steps, so none of them is saved.
+pub data WeekSave { earlier: List<List<Step>>, tonight: List<Step>, has_opened: Bool }
+
+pub WeekSave is Json { is_saved = true }
+
+pub fn Week.save(self) -> WeekSave {
+  WeekSave {
+    earlier: @earlier.map(run => run.steps),
+    tonight: @tonight.steps,
+    has_opened: @has_opened,
+  }
+}
+
+// This is none unless a player could have made those steps, and the week would still be under way.
+pub fn Week.resume(save: WeekSave) -> Week? {
+  var week = Week()
+  for steps in save.earlier {
+    week.open_doors()
+    for step in steps { week.make(step) }
+    week.move_on()
+  }
+
+  if save.has_opened { week.open_doors() }
+  for step in save.tonight { week.make(step) }
+  if week.save() != save or week.is_finished() { return none }
+  week
 }

@@ -122,17 +122,20 @@ fn expect_the_model_to_agree(week: Week) {
   expect week.is_finished() and week.takings() == takings and all_portions(week) == counted
 }
 
+fn Week.act_at_random(edit self, edit rng: random.Rng) {
+  dish = Dish.all[rng.below(Dish.all.size)]
+  moves: List<Step> = [:cross_off(dish), :restore(dish), :star(dish), :chalk_up(dish)]
+  match rng.below(10) {
+    0 => @open_doors()
+    1 => @move_on()
+    else => @make(moves.get(rng.below(8)) else :wait)
+  }
+}
+
 test "a week of random moves matches the plain model" (seed: Int) {
   set_time_limit(240s)
   var rng = random.new(seed), week = Week()
-  while not week.is_finished() {
-    week.open_doors()
-    dish = Dish.all[rng.below(Dish.all.size)]
-    moves: List<Step> = [:cross_off(dish), :restore(dish), :star(dish), :chalk_up(dish)]
-    week.make(moves.get(rng.below(8)) else :wait)
-    week.move_on()
-  }
-
+  while not week.is_finished() { week.act_at_random(edit rng) }
   expect_the_model_to_agree(week)
 }
 
@@ -141,4 +144,40 @@ test "some run of moves earns all three of the week's hats" {
   expect_the_model_to_agree(week)
   expect week.takings() == 3093 and hats_for(week_goals, week.takings()) == 3
   expect week.regulars().map(it => it.tip()) == [40, 40, 40] and week.booked().is_empty()
+}
+
+fn reloaded(week: Week) -> Week? {
+  Week.resume(try json.try_decode<WeekSave>(json.encode(week.save())))
+}
+
+test "a week comes back just as it was, at any point until it's finished" (seed: Int, length: u8) {
+  set_time_limit(240s)
+  var rng = random.new(seed), week = Week()
+  for _ in 0..6 * Int(length) {
+    if rng.below(1000) == 0 { week.start_over() } else { week.act_at_random(edit rng) }
+  }
+
+  expect reloaded(week) == if week.is_finished() { none } else { some(week) }
+}
+
+// An untouched Tuesday lasts 80 minutes.
+fn resumes(earlier: [Size], tonight: Size, has_opened: Bool = true) -> Bool {
+  Week.resume(WeekSave {
+    earlier: earlier.map(minutes => List.filled(minutes, Step.wait)),
+    tonight: List.filled(tonight, Step.wait),
+    has_opened,
+  }) is not none
+}
+
+test "a saved week is dropped if an evening was cut short, ran on, or began with its doors shut" {
+  expect resumes([80], 5) and not resumes([79], 5) and not resumes([81], 5)
+  expect resumes([], 80) and not resumes([], 81) and not resumes([40, 40], 0)
+  expect resumes([80], 0, has_opened: false) and not resumes([80], 1, has_opened: false)
+}
+
+test "a saved week that's finished, or goes on to Sunday, is dropped" {
+  var save = fine_week().save()
+  expect Week.resume(save) is none
+  save.earlier.push(replace(edit save.tonight, []))
+  expect Week.resume(save) is none
 }
