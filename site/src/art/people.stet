@@ -123,8 +123,8 @@ pub view Chef(mood: Mood, ...svg) {
   </svg>
 }
 
-pub view Portrait(diner: Diner) {
-  <svg viewBox="-30 -33 60 68" aria-hidden="true">
-    <Person seed={diner.guest.seed} mood={mood_of(diner)}/>
+pub view Portrait(seed: Int, mood: Mood, ...svg) {
+  <svg viewBox="-30 -33 60 68" aria-hidden="true" ...>
+    <Person seed={seed} mood={mood}/>
   </svg>
 }

@@ -82,6 +82,17 @@ button.minor { min-height: 2.2rem; padding: 0 1rem; font-size: 1rem }
   background: var(--parquet);
 }
 
+.handover {
+  display: grid;
+  align-content: center;
+  gap: 0.15rem;
+  padding: 0.6rem 0.8rem;
+  border-radius: 0.6rem;
+  background: #f5e8cc;
+}
+
+.handover h3:not(:first-child) { margin-top: 0.7rem }
+
 .lessons {
   display: grid;
   grid-template-columns: repeat(auto-fit, minmax(13rem, 1fr));

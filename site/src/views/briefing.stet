@@ -4,21 +4,32 @@ import ../art/dishes { DishPicture }
 import ../art/hats { Hats }
 import ../game
 import ../records
+import ../rules/clock { time_of_day }
 import ../rules/diner { Diner, Guest, Verdict }
 import ../rules/ledger
 import ../rules/menu { Dish }
 import ../rules/outlook { most_wanted }
+import ../rules/pantry { Pantry }
 import ../rules/ranking { Choice, Ranking }
+import ../rules/regulars { regulars_arrive_at, regulars_in }
 import ../rules/tally { euros }
 import ../rules/week { Day, story }
-import ../rules/whole_week { Week, week_days }
+import ../rules/whole_week { Week, leftovers_spoil_at, week_days }
 import ./dining_table { DiningTable }
+import ./handover { Bookings, Leftovers }
 
 pub view Briefing() {
   <section class="briefing" aria-label="Before opening">
     if game.week is some(week) {
       <Progress week={week}/>
-      <div class="tonight"><Story/><Example/></div>
+      <div class="tonight">
+        <Story/>
+        if week.earlier.last() is some(last_night) {
+          <Handover pantry={last_night.service.pantry}/>
+        } else {
+          <Example/>
+        }
+      </div>
     } else {
       <Choices/>
       <tabs.Panel id="days" class="tonight"><Story/><Example/></tabs.Panel>
@@ -59,6 +70,16 @@ view Progress(week: Week) {
       </li>
     }
   </ol>
+}
+
+// `pantry` is as last night left it.
+view Handover(pantry: Pantry) {
+  <div class="handover">
+    <h3>"Regulars, due at {time_of_day(regulars_arrive_at)}"</h3>
+    <Bookings regulars={regulars_in(game.tonight.night.parties)}/>
+    <h3>"Leftovers, which spoil at {time_of_day(leftovers_spoil_at)}"</h3>
+    <Leftovers pantry={pantry}/>
+  </div>
 }
 
 view Example() {

@@ -10,6 +10,7 @@
 .scene { width: 100%; overflow: visible }
 text { text-anchor: middle }
 .name { font: italic 13px var(--font-heading); fill: #5d4636 }
+.regular .name { font-weight: 700; fill: var(--ink) }
 
 .sitter { animation: sit-down 500ms ease-out }
 .leaving { translate: 0 -14px; opacity: 0; transition: translate 400ms, opacity 1s 1.5s }

@@ -25,7 +25,7 @@ pub view DiningTable(party: List<Diner>, now: Minute, ...div) {
         <Chair x={seat_x(diner.seat, party.size)}/>
         <Sitter diner={diner} now={now} party_size={party.size}/>
       }
-      <Tablecloth/>
+      <Tablecloth is_for_regulars={party.any(diner => diner.guest.is_regular())}/>
       if party.is_empty() { <Candle/> }
       for diner in party key diner.guest.name {
         <Place diner={diner} now={now} x={seat_x(diner.seat, party.size)}/>
@@ -48,6 +48,7 @@ view Sitter(diner: Diner, now: Minute, party_size: Int) {
   <g transform="translate({seat_x(diner.seat, party_size)} 76)">
     <g class="sitter" class.leaving={diner.stage is :left(_)}>
       <Person seed={diner.guest.seed} mood={if is_talking { :talking } else { mood_of(diner) }}/>
+      if diner.guest.is_regular() { <Rosette/> }
     </g>
   </g>
 }
@@ -62,7 +63,7 @@ view Speech(diner: Diner, remark: Remark, x: Int) {
 }
 
 view Place(diner: Diner, now: Minute, x: Int) {
-  <g transform="translate({x} 0)" data-diner={diner.guest.name}>
+  <g transform="translate({x} 0)" data-diner={diner.guest.name} class.regular={diner.guest.is_regular()}>
     <text class="name" y="152">{diner.guest.name}</text>
     match diner.stage {
       :choosing(until) => {
@@ -121,6 +122,13 @@ view Reminder(remark: Remark) {
   </g>
 }
 
+view Rosette() {
+  <g role="img" aria-label="A regular" transform="translate(21 17)">
+    <path d="M-5 2l-3 13 8-4 8 4-3-13z" fill="#c9383b"/>
+    <circle r="7" fill="#f7cf6b" stroke="#7a5210" stroke-width="1.5"/>
+  </g>
+}
+
 view Chair(x: Int) {
   <path
     d="M{x - 27} 125V104c0-26 54-26 54 0v21M{x - 13} 125v-18c0-14 26-14 26 0v18"
@@ -130,9 +138,12 @@ view Chair(x: Int) {
   />
 }
 
-view Tablecloth() {
+view Tablecloth(is_for_regulars: Bool) {
   <path d="M60 155l-5 16M210 155l5 16" stroke="#3a2a22" stroke-width="6" stroke-linecap="round"/>
-  <path d="M14 124l-3 31c50 14 198 14 248 0l-3-31z" fill="#f1e8d8"/>
+  <path
+    d="M14 124l-3 31c50 14 198 14 248 0l-3-31z"
+    fill={if is_for_regulars { "#f7cf6b" } else { "#f1e8d8" }}
+  />
   <path d="M11.5 154c50 14 197 14 247 0" fill="none" stroke="#c9383b" stroke-width="5"/>
   <ellipse cx="135" cy="124" rx="121" ry="15" fill="#fffdf8"/>
 }

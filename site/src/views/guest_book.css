@@ -1,4 +1,13 @@
 small { display: block; color: var(--wine) }
+
+.regular {
+  width: fit-content;
+  padding: 0 0.35rem;
+  border-radius: 0.3rem;
+  background: var(--brass);
+  color: var(--ink);
+}
+
 .wishes { display: inline-flex; gap: 0.25rem; vertical-align: middle }
 
 .wishes span {

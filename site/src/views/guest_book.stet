@@ -38,6 +38,10 @@ pub view GuestBook(diners: List<Diner>) {
     view cell(visit, field) {
       diner = diners.get(visit.number) else return
       match field {
+        "name" => {
+          {visit.name}
+          if diner.guest.is_regular() { <small class="regular">" Regular"</small> }
+        }
         "ranking" => <TopWishes diner={diner}/>
         "served" => {
           {visit.served}

@@ -75,6 +75,7 @@ footer button { min-height: 2.8rem; font-size: 1.05rem }
 }
 
 h3 { margin: 0; font-size: 1.05rem }
+h3 small { display: block; padding-right: 1rem; font: 0.8rem var(--font-sans); color: #6a5748 }
 .book { margin: 1.4rem 0 0.6rem; font-size: 1.4rem }
 h3 b { display: block; font-size: 2.1rem; line-height: 1; font-variant-numeric: lining-nums }
 [data-verdict="favorite"] b { color: #1d7a42 }

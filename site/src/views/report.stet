@@ -1,13 +1,14 @@
 // The closing report: the takings, how everyone fared, and what went in the trash.
 import ../art/hats { Hats }
 import ../art/ingredients { Portion }
-import ../art/people { Portrait }
+import ../art/people { Portrait, mood_of }
 import ../game
 import ../rules/clock { time_of_day }
-import ../rules/diner { Verdict }
+import ../rules/diner { Diner, Verdict }
 import ../rules/tally { diners_who, euros, untouched_takings }
-import ../rules/whole_week { Week }
+import ../rules/whole_week { Week, leftovers_spoil_at }
 import ./guest_book { GuestBook }
+import ./handover { Bookings, Leftovers }
 
 table review(hats: Int) -> Str {
   0    => "“A charming room in which to be told what they haven't got.”"
@@ -21,6 +22,7 @@ pub view Report() {
     <Receipt/>
     <div class="sheet">
       <div class="verdicts">
+        if game.week is some(week) { <Tomorrow week={week}/> }
         for verdict in Verdict.all { <Group verdict={verdict}/> }
         <Trash/>
       </div>
@@ -88,13 +90,20 @@ view Group(verdict: Verdict) {
 
   <section data-verdict={verdict.name}>
     <h3><b>"{@diners.size} "</b>{verdict.label}</h3>
-    <ul>
-      for diner in @diners key diner.guest.name {
-        <li class="person"><Portrait diner={diner}/>{diner.guest.name}</li>
-      }
-      if @diners.is_empty() { <li class="muted">"Nobody."</li> }
-    </ul>
+    <People diners={@diners}/>
   </section>
+}
+
+view People(diners: List<Diner>) {
+  <ul>
+    for diner in diners key diner.guest.name {
+      <li class="person">
+        <Portrait seed={diner.guest.seed} mood={mood_of(diner)}/>
+        {diner.guest.name}
+      </li>
+    }
+    if diners.is_empty() { <li class="muted">"Nobody."</li> }
+  </ul>
 }
 
 view Trash() {
@@ -112,4 +121,31 @@ view Trash() {
       if game.tally.trash.is_empty() { <li class="muted">"Not a crumb."</li> }
     </ul>
   </section>
+}
+
+view Tomorrow(week: Week) {
+  live lost = game.tonight.diners.filter(it => it.guest.is_regular() and not it.is_pleased())
+
+  if not @lost.is_empty() {
+    <section class="not-returning">
+      <h3>"Regulars who won't return"</h3>
+      <People diners={@lost}/>
+    </section>
+  }
+  if week.tomorrow() is some(day) {
+    <section>
+      <h3>"Booked for {day.label}"</h3>
+      <Bookings regulars={week.booked()}/>
+    </section>
+    <section>
+      <h3>"Leftovers " <small>"spoil tomorrow at {time_of_day(leftovers_spoil_at)}"</small></h3>
+      <Leftovers pantry={game.tonight.pantry}/>
+    </section>
+  } else {
+    <section><h3>"Booked"</h3><p>"Nobody books on Saturday."</p></section>
+    <section>
+      <h3>"Leftovers " <small>"cost nothing"</small></h3>
+      <Leftovers pantry={game.tonight.pantry}/>
+    </section>
+  }
 }

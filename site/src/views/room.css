@@ -57,6 +57,12 @@
 
 .call.trouble { background: var(--wine); color: #fff }
 
+/* The regulars' booking hangs on the wall, in place of the window. */
+.booked .wall { padding-right: 25rem }
+.booked .window { display: none }
+.reservation { position: absolute; inset: 0.2rem 0.6rem auto auto; width: 23.8rem }
+.reservation p { margin: 0; font: italic 700 0.85rem/1.5 var(--font-heading); text-align: center }
+
 .paused {
   position: absolute;
   top: 4.4rem;
@@ -71,6 +77,8 @@
   font-size: 0.95rem;
 }
 
+.booked .paused { left: calc(50% - 9rem) }
+
 @media (width < 700px), (width < 960px) and (orientation: portrait) {
   .room { min-height: 0 }
   .floor { flex: none; aspect-ratio: 1.75 }
@@ -78,4 +86,25 @@
   .call { padding: 0.25em 0.7em; font-size: 0.78rem }
   .window { display: none }
   .paused { top: auto; bottom: 0; padding-block: 0; font-size: 0.72rem }
+}
+
+/* Where the wall is too narrow for it, the booking goes below the tables. */
+@media (width < 960px) {
+  .booked .wall { padding-right: 0.5rem }
+  .booked .paused { inset: auto auto 2.2rem 50% }
+
+  .reservation {
+    position: static;
+    display: grid;
+    grid-template-columns: min-content auto;
+    place-content: center;
+    align-items: center;
+    gap: 0.2rem;
+    width: auto;
+    height: 2.2rem;
+    padding: 0 0.2rem;
+    background: #f3dfb8;
+  }
+
+  .reservation p { font-size: max(0.62rem, 9px); line-height: 1.1 }
 }

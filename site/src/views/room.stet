@@ -4,11 +4,15 @@ import ../art/window { StreetWindow }
 import ../game
 import ../rules/chef
 import ../rules/clock { time_of_day }
+import ../rules/regulars { regulars_arrive_at, regulars_in }
 import ../rules/service { table_count }
 import ./dining_table { DiningTable }
+import ./handover { Bookings }
 
 pub view Room() {
-  <section class="room" aria-label="Dining room">
+  live regulars = regulars_in(game.tonight.night.parties)
+
+  <section class="room" class.booked={not @regulars.is_empty()} aria-label="Dining room">
     <Wall/>
     <div class="floor">
       for number in 0..table_count {
@@ -21,6 +25,13 @@ pub view Room() {
         />
       }
     </div>
+    // This stays up once they've sat down, so that a phone's board doesn't move under a finger.
+    if not @regulars.is_empty() {
+      <div class="reservation">
+        <p>"Regulars at {time_of_day(regulars_arrive_at)}"</p>
+        <Bookings regulars={@regulars} is_compact={true}/>
+      </div>
+    }
     if game.phase == :paused { <p class="paused">{pause_notice()}</p> }
   </section>
 }
