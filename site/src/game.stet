@@ -65,8 +65,11 @@ task run_the_clock {
     if cue_for(@tonight) is some(cue) { sound.play(cue) }
   }
 
-  records.record(@play)
-  if @play.is_finished() { bookmark.forget() }
+  if @play.is_finished() {
+    records.record(@play)
+    bookmark.forget()
+  }
+
   @phase = :closed
 }
 

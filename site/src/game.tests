@@ -67,7 +67,8 @@ test "a week goes from Tuesday to Saturday, and leaves the single evenings as th
   play_the_evening(tab)
   expect tab.texts(css(".amount")) == ["€390 tonight", "€1,402 this week"]
   expect tab.texts(css(".goal")) == ["€2,000", "€2,600", "€2,800"]
-  expect tab.is_visible("The week stands at €1,402.") and tab.count(css(".award")) == 0
+  expect tab.is_visible("The week stands at €1,402.")
+  expect tab.count(css(`[aria-label="Closing report"] .award`)) == 0
   expect tab.is_visible("An untouched board would have made €390.")
 
   tab.click("Back to single evenings")

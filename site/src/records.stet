@@ -1,7 +1,7 @@
-// The player's best takings for each day, which the browser keeps.
+// The player's best takings for each day and for the week, which the browser keeps.
 import json { Json }
 import storage
-import ./rules/bests { add_score, most_hats }
+import ./rules/bests { add_score, add_week, best_week, most_hats }
 import ./rules/play { Play }
 import ./rules/tally { Tally }
 import ./rules/week { Day }
@@ -17,11 +17,17 @@ pub fn best(day: Day) -> Int? { @by_day.get(day.name) }
 
 pub fn hats(day: Day) -> Int { most_hats(@by_day, day) }
 
-pub fn record(play: Play) {
-  // An evening that's abandoned, or still under way, never counts.
-  proved require play.tonight().is_over()
+pub fn week() -> Int? { best_week(@by_day) }
 
-  :single(evening) = play else return
-  takings = Tally(evening.run.service).takings()
-  @bests.change(saved => add_score(edit saved.value, evening.day, takings, evening.hats()))
+pub fn record(play: Play) {
+  // An evening or a week that's abandoned, or still under way, never counts.
+  proved require play.is_finished()
+
+  match play {
+    :single(evening) => {
+      takings = Tally(evening.run.service).takings()
+      @bests.change(saved => add_score(edit saved.value, evening.day, takings, evening.hats()))
+    }
+    :week(finished) => @bests.change(saved => add_week(edit saved.value, finished.takings()))
+  }
 }

@@ -1,7 +1,7 @@
 import test_tabs { BrowserTab, css, open_tab }
 import ./playing {
-  choose_day, open_for_tuesday, open_muted, send_everyone_home, wait_for_closing, wait_for_the_deal,
-  wait_minutes,
+  choose_day, give_up_the_week, open_for_tuesday, open_muted, play_the_evening, reach_wednesday,
+  send_everyone_home, wait_for_closing, wait_for_the_deal, wait_minutes,
 }
 import ./rules/evening { Luck, Save }
 import ./rules/planner { planned_run }
@@ -30,6 +30,16 @@ test "an evening that's abandoned or reloaded leaves no best" {
   tab.reload()
   send_everyone_home(tab)
   expect tab.is_visible("Open the doors") and not tab.screen().contains("Your best")
+}
+
+test "a week that's given up leaves no best, for itself or for its evenings" {
+  set_time_limit(120s)
+  tab = reach_wednesday()
+  play_the_evening(tab)
+  give_up_the_week(tab)
+  tab.reload()
+  expect tab.texts(css(".whole-week")) == ["Run the week"]
+  expect tab.stored(:local, "best-takings") is none
 }
 
 test "two tabs that play different days at once each keep their own day's best" {

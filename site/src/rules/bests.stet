@@ -1,4 +1,4 @@
-// The player's best takings for each day, and the hats that go with them.
+// The player's best takings for each day and for the week, and the hats that go with them.
 import ./goals { Goals, hats_for }
 import ./week { Day }
 
@@ -6,8 +6,10 @@ import ./week { Day }
 const old_sunday_goals: Goals = [380, 450, 510]
 
 const sunday_hats = "sunday-hats"
+const whole_week = "week"
 
-// The keys are the days' names. Sunday's most hats are in here too, so that one save keeps both.
+// The keys are the days' names. Sunday's most hats are in here too, so that one save keeps both,
+// and so is the best week.
 pub type Bests = Map<Text, Int>
 
 pub fn most_hats(bests: Bests, day: Day) -> Int {
@@ -32,4 +34,10 @@ pub fn add_score(edit bests: Bests, day: Day, takings: Int, hats: Int) {
 
   if day == :sunday { bests[sunday_hats] = max(most_hats(bests, day), hats) }
   bests[day.name] = max(bests.get(day.name) else takings, takings)
+}
+
+pub fn best_week(bests: Bests) -> Int? { bests.get(whole_week) }
+
+pub fn add_week(edit bests: Bests, takings: Int) {
+  bests[whole_week] = max(best_week(bests) else takings, takings)
 }

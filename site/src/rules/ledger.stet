@@ -1,4 +1,5 @@
 // The week's figures, for its report.
+import fields
 import ./diner { Diner, Verdict }
 import ./menu { Ingredient }
 import ./service { Service }
@@ -7,6 +8,8 @@ import ./week { Day }
 import ./whole_week { Week, week_days }
 
 pub data Entry { key day: Day, takings: Int, favorites: Int, walkouts: Int, trashed: Int }
+
+pub Entry is fields.Fields
 
 pub fn entries(week: Week) -> List<Entry> {
   List.filled_by(week.earlier.size + 1, i => Entry(week_days[i], week.service(i)))

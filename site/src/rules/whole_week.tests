@@ -2,7 +2,7 @@ import random
 import ./clock { time_of_day }
 import ./diner { Diner }
 import ./goals { hats_for }
-import ./ledger { Portions, all_portions }
+import ./ledger { Portions, all_portions, entries }
 import ./menu { Dish, portions }
 import ./model { Model }
 import ./weeks { cross_everything_off, fine_week, on_wednesday, play_out, play_until }
@@ -108,6 +108,7 @@ fn expect_the_model_to_agree(week: Week) {
     expect run.service.diners.map(it => (Guest { ..it.guest, name: "" }, it.choice()?.dish))
       == model.visitors.map(it => (Guest { ..it.guest, name: "" }, it.served))
     expect Set.of(run.service.diners.map(it => it.guest.name)).size == model.visitors.size
+    expect entries(week)[i].trashed == model.trash.size
 
     crates = usual.stock + usual.deliveries.flat_map(it => it.crates)
     plates = model.visitors.filter_map(it => it.served)

@@ -12,6 +12,7 @@
 
 .choices { display: flex; flex-wrap: wrap; justify-content: center; gap: 0.5rem 1rem }
 .whole-week { display: grid; align-content: center; justify-items: center; gap: 0.2rem }
+.whole-week small { display: flex; align-items: center; gap: 0.3rem; line-height: 1.2 }
 .briefing :global([role="tablist"]) { flex: 1 1 32rem; gap: 0; margin: 0 }
 
 .briefing :global([role="tab"]) {

@@ -6,6 +6,7 @@ import ../game
 import ../records
 import ../rules/clock { time_of_day }
 import ../rules/diner { Diner, Guest, Verdict }
+import ../rules/goals { hats_for }
 import ../rules/ledger
 import ../rules/menu { Dish }
 import ../rules/outlook { most_wanted }
@@ -14,7 +15,7 @@ import ../rules/ranking { Choice, Ranking }
 import ../rules/regulars { regulars_arrive_at, regulars_in }
 import ../rules/tally { euros }
 import ../rules/week { Day, story }
-import ../rules/whole_week { Week, leftovers_spoil_at, week_days }
+import ../rules/whole_week { Week, leftovers_spoil_at, week_days, week_goals }
 import ./dining_table { DiningTable }
 import ./handover { Bookings, Leftovers }
 
@@ -54,6 +55,9 @@ view Choices() {
     </tabs.Tabs>
     <div class="whole-week">
       <button class="minor" on.click={game.run_the_week()}>"Run the week"</button>
+      if records.week() is some(best) {
+        <small><Hats count={hats_for(week_goals, best)}/><span>"Best week {euros(best)}"</span></small>
+      }
     </div>
   </div>
 }

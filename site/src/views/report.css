@@ -7,6 +7,9 @@
   animation: arrive 600ms ease-out;
 }
 
+/* Saturday's closing report goes below the week's. */
+.report + .report { grid-row: auto }
+
 @keyframes arrive { from { opacity: 0; translate: 0 1.5rem } }
 
 .receipt {
@@ -52,6 +55,8 @@ dl .total {
   font-size: 1.7rem;
   font-weight: 700;
 }
+
+dl .total:only-child { margin: 0; padding: 0; border: 0 }
 
 footer { display: grid; gap: 0.5rem; margin-top: 1rem }
 footer button { min-height: 2.8rem; font-size: 1.05rem }

@@ -5,10 +5,12 @@ import ../art/people { Portrait, mood_of }
 import ../game
 import ../rules/clock { time_of_day }
 import ../rules/diner { Diner, Verdict }
+import ../rules/goals { hats_for }
 import ../rules/tally { diners_who, euros, untouched_takings }
 import ../rules/whole_week { Week, leftovers_spoil_at }
 import ./guest_book { GuestBook }
 import ./handover { Bookings, Leftovers }
+import ./week_figures { WeekFigures }
 
 table review(hats: Int) -> Str {
   0    => "“A charming room in which to be told what they haven't got.”"
@@ -18,6 +20,7 @@ table review(hats: Int) -> Str {
 }
 
 pub view Report() {
+  if game.week is some(week) and week.is_finished() { <WeekReport week={week}/> }
   <section class="report" aria-label="Closing report">
     <Receipt/>
     <div class="sheet">
@@ -32,9 +35,42 @@ pub view Report() {
   </section>
 }
 
+view WeekReport(week: Week) {
+  live total = week.takings()
+
+  <section class="report" aria-label="The week's report">
+    <div class="receipt">
+      <h2 tabindex="-1" autofocus>"The week's report"</h2>
+      <p>"Tuesday to Saturday"</p>
+      <Rating takings={@total}>
+        <dl><div class="total"><dt>"Total"</dt><dd>{euros(@total)}</dd></div></dl>
+      </Rating>
+      <footer>
+        <button class="primary" on.click={game.run_the_week()}>"Run the week again"</button>
+        <button on.click={game.prepare(:tuesday)}>"Back to single evenings"</button>
+      </footer>
+    </div>
+    <div class="sheet"><WeekFigures week={week}/></div>
+  </section>
+}
+
+// The hats and the review go above the figures, and the way to the next hat below them.
+view Rating(takings: Int, children: view()) {
+  live hats = hats_for(game.play.goals(), takings)
+
+  <Hats count={@hats} class="award"/>
+  <blockquote>{review(@hats)}</blockquote>
+  children()
+  if game.play.goals().get(@hats) is some(goal) {
+    <p>"You were {euros(goal - takings)} short of the next hat."</p>
+  }
+}
+
 view Receipt() {
+  is_under_weeks_report = game.week?.is_finished() else false
+
   <div class="receipt">
-    <h2 tabindex="-1" autofocus>"Closing report"</h2>
+    <h2 tabindex="-1" autofocus={not is_under_weeks_report}>"Closing report"</h2>
     <p>"{game.day.label}, closed at {time_of_day(game.tonight.now)}"</p>
     match game.play {
       :single(evening) => <SingleEvening hats={evening.hats()}/>
@@ -44,12 +80,7 @@ view Receipt() {
 }
 
 view SingleEvening(hats: Int) {
-  <Hats count={hats} class="award"/>
-  <blockquote>{review(hats)}</blockquote>
-  <Takings/>
-  if game.play.goals().get(hats) is some(goal) {
-    <p>"You were {euros(goal - game.tally.takings())} short of the next hat."</p>
-  }
+  <Rating takings={game.tally.takings()}><Takings/></Rating>
   <footer>
     <button class.primary={hats == 0} on.click={game.prepare(game.day)}>
       "Play {game.day.label} again"
@@ -63,14 +94,12 @@ view SingleEvening(hats: Int) {
 view WeekSoFar(week: Week) {
   <Takings/>
   <p>"The week stands at {euros(week.takings())}."</p>
-  <footer>
-    if week.tomorrow() is some(day) {
+  if week.tomorrow() is some(day) {
+    <footer>
       <button class="primary" on.click={game.move_on()}>"On to {day.label}"</button>
       <button on.click={game.give_up_the_week()}>"Give up the week"</button>
-    } else {
-      <button on.click={game.prepare(:tuesday)}>"Back to single evenings"</button>
-    }
-  </footer>
+    </footer>
+  }
 }
 
 view Takings() {
