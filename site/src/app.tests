@@ -1,7 +1,10 @@
 import test_tabs { css }
-import ./playing { open_for_tuesday, open_muted, wait_for_closing, wait_minutes }
+import ./playing {
+  are_apart, open_for_tuesday, open_muted, take_up_at_last_minute, wait_for_closing, wait_minutes,
+}
 import ./rules/menu { Dish }
 import ./rules/week { Day }
+import ./rules/weeks { fine_week }
 
 with test_tabs
 
@@ -15,6 +18,22 @@ test "every screen fits the width of a phone" {
   expect not tab.overflows_horizontally(css("html"))
   wait_for_closing()
   expect not tab.overflows_horizontally(css("html"))
+}
+
+test "a week's largest amounts, its regulars and its report fit any screen" {
+  set_time_limit(240s)
+  (width, height) = each((360, 760), (700, 380), (960, 700), (1280, 800))
+  tab = open_muted()
+  tab.resize(width, height)
+  take_up_at_last_minute(tab, fine_week())
+  expect tab.texts(css(".goal small")) == ["€2,000", "€2,600", "€2,800"]
+  expect are_apart(tab, ".goal small") and not tab.overflows_horizontally(css("html"))
+  booked = tab.bounding_boxes(css(".bookings li"))
+  others = tab.bounding_boxes(css(".call, .paused, .spot"))
+  expect booked.size == 3 and not booked.any(card => others.any(other => other.overlaps(card)))
+  tab.click("Resume")
+  wait_for_closing()
+  expect tab.is_visible("Run the week again") and not tab.overflows_horizontally(css("html"))
 }
 
 test "random clicks in the middle of the rush break nothing" {

@@ -1,5 +1,7 @@
 // Steps that the page tests share.
+import json
 import test_tabs { BrowserTab, becomes_true, css, open_tab, wait }
+import ./rules/whole_week { Week }
 
 // A test that makes a sound has to run in Chromium, which is much slower.
 pub fn open_muted() -> BrowserTab {
@@ -36,6 +38,14 @@ pub fn play_the_evening(tab: BrowserTab) {
 pub fn play_on_to(tab: BrowserTab, next_day: Str) {
   play_the_evening(tab)
   tab.click("On to {next_day}")
+}
+
+// The page comes back to this finished week, a minute before its end.
+pub fn take_up_at_last_minute(tab: BrowserTab, week: Week) {
+  var save = week.save()
+  _ = save.tonight.pop()
+  tab.store(:session, "evening", `{"name":"","week":` + json.encode(save) + "}")
+  tab.reload()
 }
 
 pub fn week_so_far(tab: BrowserTab) -> Text { tab.texts(css(".so-far strong")).join("") }

@@ -7,10 +7,17 @@ import ./service { Service }
 
 pub data Change { count: Int, at: Minute }
 
-pub fn next_spoilage(pantry: Pantry, ingredient: Ingredient) -> Change? {
-  bin = pantry.bin(ingredient)
-  at = try bin.shelf.first()
-  if at < tomorrow { Change { count: bin.spoiled_by(at), at } } else { none }
+// Each batch on a shelf that's due to spoil tonight, beginning with the soonest.
+pub fn spoilage(pantry: Pantry, ingredient: Ingredient) -> List<Change> {
+  shelf = pantry.bin(ingredient).shelf
+  var batches = List<Change>()
+  for at in shelf {
+    if at < tomorrow and batches.last()?.at != at {
+      batches.push(Change { count: shelf.count(time => time == at), at })
+    }
+  }
+
+  batches
 }
 
 pub fn next_delivery(service: Service, ingredient: Ingredient) -> Change? {

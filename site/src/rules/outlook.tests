@@ -2,14 +2,14 @@ import ./night { Delivery, Party }
 import ./pantry { Crate }
 import ./samples { guest, night_for }
 
-test "the next spoilage counts only the portions that turn first" {
+test "spoilage is counted a batch at a time, beginning with what turns first" {
   pantry = Pantry([
     Crate { ingredient: :ham, count: 4, spoils_at: 31 },
     Crate { ingredient: :ham, count: 2, spoils_at: 30 },
     Crate { ingredient: :eggs, count: 5 },
   ])
-  expect next_spoilage(pantry, :ham) == Change { count: 2, at: 30 }
-  expect next_spoilage(pantry, :eggs) is none and next_spoilage(pantry, :beef) is none
+  expect spoilage(pantry, :ham) == [Change { count: 2, at: 30 }, Change { count: 4, at: 31 }]
+  expect spoilage(pantry, :eggs).is_empty() and spoilage(pantry, :beef).is_empty()
 }
 
 test "the next delivery is the soonest that has the ingredient, in any of its crates" {

@@ -86,6 +86,9 @@ button:disabled { opacity: 0.35 }
   header { gap: 0.1rem 0.6rem }
   h1 { width: auto; font-size: 1.2rem }
   .goal small { display: none }
+  .in-week .goal small { display: block; font-size: max(0.7rem, 10px); line-height: 1 }
+  .in-week h1 { flex-shrink: 1; min-width: 0 }
+  .in-week .gauge { min-width: 160px }
 }
 
 @media (width < 700px), (width < 960px) and (orientation: portrait) {
@@ -110,5 +113,4 @@ button:disabled { opacity: 0.35 }
   .amount:not(.so-far) { flex: 1 0 35% }
   .so-far strong { text-align: left }
   .in-week .gauge { order: 1; margin: 0 0.3rem 0.8rem 0 }
-  .in-week .goal small { display: block; font-size: 0.7rem; line-height: 1 }
 }

@@ -42,6 +42,11 @@ p { margin: 0; text-align: center; white-space: nowrap }
   animation: land 400ms ease-out;
 }
 
+/* With leftovers a pile can be twice the size, so a week's portions are drawn smaller. */
+@media (width >= 960px) {
+  .fuller .pile span { width: 1.25rem; margin: -0.6rem -0.26rem 0 }
+}
+
 @keyframes land { from { translate: 0 -4rem; opacity: 0 } }
 
 .perishable { filter: drop-shadow(0 0 0.14rem #b6f04a) }
@@ -91,6 +96,10 @@ p { margin: 0; text-align: center; white-space: nowrap }
     height: 2.8rem;
     margin: 0.1rem -0.12rem -0.3rem;
   }
+
+  /* Leftovers make for a third notice, and put one on every shelf. */
+  .fuller .outlook { height: 4.25rem; margin-inline: -0.09rem }
+  .fuller .outlook p { font-size: min(0.6rem, 2.6vw); letter-spacing: -0.03em }
 
   .outlook p { font-size: 0.6rem; line-height: 1.1; white-space: normal }
 }

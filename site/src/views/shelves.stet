@@ -9,7 +9,7 @@ import ../rules/pantry { tomorrow }
 const urgent_minutes = 15
 
 pub view Shelves() {
-  <ul class="shelves" aria-label="Pantry">
+  <ul class="shelves" class.fuller={game.week is not none} aria-label="Pantry">
     for ingredient in Ingredient.all { <Shelf ingredient={ingredient}/> }
   </ul>
 }
@@ -29,7 +29,7 @@ view Shelf(ingredient: Ingredient) {
     </div>
     <p class="label"><span>"{ingredient.label} "</span><b>{@shelf.size}</b></p>
     <div class="outlook">
-      if outlook.next_spoilage(game.tonight.pantry, ingredient) is some(change) {
+      for change in outlook.spoilage(game.tonight.pantry, ingredient) key change.at {
         <p class="spoiling" class.urgent={change.at - game.tonight.now <= urgent_minutes}>
           "{change.count.with_noun("spoils", "spoil")} {time_of_day(change.at)}"
         </p>

@@ -1,6 +1,8 @@
 import random
 import test_tabs { BrowserTab, css, open_tab }
-import ../playing { choose_day, open_for_tuesday, open_muted, wait_minutes }
+import ../playing {
+  choose_day, open_for_tuesday, open_muted, play_on_to, reach_wednesday, start_a_week, wait_minutes,
+}
 import ../rules/menu { Dish }
 
 with test_tabs
@@ -89,5 +91,32 @@ test "the shelves light up for the dish that's pointed at or tabbed to, while it
       expect tab.texts(css(".needed .label span"))
         == (meant?.ingredients() else []).map(it => "{it.label}")
     }
+  }
+}
+
+test "the leftovers' notice doesn't hide that of the day's own mushrooms" {
+  set_time_limit(120s)
+  tab = reach_wednesday()
+  expect tab.texts(css("[data-shelf=mushrooms] .outlook p"))
+    == ["2 spoil 7:45", "12 spoil 7:55", "+12 at 7:58"]
+}
+
+test "the fullest Saturday's counts and notices are all on the shelves, and clear of each other" {
+  set_time_limit(480s)
+  tab = start_a_week()
+  for day in ["Wednesday", "Thursday", "Friday", "Saturday"] {
+    for key in 1..=5 { tab.press("{key}") }
+    play_on_to(tab, day)
+    expect tab.is_visible("Nobody has booked.")
+  }
+
+  expect ["Eggs 34", "Cheese 33", "Potatoes 36"].all(words => tab.is_visible(words))
+  for (width, height) in [(320, 640), (360, 760), (800, 380), (960, 700), (1280, 800)] {
+    tab.resize(width, height)
+    shelves = tab.bounding_box(css(".shelves"))
+    notes = tab.bounding_boxes(css(".shelves b, .outlook p"))
+    expect notes.size > 20 and notes.all(note => notes.count(other => other.overlaps(note)) == 1)
+    expect notes.all(note => note.y + note.height <= shelves.y + shelves.height)
+    expect not tab.overflows_horizontally(css("html"))
   }
 }

@@ -1,6 +1,5 @@
-import json
 import test_tabs { BrowserTab, css }
-import ../playing { open_muted, play_on_to, play_the_evening, start_a_week, wait_for_closing }
+import ../playing { open_muted, play_on_to, play_the_evening, start_a_week, take_up_at_last_minute, wait_for_closing }
 import ../rules/weeks { cross_everything_off, fine_week, play_out }
 import ../rules/whole_week { Week, week_days }
 
@@ -30,12 +29,8 @@ test "after Saturday comes the week's report, and the browser keeps its total" {
   expect tab.is_visible("Best week €1,402")
 }
 
-// The page takes up this finished week a minute before its end, and plays that out.
 fn finish(tab: BrowserTab, week: Week) {
-  var save = week.save()
-  _ = save.tonight.pop()
-  tab.store(:session, "evening", `{"name":"","week":` + json.encode(save) + "}")
-  tab.reload()
+  take_up_at_last_minute(tab, week)
   tab.click("Resume")
   wait_for_closing()
 }
