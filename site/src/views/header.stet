@@ -84,7 +84,9 @@ view Till() {
   <div class="till" role="group" aria-label="Takings, and the goals for chef's hats">
     if game.week is some(week) {
       <p class="amount"><strong>{euros(takings)}</strong><small>" tonight"</small></p>
-      <p class="amount so-far"><strong>{euros(week.takings())}</strong><small>" this week"</small></p>
+      <p class="amount so-far">
+        <strong>{euros(week.takings())}</strong><small>" this week"</small>
+      </p>
     } else {
       <strong>{euros(takings)}</strong>
     }

@@ -132,6 +132,17 @@ test "the house rules cover closing, the star, Sunday and reloads, and fit a lap
   expect button.y + button.height < 780.0
 }
 
+test "the house rules cover the week, and open at that during one" {
+  tab = open_muted()
+  for step in each(["Read the rules", "The week"], ["Run the week", "Read the rules"]) {
+    tab.click(step)
+  }
+
+  for words in ["spoils at 7:45", "party at 8:00", "€8 for each", "€2,000, €2,600 and €2,800"] {
+    expect tab.has_text(css(".house-rules"), words)
+  }
+}
+
 test "muting is remembered" {
   tab = open_tab("/")
   tab.click("Mute")

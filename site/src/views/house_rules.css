@@ -1,5 +1,7 @@
 .house-rules { width: 62rem; max-width: 94vw; background: var(--paper) }
 h2 { margin: 0; font-size: 1.7rem; color: var(--wine); outline: none }
+.top { display: flex; flex-wrap: wrap; align-items: center; gap: 0 2rem }
+.top :global([role="tablist"]), .chapter { margin: 0; padding-block: 0 }
 
 ul {
   display: grid;
