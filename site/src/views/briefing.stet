@@ -56,7 +56,9 @@ view Choices() {
     <div class="whole-week">
       <button class="minor" on.click={game.run_the_week()}>"Run the week"</button>
       if records.week() is some(best) {
-        <small><Hats count={hats_for(week_goals, best)}/><span>"Best week {euros(best)}"</span></small>
+        <small>
+          <Hats count={hats_for(week_goals, best)}/><span>"Best week {euros(best)}"</span>
+        </small>
       }
     </div>
   </div>

@@ -63,7 +63,11 @@ view Speech(diner: Diner, remark: Remark, x: Int) {
 }
 
 view Place(diner: Diner, now: Minute, x: Int) {
-  <g transform="translate({x} 0)" data-diner={diner.guest.name} class.regular={diner.guest.is_regular()}>
+  <g
+    transform="translate({x} 0)"
+    data-diner={diner.guest.name}
+    class.regular={diner.guest.is_regular()}
+  >
     <text class="name" y="152">{diner.guest.name}</text>
     match diner.stage {
       :choosing(until) => {

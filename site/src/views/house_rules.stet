@@ -22,7 +22,13 @@ pub view HouseRules(on.close) {
   <dialog.Dialog aria-label="House rules" class="house-rules" on.close={on.close()}>
     <div class="top">
       <h2 tabindex="-1" autofocus>"House rules"</h2>
-      <tabs.Tabs id="rules" aria-label="Rules for" items={Chapter.all} selected={@chapter} on.select={@chapter = value}>
+      <tabs.Tabs
+        id="rules"
+        aria-label="Rules for"
+        items={Chapter.all}
+        selected={@chapter}
+        on.select={@chapter = value}
+      >
         view label(item) { {item.label} }
       </tabs.Tabs>
     </div>

@@ -1,5 +1,7 @@
 import test_tabs { BrowserTab, css }
-import ../playing { open_muted, play_on_to, play_the_evening, start_a_week, take_up_at_last_minute, wait_for_closing }
+import ../playing {
+  open_muted, play_on_to, play_the_evening, start_a_week, take_up_at_last_minute, wait_for_closing,
+}
 import ../rules/weeks { cross_everything_off, fine_week, play_out }
 import ../rules/whole_week { Week, week_days }
 
