@@ -23,7 +23,8 @@ pub fn add_score(edit bests: Bests, day: Day, takings: Int, hats: Int) {
     most_hats(bests, day) == max(most_hats(old bests, day), hats)
   }
 
-  // No evening costs the player a hat, or touches another day's record.
+  // No evening costs the player a hat, or touches the week's record or another day's.
+  claim best_week(bests) == best_week(old bests)
   claim most_hats(bests, day) >= most_hats(old bests, day)
   claim every other: Day {
     if other != day {
@@ -39,5 +40,11 @@ pub fn add_score(edit bests: Bests, day: Day, takings: Int, hats: Int) {
 pub fn best_week(bests: Bests) -> Int? { bests.get(whole_week) }
 
 pub fn add_week(edit bests: Bests, takings: Int) {
+  claim best_week(bests) == max(best_week(old bests) else takings, takings)
+  claim every day: Day {
+    bests.get(day.name) == (old bests).get(day.name)
+      and most_hats(bests, day) == most_hats(old bests, day)
+  }
+
   bests[whole_week] = max(best_week(bests) else takings, takings)
 }

@@ -6,7 +6,7 @@ import ./diner { Guest }
 import ./goals { Goals }
 import ./menu { Ingredient }
 import ./night { Night }
-import ./pantry { Crate, Pantry }
+import ./pantry { Crate, Pantry, portions_in }
 import ./regulars { bookings, with_regulars }
 import ./run { Run, Step }
 import ./service { Service }
@@ -18,6 +18,9 @@ pub const week_goals: Goals = [2000, 2600, 2800]
 pub const leftovers_spoil_at: Minute = 45
 
 pub fn leftovers(pantry: Pantry) -> List<Crate> {
+  claim every ingredient: Ingredient { portions_in(result, ingredient) == pantry.stock(ingredient) }
+  claim every crate in result { crate.spoils_at == 45 }
+
   Ingredient.all.map(ingredient => Crate {
     ingredient,
     count: u8(pantry.stock(ingredient)),
@@ -33,6 +36,12 @@ fn carried_into(usual: Night, last_night: Service) -> Night {
   }
 }
 
+// This is optional only because a proof reads a call that doesn't return as none.
+fn plan_after(earlier: [Run]) -> Night? {
+  last_night = earlier.last() else return Day.tuesday.night()
+  carried_into(week_days[earlier.size].night(), last_night.service)
+}
+
 pub type Week {
   // These are the evenings before tonight, from Tuesday on.
   pub readonly earlier: List<Run> = [],
@@ -40,6 +49,12 @@ pub type Week {
   pub readonly has_opened: Bool = false,
 }
   claim @earlier.size < week_days.size
+  // Each evening was played to its end, and the next one's plan follows from it.
+  claim every i in 0..@earlier.size {
+    @earlier[i].service.is_over()
+      and identical(some(@earlier[i].service.night), plan_after(@earlier[..i]))
+  }
+  claim identical(some(@tonight.service.night), plan_after(@earlier))
 
 pub fn Week.new() -> Week { Week { tonight: Run(Day.tuesday.night()) } }
 
@@ -60,12 +75,22 @@ pub fn Week.open_doors(edit self) { @has_opened = true }
 
 // The board can be set up before the doors open, but no time passes.
 pub fn Week.make(edit self, step: Step) -> ignorable Refusal? {
+  claim identical(@earlier, old @earlier)
+
   if step == :wait and not @has_opened { return none }
   @tonight.make(step)
 }
 
 // A finished evening stands.
 pub fn Week.start_over(edit self) {
+  claim identical(@earlier, old @earlier)
+  claim identical(@tonight.service.night, old @tonight.service.night)
+  claim if old @tonight.service.is_over() {
+    identical(self, old self)
+  } else {
+    @tonight.steps.is_empty()
+  }
+
   if @tonight.service.is_over() { return }
   @tonight = Run(copy @tonight.service.night)
   @has_opened = false
@@ -73,6 +98,12 @@ pub fn Week.start_over(edit self) {
 
 // Goes on from a finished evening to the next one's briefing.
 pub fn Week.move_on(edit self) {
+  claim if old @tonight.service.is_over() and old @day() != :saturday {
+    identical(@earlier, old @earlier + [old @tonight]) and @tonight.steps.is_empty()
+  } else {
+    identical(self, old self)
+  }
+
   if not @tonight.service.is_over() { return }
   day = @tomorrow() else return
   next = Run(carried_into(day.night(), @tonight.service))
@@ -104,6 +135,10 @@ pub fn Week.save(self) -> WeekSave {
 
 // This is none unless a player could have made those steps, and the week would still be under way.
 pub fn Week.resume(save: WeekSave) -> Week? {
+  claim if result is some(resumed) {
+    identical(resumed.save(), save) and not resumed.is_finished()
+  }
+
   var week = Week()
   for steps in save.earlier {
     week.open_doors()
@@ -115,4 +150,25 @@ pub fn Week.resume(save: WeekSave) -> Week? {
   for step in save.tonight { week.make(step) }
   if week.save() != save or week.is_finished() { return none }
   week
+}
+
+// What comes back from a save is the very week that was saved.
+pub proof fn resuming_changes_nothing(week: Week) {
+  claim if Week.resume(week.save()) is some(resumed) { identical(resumed, week) }
+
+  if Week.resume(week.save()) is some(resumed) {
+    steps_decide_evenings(resumed, week, week.earlier.size)
+  }
+}
+
+proof fn steps_decide_evenings(a: Week, b: Week, count: Size) {
+  require identical(a.save(), b.save()) and count <= a.earlier.size
+  claim identical(a.earlier[..count], b.earlier[..count])
+
+  if count > 0 {
+    steps_decide_evenings(a, b, count - 1)
+    prove identical(a.earlier[count - 1].steps, b.earlier[count - 1].steps)
+    prove identical(a.earlier[count - 1].service.night, b.earlier[count - 1].service.night)
+    prove identical(a.earlier[count - 1], b.earlier[count - 1])
+  }
 }
