@@ -5,7 +5,7 @@ import ./menu { Ingredient }
 import ./service { Service }
 import ./tally { Tally, diners_who }
 import ./week { Day }
-import ./whole_week { Week, week_days }
+import ./whole_week { Week, came_in_on, leftovers_are_carried_once, week_days }
 
 pub data Entry { key day: Day, takings: Int, favorites: Int, walkouts: Int, trashed: Int }
 
@@ -29,6 +29,8 @@ fn Entry.new(day: Day, service: Service) -> Entry {
 pub data Portions { came_in: Int, served: Int, trashed: Int, left: Int }
 
 pub fn all_portions(week: Week) -> Portions {
+  claim result.came_in == result.served + result.trashed + result.left
+
   parts = Ingredient.all.map(ingredient => portions_of(week, ingredient))
   Portions {
     came_in: parts.sum(it => it.came_in),
@@ -39,8 +41,17 @@ pub fn all_portions(week: Week) -> Portions {
 }
 
 fn portions_of(week: Week, ingredient: Ingredient) -> Portions {
+  claim result.came_in
+    == range_list(0, week.earlier.size + 1).sum(i => came_in_on(week, i, ingredient))
+  claim result.came_in == result.served + result.trashed + result.left
+  claim result.left == week.tonight.service.pantry.stock(ingredient)
+
   var found = Portions { came_in: 0, served: 0, trashed: 0, left: 0 }
   for i in 0..=week.earlier.size {
+    invariant found.came_in == range_list(0, i).sum(done => came_in_on(week, done, ingredient))
+    invariant found.left == if i == 0 { 0 } else { week.service(i - 1).pantry.stock(ingredient) }
+
+    proof leftovers_are_carried_once(week, i, ingredient)
     bin = week.service(i).pantry.bin(ingredient)
 
     // The bin counts last night's leftovers as delivered, but they've come in already.

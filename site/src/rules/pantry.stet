@@ -79,6 +79,8 @@ pub type Pantry { bins: List<Bin> }
 pub fn Pantry.new(crates: [Crate]) -> Pantry {
   claim every ingredient: Ingredient {
     result.stock(ingredient) == portions_in(crates, ingredient)
+      and good_on_shelf(result, ingredient, end_of_night)
+        == good_in(crates, ingredient, end_of_night)
       and result.bin(ingredient).reserved == 0
       and result.bin(ingredient).trashed == 0
   }

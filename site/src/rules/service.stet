@@ -72,6 +72,22 @@ spec fn portions_due(deliveries: [Delivery], ingredient: Ingredient, now: Minute
   deliveries.filter(it => it.at == now).sum(delivery => portions_in(delivery.crates, ingredient))
 }
 
+pub spec fn delivered_by(deliveries: [Delivery], ingredient: Ingredient, now: Minute) -> Int {
+  deliveries
+    .filter(it => 1 <= it.at <= now)
+    .sum(delivery => portions_in(delivery.crates, ingredient))
+}
+
+pub proof fn deliveries_add_up(deliveries: [Delivery], ingredient: Ingredient, now: Minute) {
+  about delivered_by
+  claim delivered_by(deliveries, ingredient, now)
+    == if now < 1 {
+      0
+    } else {
+      delivered_by(deliveries, ingredient, now - 1) + portions_due(deliveries, ingredient, now)
+    }
+}
+
 // How many of the portions that come now will still be good at `time`.
 spec fn good_due(deliveries: [Delivery], ingredient: Ingredient, now: Minute, time: Minute) -> Int {
   deliveries.filter(it => it.at == now).sum(delivery => good_in(delivery.crates, ingredient, time))
@@ -83,7 +99,7 @@ spec fn losses_due(accidents: [Accident], ingredient: Ingredient, now: Minute) -
     .sum(it => if it.ingredient == ingredient { it.count } else { 0 })
 }
 
-spec fn is_fresh(pantry: Pantry, now: Minute) -> Bool {
+pub spec fn is_fresh(pantry: Pantry, now: Minute) -> Bool {
   every ingredient: Ingredient {
     every spoils_at in pantry.bin(ingredient).shelf { spoils_at > now }
   }
@@ -94,6 +110,14 @@ spec fn spares_what_keeps(before: Pantry, after: Pantry) -> Bool {
   every ingredient: Ingredient {
     good_on_shelf(after, ingredient, end_of_night)
       == min(after.stock(ingredient), good_on_shelf(before, ingredient, end_of_night))
+  }
+}
+
+// Only a delivery adds to the food that keeps until tomorrow.
+spec fn freshens_nothing(before: Pantry, after: Pantry) -> Bool {
+  every ingredient: Ingredient {
+    good_on_shelf(after, ingredient, end_of_night) - good_on_shelf(before, ingredient, end_of_night)
+      <= after.bin(ingredient).delivered - before.bin(ingredient).delivered
   }
 }
 
@@ -109,6 +133,8 @@ pub fn Service.new(night: Night) -> Service {
   claim result.now == 0 and result.diners.is_empty() and not result.is_over()
   claim every ingredient: Ingredient {
     result.pantry.stock(ingredient) == portions_in(night.stock, ingredient)
+      and good_on_shelf(result.pantry, ingredient, end_of_night)
+        == good_in(night.stock, ingredient, end_of_night)
       and result.pantry.bin(ingredient).trashed == 0
   }
 
@@ -148,6 +174,8 @@ pub fn Service.advance(edit self) {
       @pantry.stock(ingredient) == if @is_over() { min(left, keeping) } else { left }
     }
   }
+
+  claim freshens_nothing(old @pantry, @pantry)
 
   // No food comes in or is thrown out once the minute's first order has been taken.
   claim before Pantry.receive { Diner.order never called }
@@ -211,6 +239,7 @@ pub fn Service.has_orders_to_come(self) -> Bool {
 }
 
 fn Service.receive_deliveries(edit self) {
+  claim freshens_nothing(old @pantry, @pantry)
   claim every ingredient: Ingredient {
     @pantry.bin(ingredient).delivered
         == (old @pantry).bin(ingredient).delivered
@@ -228,6 +257,7 @@ fn Service.receive_deliveries(edit self) {
 
   due = @night.deliveries.filter(it => it.at == @now)
   for done, delivery in due {
+    invariant freshens_nothing(old @pantry, @pantry)
     invariant every ingredient: Ingredient {
       every time: Minute {
         good_on_shelf(@pantry, ingredient, time)
@@ -294,6 +324,8 @@ fn Service.take_orders(edit self) {
   claim every i in 0..@diners.size { was_refused_fairly((old @diners)[i], @diners[i], @pantry) }
   claim if is_fresh(old @pantry, @now) { is_fresh(@pantry, @now) }
 
+  claim freshens_nothing(old @pantry, @pantry)
+
   // Whatever leaves a shelf goes into an order.
   claim every ingredient: Ingredient {
     @pantry.stock(ingredient) + @pantry.bin(ingredient).reserved
@@ -312,6 +344,7 @@ fn Service.take_orders(edit self) {
 
   for i in 0..@diners.size {
     invariant every Service.take_order_if_due(_, earlier) returned _ { earlier < i }
+    invariant freshens_nothing(old @pantry, @pantry)
     invariant if is_fresh(old @pantry, @now) { is_fresh(@pantry, @now) }
     invariant if not is_anyone_busy(@diners, @now) {
       Diner.order never called and identical(@pantry, old @pantry)
@@ -405,6 +438,7 @@ fn Service.seat_next_party(edit self, table: Int) {
 
 // Whatever would have spoiled later tonight is trash too, so closing early saves none of it.
 fn Service.clear_the_shelves(edit self) {
+  claim freshens_nothing(old @pantry, @pantry)
   claim is_fresh(@pantry, end_of_night)
   claim if is_fresh(old @pantry, @now) { is_fresh(@pantry, @now) }
   claim every ingredient: Ingredient {

@@ -6,10 +6,10 @@ import ./diner { Guest }
 import ./goals { Goals }
 import ./menu { Ingredient }
 import ./night { Night }
-import ./pantry { Crate, Pantry, portions_in }
+import ./pantry { Crate, Pantry, end_of_night, good_in, good_on_shelf, portions_in }
 import ./regulars { bookings, with_regulars }
 import ./run { Run, Step }
-import ./service { Service }
+import ./service { Service, delivered_by }
 import ./tally { Tally }
 import ./week { Day }
 
@@ -29,6 +29,14 @@ pub fn leftovers(pantry: Pantry) -> List<Crate> {
 }
 
 fn carried_into(usual: Night, last_night: Service) -> Night {
+  claim identical(result, Night { ..usual, stock: result.stock, parties: result.parties })
+  claim every ingredient: Ingredient {
+    portions_in(result.stock, ingredient)
+        == portions_in(usual.stock, ingredient) + last_night.pantry.stock(ingredient)
+      and good_in(result.stock, ingredient, end_of_night)
+        == good_in(usual.stock, ingredient, end_of_night)
+  }
+
   Night {
     ..usual,
     stock: usual.stock + leftovers(last_night.pantry),
@@ -118,6 +126,34 @@ pub fn Week.booked(self) -> List<Guest> {
 
 pub fn Week.takings(self) -> Int {
   @earlier.sum(run => Tally(run.service).takings()) + Tally(@tonight.service).takings()
+}
+
+// What a day's usual plan brought in that evening, which leaves out the leftovers.
+pub spec fn came_in_on(week: Week, number: Size, ingredient: Ingredient) -> Int {
+  usual = week_days[number].night()
+  portions_in(usual.stock, ingredient)
+    + delivered_by(usual.deliveries, ingredient, week.service(number).now)
+}
+
+pub proof fn leftovers_are_carried_once(week: Week, number: Size, ingredient: Ingredient) {
+  require number <= week.earlier.size
+
+  spec service = week.service(number)
+  spec carried = if number == 0 { 0 } else { week.service(number - 1).pantry.stock(ingredient) }
+  claim service.pantry.bin(ingredient).delivered == came_in_on(week, number, ingredient) + carried
+
+  // An evening leaves no more than came in fresh that day.
+  claim if service.is_over() {
+    service.pantry.stock(ingredient) <= came_in_on(week, number, ingredient)
+  }
+
+  stock = week_days[number].night().stock
+  prove good_in(stock, ingredient, end_of_night) <= portions_in(stock, ingredient)
+  prove good_in(service.night.stock, ingredient, end_of_night)
+    == good_in(stock, ingredient, end_of_night)
+  prove if service.is_over() {
+    service.pantry.stock(ingredient) == good_on_shelf(service.pantry, ingredient, end_of_night)
+  }
 }
 
 // The leftovers, the regulars and the takings all follow from the steps, so none of them is saved.
