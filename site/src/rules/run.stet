@@ -39,9 +39,7 @@ fn after_step(take service: Service, step: Step) -> Service? {
 }
 
 pub fn Run.new(night: Night) -> Run {
-  prove every ingredient: Ingredient { delivered_by(night.deliveries, ingredient, 0) == 0 } by {
-    deliveries_add_up(night.deliveries, ingredient, 0)
-  }
+  prove every ingredient: Ingredient { delivered_by(night.deliveries, ingredient, 0) == 0 }
 
   Run { service: Service(night) }
 }

@@ -204,7 +204,5 @@ proof fn steps_decide_evenings(a: Week, b: Week, count: Size) {
   if count > 0 {
     steps_decide_evenings(a, b, count - 1)
     prove identical(a.earlier[count - 1].steps, b.earlier[count - 1].steps)
-    prove identical(a.earlier[count - 1].service.night, b.earlier[count - 1].service.night)
-    prove identical(a.earlier[count - 1], b.earlier[count - 1])
   }
 }
