@@ -1,6 +1,7 @@
 import test_tabs { css }
 import ./playing {
-  are_apart, open_for_tuesday, open_muted, take_up_at_last_minute, wait_for_closing, wait_minutes,
+  are_apart, open_for_tuesday, open_muted, reach_wednesday, take_up_at_last_minute,
+  wait_for_closing, wait_minutes,
 }
 import ./rules/menu { Dish }
 import ./rules/week { Day }
@@ -41,6 +42,11 @@ test "random clicks in the middle of the rush break nothing" {
   tab = open_for_tuesday()
   wait_minutes(40)
   tab.run_random_steps(60)
+}
+
+test "random clicks in the middle of a week break nothing" {
+  set_time_limit(240s)
+  reach_wednesday().run_random_steps(60)
 }
 
 test "a substitute can be clicked while the toasts that refused it are still up" {

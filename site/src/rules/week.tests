@@ -2,6 +2,7 @@
 // after the pantry, and one who plans ahead.
 import ./goals { hats_for }
 import ./planner { planned_run, tidy_takings }
+import ./regulars { regulars_in }
 import ./run { Run }
 import ./service { Service }
 import ./tally { Tally, untouched_takings }
@@ -24,6 +25,10 @@ test "any Sunday ends, with a verdict from all thirty guests" (luck: Int) {
 
 test "Tuesday to Saturday are the same whatever the luck" (luck: Int) {
   expect Day.all.all(day => day == :sunday or day.night(luck) == day.night())
+}
+
+test "no single evening has a regular" (day: Day, luck: Int) {
+  expect regulars_in(day.night(luck).parties).is_empty()
 }
 
 test "Sunday has a new board, pantry and crowd each time" {

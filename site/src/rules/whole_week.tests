@@ -2,7 +2,7 @@ import random
 import ./clock { time_of_day }
 import ./diner { Diner }
 import ./goals { hats_for }
-import ./ledger { Portions, all_portions, entries }
+import ./ledger { Portions, all_portions, entries, regulars_of }
 import ./menu { Dish, portions }
 import ./model { Model }
 import ./weeks { cross_everything_off, fine_week, on_wednesday, play_out, play_until }
@@ -99,7 +99,7 @@ test "an evening that's under way can be started over but not left, and a finish
 
 // The model is given only the days' usual plans and the steps of a finished week.
 fn expect_the_model_to_agree(week: Week) {
-  var last_night: Model? = none, takings = 0
+  var last_night: Model? = none, takings = 0, newcomers = 0
   var counted = Portions { came_in: 0, served: 0, trashed: 0, left: 0 }
   for i, run in week.earlier + [week.tonight] {
     usual = week_days[i].night()
@@ -117,10 +117,15 @@ fn expect_the_model_to_agree(week: Week) {
     counted.trashed += model.trash.size
     counted.left = model.food.size
     takings += model.takings()
+    newcomers += model.visitors.count(it => it.guest.evenings_in_a_row == 2)
     last_night = model
   }
 
   expect week.is_finished() and week.takings() == takings and all_portions(week) == counted
+
+  // Two regulars of one week can have the same name, and each has their own evenings.
+  expect regulars_of(week).size == newcomers
+  expect regulars_of(week).all(it => it.tips.size == it.last_visit.guest.evenings_in_a_row)
 }
 
 fn Week.act_at_random(edit self, edit rng: random.Rng) {
