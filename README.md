@@ -1,6 +1,6 @@
 # Cross It Off
 
-A game in which you run a bistro from its chalkboard alone. Diners drop hints about what they want, the recipes share a dwindling pantry, and every omelet endangers the quiche. There are six evenings of two or three minutes each, and each ends with a report of who got a favorite, who settled and what went in the trash.
+A game in which you run a bistro from its chalkboard alone. Diners drop hints about what they want, the recipes share a dwindling pantry, and every omelet endangers the quiche. There are six evenings of two or three minutes each, and each ends with a report of who got a favorite, who settled and what went in the trash. Five of them can also be run as one week, in which leftovers and regulars carry over.
 
 It's a page of HTML and SVG, written in Stet. Stet's pages are experimental, and this one has been tried only in Chromium.
 
@@ -11,7 +11,7 @@ It's a page of HTML and SVG, written in Stet. Stet's pages are experimental, and
 
 ## Playing
 
-Pick a day, and open the doors. Each diner orders when the ring over their head runs out.
+Pick a day or "Run the week", and open the doors. Each diner orders when the ring over their head runs out.
 
 | To | Click | Keys |
 |-|-|-|
@@ -20,7 +20,7 @@ Pick a day, and open the doors. Each diner orders when the ring over their head 
 | Chalk up a substitute, for a piece of chalk | one of the four at the bottom | A S D F |
 | Pause, with the board still in reach | the button at the top | P |
 
-Point at a dish, or tab to it, to see what one more order of it would leave of the others. Your takings are the bills and tips, less the trash, and earn up to three chef's hats. The book at the top right has the rules in full. The browser keeps your best for each day, and an evening that's under way.
+Point at a dish, or tab to it, to see what one more order of it would leave of the others. Your takings are the bills and tips, less the trash, and earn up to three chef's hats. The book at the top right has the rules in full. The browser keeps your best for each day and for the week, and an evening or a week that's under way.
 
 ## What the owner has settled
 
@@ -62,8 +62,15 @@ These must always hold:
 - **Tuesday to Saturday** have the same guests every time. Sunday is random.
 - **Sunday's third goal** is 95% of what a planner makes who knows every ranking. On the other days it's 93% to 98%. The goals climb to it in equal steps from what an untouched board makes, and a Sunday is dealt again if those would be under €50. On a narrow screen, the briefing shows the goals.
 - **A reload gives a tab its own evening,** or none if it had none. A new tab takes up a copy of the unfinished evening that was played last, even if another tab is still playing it. From there the two go their own ways.
-- **The pace isn't kept** by a reload, and nor is a board before the doors open.
-- **If the browser stops saving** during an evening, a reload loses that evening, and doesn't go back to an earlier minute.
+- **The pace isn't kept** by a reload, and nor is a single evening's board before the doors open. A week's is.
+- **If the browser stops saving** during an evening, a reload loses that evening, and doesn't go back to an earlier minute. In a week, it loses the whole week.
+- **Of two pleased diners who ordered in the same minute,** whoever sat down later ordered last.
+- **A guest who gets another name** has one that nobody else has that evening, and keeps it if they book.
+- **Regulars count** toward the most wanted dishes, and their favorites get hearts as they sit down. Their booking stays in view all evening.
+- **A regular's evenings and tips,** in the week's report, include the evening on which they first booked.
+- **The week is finished as Saturday closes.** Its report comes above Saturday's closing report, and a reload then returns to the single evenings.
+- **A shelf has a notice for each batch that will spoil,** so that the leftovers don't hide the day's own.
+- **The till's goals are evenly spaced,** whatever their amounts, and the gauge fills from one to the next.
 
 ## What's proved
 
@@ -94,14 +101,20 @@ These hold for any board, pantry, ranking and plan of an evening.
 - Whatever a diner says, in any seat, is true of their ranking, and so is their card. They glance only at their top three. A dish has no more hearts than there are diners still choosing whose favorite it is.
 
 **The report**
-- The takings are the prices of the accepted orders and the tips, less the cost of every portion in the trash. A favorite tips €8, and a second or third choice €3, unless an order was sent back or they rank the dish last.
+- The takings are the prices of the accepted orders and the tips, less the cost of every portion in the trash. A favorite tips €8, and a second or third choice €3, unless an order was sent back or they rank the dish last. A pleased regular tips €8 for each evening in a row.
 - Each diner is in the group for how they fared, which is "Made do" for the dish that they rank last. The trash has every ingredient that was thrown out, with its count.
 - A diner has missed the special just when they put it first, and were served while nothing had the star.
 
+**The week**
+- Its evenings go from Tuesday to Saturday, and each is over before the next begins. Each has its usual board, chalk, deliveries and accidents, and opens with its usual stock and all that the last one left. Those leftovers are due to spoil at 7:45.
+- Every portion that the days' usual plans brought in is served, trashed or still on a shelf, counted once. No evening leaves more of an ingredient than came in fresh that day, so none is carried over twice.
+- Three pleased diners book, or all that there are, and nobody else. They keep their names, faces and rankings, count one more evening, and take 13, 16 and 19 minutes to choose. In the line for those places, pleased regulars come first in their order, and then the others, from the latest minute back.
+- No move changes an earlier evening. Starting over keeps tonight's leftovers and regulars, and does nothing to a finished evening. Going on adds tonight to the finished evenings, once.
+
 **Goals and saves**
 - On any Sunday that's dealt, each goal is higher than the last, the untouched board's takings earn no hat, and the planner's earn three. A player who makes the planner's moves gets the planner's evening. No move or minute changes the goals.
-- Only a finished evening is saved as a best. The day's best becomes the higher of the two, and so do Sunday's hats. No day loses a hat, and no other day's record changes.
-- If a saved evening is resumed, it's identical to the one that was saved. Whatever a save holds, it resumes only as an unfinished evening that its moves lead to.
+- Only a finished evening or week is saved as a best. The day's best becomes the higher of the two, and so do Sunday's hats. No day loses a hat, and no other record changes. The best week becomes the higher of the two, which changes no day's record.
+- If a saved evening or week is resumed, it's identical to the one that was saved. Whatever a save holds, it resumes only as an unfinished one that its moves lead to.
 
 ### Where the proofs stop
 
@@ -112,26 +125,30 @@ These hold for any board, pantry, ranking and plan of an evening.
 - Code that dealt no Sunday, or dropped every save, would meet the claims about those. They take the untouched board's takings as given, and stop short of the browser's storage.
 - They say nothing of a call that panics, or that an evening ever ends.
 - That a new board has five different dishes is checked on every call.
-- That only a finished evening is a best relies on Stet's experimental model of a page.
+- That only a finished evening or week is a best relies on Stet's experimental model of a page.
 
 ## What's only tested
 
-- That the opening stock keeps its times to spoil, when parties sit down and leave, and the kitchen's news. All six days, and hectic evenings where much happens at once, are played with random moves beside a plain model. That has its own board, tables and timers, and after every minute the two are compared, with their money and trash.
+- That the opening stock, with any leftovers, spoils at just the minute that's planned, when parties sit down and leave, and the kitchen's news. All six days, and hectic evenings where much happens at once, are played with random moves beside a plain model. That has its own board, tables and timers, and after every minute the two are compared, with their money and trash.
+- That the places go to the front of the line, where the regulars join the queue, who gets another name, that nobody books on Saturday, and the week's total and the rest of its report. Whole weeks of random moves are played beside the plain model, which hands on its own leftovers and regulars.
+- That a week can earn three hats. A search that knew every ranking found moves that make €3,093, and both the game and the model play them. An untouched week makes €1,402.
+- That single evenings have no regulars or leftovers, even after a week, and that a week's evenings set no day's best.
 - How hints are worded, whose turn it is to speak, and that the favorite gets the most glances.
 - That Tuesday to Saturday never change, that Sunday does and comes to an end, and how many diners wish for the star.
 - That the goals are fair from Tuesday to Saturday. Doing nothing earns no hat, tidying up after the pantry earns one, and a planner who knows every ranking earns three.
 - That most Sundays leave room for goals, and the untouched board's takings. The plain model plays 200 Sundays, both untouched and with the planner's moves.
-- That an unfinished evening does come back, and which one a tab gets: after a reload, in a new tab, beside another, with a damaged save, and with full storage.
+- That an unfinished evening or week does come back, and which one a tab gets: after a reload, in a new tab, beside another, with a damaged save, and with full storage.
 - The shelves' forecasts, the most wanted dishes and the chef's calls.
 - What the page shows, its controls and its saved scores, even with two tabs playing at once. Page tests compare these with evenings that were worked out by hand, mostly Tuesdays.
+- That the goals, the regulars' booking and the fullest shelves don't overlap, from a phone's width up.
 - That a pause lasts until the player ends it, that toasts block no control, and that the keyboard can reach every tooltip.
 
 The tests check which sound is chosen, but not how it sounds. The drawings were checked by eye.
 
 ## The code
 
-In site/src, rules/ has the game as plain types and functions, with the claims, and the plain model in model.tests. game.stet has the state and the clock, records.stet and bookmark.stet have what the browser keeps, views/ has the screens, and art/ has the drawings and the chalk handwriting.
+In site/src, rules/ has the game as plain types and functions, with the claims, and the plain model in model.tests. There week.stet has the days' usual plans, and whole_week.stet joins them into one game. game.stet has the state and the clock, records.stet and bookmark.stet have what the browser keeps, views/ has the screens, and art/ has the drawings and the chalk handwriting.
 
-An evening is saved as its day, its luck and its steps, and is resumed by playing those again. So a release that changes the rules, a day's plan or the planner also changes the evenings that are saved, unless it gives bookmark.stet new keys.
+An evening is saved as its day, its luck and its steps, and a week as the steps of each evening. Both are resumed by playing those again. So a release that changes the rules, a day's plan or the planner also changes the evenings and weeks that are saved, unless it gives bookmark.stet new keys.
 
 The page uses Stet's look, icons, data_table, dialog, tabs, toasts, tooltips and shortcuts. Toasts only say why a substitute was refused, and clicks go through them. The kitchen's news comes from the chef instead, since in a rush a pile of toasts would cover the tables, and would go away during a pause.
