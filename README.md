@@ -41,17 +41,21 @@ These must always hold:
 "Run the week" plays Tuesday to Saturday in order, each with its usual board, chalk, stock, guests and events. Sunday stays on its own.
 
 - **Leftovers.** Whatever is on the shelves after closing joins the next day's opening stock, and spoils at 7:45. What's left on Saturday costs nothing.
+- **The icebox.** In a briefing, pick an ingredient in the list of leftovers to put all of its leftovers on ice, for free. Picking another moves the ice, and picking the same one takes it off. Each briefing begins with nothing on ice, and with no leftovers there's no icebox.
+- **Leftovers on ice** stay good all evening, and their shelf says how many there still are. The day's own stock and deliveries never go on ice. Orders and accidents take them after any portions that have a time to spoil, and before the rest. The closing report's untouched figure uses the same ice.
 - **Booking.** A diner is pleased if their first wish is a dish, not the special, and they're served it with nothing sent back. Up to three book for the next evening: tonight's pleased regulars in their present order, and then the others, beginning with whoever ordered last. Nobody books on Saturday.
 - **Regulars** keep their names, faces and rankings. They come as one party at 8:00, behind any that's due by then, and wait for a table. They choose 13, 16 and 19 minutes after sitting down, and nothing is held back for them. A guest who shares a regular's name gets another.
 - **A pleased regular tips** €8 for each evening in a row that they've come, from €16 to €40. Any other tips as anyone would, and doesn't return.
 - **The week's takings** earn hats at €2,000, €2,600 and €2,800, and the browser keeps the best finished week. Its evenings earn no hats, and change no day's record.
-- **"Start over"** replays only the current evening, with the same leftovers and regulars. A finished evening stands. "Give up the week" asks first.
-- **A week survives a reload** or a closed page, between evenings too. Tabs, damaged saves and full storage work as for an evening.
+- **"Start over"** replays only the current evening, with the same leftovers and regulars, and nothing on ice. A finished evening stands. "Give up the week" asks first.
+- **A week survives a reload** or a closed page, between evenings too, and so does its ice. Tabs, damaged saves and full storage work as for an evening.
 
 These must always hold:
 - Over a week, every portion that came in is served, thrown out or still on a shelf, counted once, and none is carried over twice.
 - Single evenings have no leftovers or regulars, and play and score as if there were no week.
 - A reload never changes how a week turns out.
+- At most one ingredient is on ice in an evening, and the choice never changes once the doors are open.
+- A week in which nothing goes on ice plays and scores as if there were no icebox.
 
 ## Where the brief was silent
 
@@ -69,6 +73,8 @@ These must always hold:
 - **Regulars count** toward the most wanted dishes, and their favorites get hearts as they sit down. Their booking stays in view all evening.
 - **A regular's evenings and tips,** in the week's report, include the evening on which they first booked.
 - **The week is finished as Saturday closes.** Its report comes above Saturday's closing report, and a reload then returns to the single evenings.
+- **What's still on ice at closing goes in the trash,** at its usual cost, on Saturday too. It's good for that evening only, since no portion may be carried over twice.
+- **Moving the ice keeps the board** as it has been set up.
 - **A shelf has a notice for each batch that will spoil,** so that the leftovers don't hide the day's own.
 - **The till's goals are evenly spaced,** whatever their amounts, and the gauge fills from one to the next.
 
