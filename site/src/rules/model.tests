@@ -12,7 +12,10 @@ pub type Move = cross_off(Dish) | restore(Dish) | star(Dish) | chalk_up(Dish)
 // `crossed_by` is the number of the move that crossed it off.
 pub data Line { dish: Dish, crossed_by: Int? = none, has_star: Bool = false }
 
-pub data Portion { ingredient: Ingredient, spoils_at: Int }
+pub data Portion { ingredient: Ingredient, spoils_at: Int, is_on_ice: Bool = false }
+
+// What's on ice has no time to spoil, but it has been carried over once already.
+fn Portion.keeps(self) -> Bool { @spoils_at >= tomorrow and not @is_on_ice }
 
 // `minutes_left` counts down to their order, and after that to when they're ready to go.
 pub data Visitor {
@@ -98,8 +101,8 @@ pub fn Model.pass_a_minute(edit self) {
 
   for table in 0..6 { @wait_on(table) }
   if @is_over() {
-    @trash.extend(@food.filter(it => it.spoils_at < tomorrow).map(it => it.ingredient))
-    @food.retain(it => it.spoils_at >= tomorrow)
+    @trash.extend(@food.filter(it => not it.keeps()).map(it => it.ingredient))
+    @food.retain(it => it.keeps())
   }
 }
 
@@ -129,8 +132,10 @@ fn Model.unload(edit self, crates: [Crate]) {
     @food.grow_by(crate.count, Portion { ingredient: crate.ingredient, spoils_at: crate.spoils_at })
   }
 
-  @food.sort_by(portion => portion.spoils_at)
+  @sort_the_food()
 }
+
+fn Model.sort_the_food(edit self) { @food.sort_by(it => (it.spoils_at, not it.is_on_ice)) }
 
 fn take_one(edit food: List<Portion>, ingredient: Ingredient) -> Bool {
   _ = food.remove(food.find_where(it => it.ingredient == ingredient) else return false)
@@ -193,8 +198,10 @@ fn Model.wait_on(edit self, table: Int) {
 fn Model.tell(edit self, take happening: Happening) { @news.push(News { at: @now, happening }) }
 
 // Makes these steps, and then leaves the board alone until closing.
-pub fn Model.played(night: Night, steps: [Step]) -> Model {
+pub fn Model.played(night: Night, steps: [Step], icebox: List<Ingredient> = []) -> Model {
   var model = Model(night)
+  model.food += icebox.map(it => Portion { ingredient: it, spoils_at: tomorrow, is_on_ice: true })
+  model.sort_the_food()
   for step in steps {
     match step {
       :cross_off(dish) => model.make(:cross_off(dish))
@@ -211,9 +218,9 @@ pub fn Model.played(night: Night, steps: [Step]) -> Model {
 
 pub fn Model.takings(self) -> Int { @sales + @tips - @trash.sum(it => it.cost) }
 
-// The next evening of a week. Names decide nothing, so nobody gets another here.
-pub fn Model.hand_on(self, take night: Night) -> Night {
-  for portion in @food {
+// Plays the next evening of a week. Names decide nothing, so nobody gets another here.
+pub fn Model.hand_on(self, take night: Night, ice: Ingredient?, steps: [Step]) -> Model {
+  for portion in @food.filter(it => it.ingredient != ice) {
     night.stock.push(Crate { ingredient: portion.ingredient, count: 1, spoils_at: 45 })
   }
 
@@ -229,5 +236,5 @@ pub fn Model.hand_on(self, take night: Night) -> Night {
 
   if guests.size > 0 { night.parties.push(Party { arrives_at: 60, guests }) }
   night.parties.sort_by(party => party.arrives_at)
-  night
+  Model.played(night, steps, icebox: @food.map(it => it.ingredient).filter(it => it == ice))
 }

@@ -14,6 +14,8 @@ pub data Accident { at: Minute, story: Text, ingredient: Ingredient, count: Size
 pub data Night {
   board: Board,
   stock: List<Crate>,
+  // The leftovers of this ingredient, which are part of the stock, are on ice.
+  ice: Ingredient? = none,
   // These are in the order that they arrive.
   parties: List<Party>,
   deliveries: List<Delivery> = [],

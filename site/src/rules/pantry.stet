@@ -6,6 +6,10 @@ import ./menu { Dish, Ingredient, portions }
 pub const tomorrow: Minute = 24 * 60
 pub const end_of_night: Minute = tomorrow - 1
 
+// Food on ice spoils at this time. So it's good all evening, is taken after all else that spoils
+// tonight and before what keeps, and goes in the trash at closing.
+pub const ice_melts_at: Minute = end_of_night
+
 pub data Crate { ingredient: Ingredient, count: u8, spoils_at: Minute = tomorrow }
 
 pub spec fn portions_in(crates: [Crate], ingredient: Ingredient) -> Int {

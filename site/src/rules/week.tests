@@ -31,6 +31,12 @@ test "no single evening has a regular" (day: Day, luck: Int) {
   expect regulars_in(day.night(luck).parties).is_empty()
 }
 
+test "none of a day's own stock or deliveries is on ice" (day: Day, luck: Int) {
+  night = day.night(luck)
+  crates = night.stock + night.deliveries.flat_map(it => it.crates)
+  expect night.ice is none and crates.all(it => it.spoils_at != pantry.ice_melts_at)
+}
+
 test "Sunday has a new board, pantry and crowd each time" {
   (one, another) = (Day.sunday.night(1), Day.sunday.night(2))
   expect one.board != another.board and one.stock != another.stock

@@ -1,6 +1,6 @@
 // Ways to play a week, for tests.
 import ./clock { Minute }
-import ./menu { Dish }
+import ./menu { Dish, Ingredient }
 import ./run { Step }
 import ./whole_week { Week }
 
@@ -25,6 +25,18 @@ pub fn on_wednesday() -> Week {
   var week = Week()
   play_out(edit week)
   week.move_on()
+  week
+}
+
+// Plays an untouched evening for each of these, with that on ice, and stops at the next briefing.
+pub fn after_evenings(ice: [Ingredient?]) -> Week {
+  var week = Week()
+  for choice in ice {
+    if choice is some(ingredient) { week.toggle_ice(ingredient) }
+    play_out(edit week)
+    week.move_on()
+  }
+
   week
 }
 

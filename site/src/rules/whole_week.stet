@@ -6,7 +6,7 @@ import ./diner { Guest }
 import ./goals { Goals }
 import ./menu { Ingredient }
 import ./night { Night }
-import ./pantry { Crate, Pantry, end_of_night, good_in, good_on_shelf, portions_in }
+import ./pantry { Crate, Pantry, end_of_night, good_in, good_on_shelf, ice_melts_at, portions_in }
 import ./regulars { bookings, with_regulars }
 import ./run { Run, Step }
 import ./service { Service, delivered_by }
@@ -17,19 +17,21 @@ pub const week_days: [Day; 5] = [:tuesday, :wednesday, :thursday, :friday, :satu
 pub const week_goals: Goals = [2000, 2600, 2800]
 pub const leftovers_spoil_at: Minute = 45
 
-pub fn leftovers(pantry: Pantry) -> List<Crate> {
+pub fn leftovers(pantry: Pantry, ice: Ingredient? = none) -> List<Crate> {
   claim every ingredient: Ingredient { portions_in(result, ingredient) == pantry.stock(ingredient) }
-  claim every crate in result { crate.spoils_at == 45 }
+  claim every crate in result {
+    crate.spoils_at == if crate.ingredient == ice { end_of_night } else { 45 }
+  }
 
   Ingredient.all.map(ingredient => Crate {
     ingredient,
     count: u8(pantry.stock(ingredient)),
-    spoils_at: leftovers_spoil_at,
+    spoils_at: if ingredient == ice { ice_melts_at } else { leftovers_spoil_at },
   })
 }
 
-fn carried_into(usual: Night, last_night: Service) -> Night {
-  claim identical(result, Night { ..usual, stock: result.stock, parties: result.parties })
+fn carried_into(usual: Night, last_night: Service, ice: Ingredient?) -> Night {
+  claim identical(result, Night { ..usual, stock: result.stock, ice, parties: result.parties })
   claim every ingredient: Ingredient {
     portions_in(result.stock, ingredient)
         == portions_in(usual.stock, ingredient) + last_night.pantry.stock(ingredient)
@@ -39,15 +41,16 @@ fn carried_into(usual: Night, last_night: Service) -> Night {
 
   Night {
     ..usual,
-    stock: usual.stock + leftovers(last_night.pantry),
+    stock: usual.stock + leftovers(last_night.pantry, ice: ice),
+    ice,
     parties: with_regulars(usual.parties, bookings(last_night.diners)),
   }
 }
 
 // This is optional only because a proof reads a call that doesn't return as none.
-fn plan_after(earlier: [Run]) -> Night? {
+fn plan_after(earlier: [Run], ice: Ingredient?) -> Night? {
   last_night = earlier.last() else return Day.tuesday.night()
-  carried_into(week_days[earlier.size].night(), last_night.service)
+  carried_into(week_days[earlier.size].night(), last_night.service, ice)
 }
 
 pub type Week {
@@ -60,9 +63,12 @@ pub type Week {
   // Each evening was played to its end, and the next one's plan follows from it.
   claim every i in 0..@earlier.size {
     @earlier[i].service.is_over()
-      and identical(some(@earlier[i].service.night), plan_after(@earlier[..i]))
+      and identical(
+        some(@earlier[i].service.night),
+        plan_after(@earlier[..i], @earlier[i].service.night.ice),
+      )
   }
-  claim identical(some(@tonight.service.night), plan_after(@earlier))
+  claim identical(some(@tonight.service.night), plan_after(@earlier, @tonight.service.night.ice))
 
 pub fn Week.new() -> Week { Week { tonight: Run(Day.tuesday.night()) } }
 
@@ -79,6 +85,26 @@ pub fn Week.service(self, number: Size) -> read Service {
 
 pub fn Week.is_finished(self) -> Bool { @tomorrow() is none and @tonight.service.is_over() }
 
+pub fn Week.ice(self) -> Ingredient? { @tonight.service.night.ice }
+
+pub fn Week.has_leftovers_of(self, ingredient: Ingredient) -> Bool {
+  @earlier.last() is some(last_night) and last_night.service.pantry.stock(ingredient) > 0
+}
+
+// Moves the ice to this ingredient's leftovers, or takes it off if it's there already.
+pub fn Week.toggle_ice(edit self, ingredient: Ingredient) {
+  if @has_opened or not @has_leftovers_of(ingredient) { return }
+  var run = @fresh_run(if @ice() == ingredient { none } else { some(ingredient) })
+
+  // The board may have been set up already.
+  for step in @tonight.steps { run.make(step) }
+  @tonight = run
+}
+
+fn Week.fresh_run(self, ice: Ingredient?) -> Run {
+  Run(plan_after(@earlier, ice) else panic("every evening has a plan"))
+}
+
 pub fn Week.open_doors(edit self) { @has_opened = true }
 
 // The board can be set up before the doors open, but no time passes.
@@ -92,15 +118,15 @@ pub fn Week.make(edit self, step: Step) -> ignorable Refusal? {
 // A finished evening stands.
 pub fn Week.start_over(edit self) {
   claim identical(@earlier, old @earlier)
-  claim identical(@tonight.service.night, old @tonight.service.night)
   claim if old @tonight.service.is_over() {
     identical(self, old self)
   } else {
     @tonight.steps.is_empty()
+      and identical(some(@tonight.service.night), plan_after(@earlier, none))
   }
 
   if @tonight.service.is_over() { return }
-  @tonight = Run(copy @tonight.service.night)
+  @tonight = @fresh_run(none)
   @has_opened = false
 }
 
@@ -114,7 +140,7 @@ pub fn Week.move_on(edit self) {
 
   if not @tonight.service.is_over() { return }
   day = @tomorrow() else return
-  next = Run(carried_into(day.night(), @tonight.service))
+  next = Run(carried_into(day.night(), @tonight.service, none))
   @earlier.push(replace(edit @tonight, next))
   @has_opened = false
 }

@@ -5,7 +5,9 @@ import ./goals { hats_for }
 import ./ledger { Portions, all_portions, entries, regulars_of }
 import ./menu { Dish, portions }
 import ./model { Model }
-import ./weeks { cross_everything_off, fine_week, on_wednesday, play_out, play_until }
+import ./weeks {
+  after_evenings, cross_everything_off, fine_week, on_wednesday, play_out, play_until,
+}
 
 fn Week.promises(self) -> List<Text> {
   @booked().map(it => "{it.name} {it.ranking.wishes[0].label()} {it.promised_tip()}")
@@ -21,6 +23,21 @@ fn Week.regulars(self) -> List<Diner> {
 
 fn Week.tonights_takings(self) -> Int { Tally(@tonight.service).takings() }
 
+fn Week.spoiled_at(self, time: Minute) -> List<Text> {
+  @tonight.service.news.filter_map(news => match news.happening {
+    :spoiled(ingredient, count) if news.at == time => some("{count} {ingredient.name}")
+    else => none
+  })
+}
+
+fn Week.shelf(self, ingredient: Ingredient) -> List<Minute> {
+  @tonight.service.pantry.bin(ingredient).shelf
+}
+
+fn Week.on_ice(self, ingredient: Ingredient) -> Int {
+  @shelf(ingredient).count(time => time == ice_melts_at)
+}
+
 test "an untouched Tuesday is the usual one, and three of its four pleased diners book" {
   var week = Week()
   expect week.tonight.service.night == Day.tuesday.night()
@@ -35,12 +52,7 @@ test "on an untouched Wednesday the leftovers spoil, and the regulars walk out" 
   expect week.stock() == [18, 14, 9, 9, 12, 11, 14, 16, 13]
   play_out(edit week)
   service = week.tonight.service
-  spoiled = service.news.filter_map(news => match news.happening {
-    :spoiled(ingredient, count) if news.at == 45 => some("{count} {ingredient.name}")
-    else => none
-  })
-
-  expect spoiled == ["1 cream", "5 ham", "5 bread", "3 onions", "2 potatoes", "5 beef"]
+  expect week.spoiled_at(45) == ["1 cream", "5 ham", "5 bread", "3 onions", "2 potatoes", "5 beef"]
 
   // Each gives up six minutes after their first try.
   expect week.regulars().map(it => (it.seated_at, it.stage, Int(it.sent_back.size)))
@@ -97,18 +109,22 @@ test "an evening that's under way can be started over but not left, and a finish
   expect week.takings() == 152 + 111
 }
 
-// The model is given only the days' usual plans and the steps of a finished week.
+// The model is given only the days' usual plans, and the ice and the steps of a finished week.
 fn expect_the_model_to_agree(week: Week) {
   var last_night: Model? = none, takings = 0, newcomers = 0
   var counted = Portions { came_in: 0, served: 0, trashed: 0, left: 0 }
   for i, run in week.earlier + [week.tonight] {
     usual = week_days[i].night()
-    model = Model.played(last_night?.hand_on(usual) else usual, run.steps)
+    model = last_night?.hand_on(usual, run.service.night.ice, run.steps)
+      else Model.played(usual, run.steps)
     expect (run.service.now, Tally(run.service).takings()) == (model.now, model.takings())
     expect run.service.diners.map(it => (Guest { ..it.guest, name: "" }, it.choice()?.dish))
       == model.visitors.map(it => (Guest { ..it.guest, name: "" }, it.served))
     expect Set.of(run.service.diners.map(it => it.guest.name)).size == model.visitors.size
     expect entries(week)[i].trashed == model.trash.size
+    expect Ingredient.all.all(
+      it => run.service.pantry.stock(it) == model.food.count(portion => portion.ingredient == it)
+    )
 
     crates = usual.stock + usual.deliveries.flat_map(it => it.crates)
     plates = model.visitors.filter_map(it => it.served)
@@ -138,10 +154,18 @@ fn Week.act_at_random(edit self, edit rng: random.Rng) {
   }
 }
 
-test "a week of random moves matches the plain model" (seed: Int) {
+fn Week.pick_at_random(edit self, edit rng: random.Rng) {
+  if Ingredient.all.get(rng.below(2 * Ingredient.all.size)) is some(picked) { @toggle_ice(picked) }
+}
+
+test "a week of random moves matches the plain model" (seed: Int, uses_ice: Bool) {
   set_time_limit(240s)
   var rng = random.new(seed), week = Week()
-  while not week.is_finished() { week.act_at_random(edit rng) }
+  while not week.is_finished() {
+    if uses_ice { week.pick_at_random(edit rng) }
+    week.act_at_random(edit rng)
+  }
+
   expect_the_model_to_agree(week)
 }
 
@@ -186,4 +210,101 @@ test "a saved week that's finished, or goes on to Sunday, is dropped" {
   expect Week.resume(save) is none
   save.earlier.push(replace(edit save.tonight, []))
   expect Week.resume(save) is none
+}
+
+test "beef on ice outlasts 7:45, and what Wednesday leaves is due to spoil on Thursday" {
+  var week = on_wednesday()
+  week.toggle_ice(:beef)
+  expect (week.shelf(:beef).size, week.on_ice(:beef)) == (13, 5)
+  play_until(edit week, 55)
+  expect week.spoiled_at(45) == ["1 cream", "5 ham", "5 bread", "3 onions", "2 potatoes"]
+  expect (week.shelf(:beef).size, week.on_ice(:beef)) == (11, 3)
+  play_until(edit week, 59)
+  expect week.on_ice(:beef) == 0
+  play_out(edit week)
+  expect week.tonights_takings() == 136 and week.shelf(:beef).size == 7
+  week.move_on()
+  expect week.ice() is none and week.shelf(:beef).count(time => time == 45) == 7
+}
+
+test "picking another ingredient moves the ice, and picking the same one takes it off" {
+  var week = on_wednesday()
+  for _ in 0..2 { week.toggle_ice(:beef) }
+  expect week == on_wednesday()
+  for picked in [Ingredient.beef, :potatoes] { week.toggle_ice(picked) }
+  expect Ingredient.all.map(it => week.on_ice(it)) == [0, 0, 0, 0, 0, 0, 0, 8, 0]
+  play_until(edit week, 45)
+  expect week.spoiled_at(45) == ["1 cream", "5 ham", "5 bread", "3 onions", "5 beef"]
+  expect week.on_ice(:potatoes) == 2
+  play_out(edit week)
+  expect week.tonights_takings() == 128
+}
+
+test "Saturday's own cream, which spoils at 7:45, is used before the one on ice" {
+  var week = after_evenings([none, none, none, none])
+  week.toggle_ice(:cream)
+  expect week.shelf(:cream) == [45, 45, 45, 45, 45, 45, ice_melts_at]
+  play_until(edit week, 46)
+  expect week.spoiled_at(45).has("2 cream") and week.shelf(:cream) == [ice_melts_at]
+  play_until(edit week, 47)
+  expect week.shelf(:cream).is_empty()
+  play_out(edit week)
+  expect week.tonights_takings() == 376 and week.takings() == 1388
+}
+
+test "a week with something on ice every evening counts each portion once" {
+  week = after_evenings([none, :potatoes, :beef, :ham, :cream])
+  expect entries(week).map(it => it.takings) == [152, 128, 399, 342, 410] and week.takings() == 1431
+  expect all_portions(week) == Portions { came_in: 586, served: 402, trashed: 147, left: 37 }
+  expect_the_model_to_agree(week)
+}
+
+test "what's still on ice at closing goes in the trash, so it isn't carried over twice" {
+  var week = on_wednesday()
+  week.toggle_ice(:beef)
+  cross_everything_off(edit week)
+  play_until(edit week, 74)
+  expect week.on_ice(:beef) == 5 and week.tonight.service.pantry.bin(:beef).trashed == 0
+  play_out(edit week)
+  expect week.shelf(:beef) == List.filled(8, pantry.tomorrow)
+
+  // With nothing sold, the trash has all €80 of the leftovers and €48 of mushrooms.
+  expect week.tonights_takings() == -80 - 48
+}
+
+test "an accident takes what's on ice before what keeps" {
+  var week = after_evenings([none, none, none])
+  week.toggle_ice(:ham)
+  cross_everything_off(edit week)
+  play_until(edit week, 78)
+  expect (week.shelf(:ham).size, week.on_ice(:ham)) == (16 - 3, 5 - 3)
+}
+
+test "the ice can't go where there are no leftovers, or move once the doors are open" {
+  var tuesday = Week(), thursday = after_evenings([none, none])
+  tuesday.toggle_ice(:beef)
+  thursday.toggle_ice(:beef)
+  thursday.toggle_ice(:mushrooms)
+  expect tuesday == Week() and thursday.ice() == :beef
+  thursday.open_doors()
+  opened = copy thursday
+  for picked in Ingredient.all {
+    thursday.toggle_ice(picked)
+    expect thursday == opened
+  }
+
+  thursday.start_over()
+  expect thursday == after_evenings([none, none])
+}
+
+test "moving the ice keeps the board as it was set up" (moves: List<Step>, picked: Ingredient) {
+  var ice_first = on_wednesday(), ice_last = on_wednesday()
+  ice_first.toggle_ice(picked)
+  for move in moves {
+    ice_first.make(move)
+    ice_last.make(move)
+  }
+
+  ice_last.toggle_ice(picked)
+  expect ice_last == ice_first and ice_last.ice() == picked
 }
