@@ -180,10 +180,15 @@ fn reloaded(week: Week) -> Week? {
   Week.resume(try json.try_decode<WeekSave>(json.encode(week.save())))
 }
 
-test "a week comes back just as it was, at any point until it's finished" (seed: Int, length: u8) {
+test "a week comes back just as it was, at any point until it's finished" (
+  seed: Int,
+  length: u8,
+  uses_ice: Bool,
+) {
   set_time_limit(240s)
   var rng = random.new(seed), week = Week()
   for _ in 0..6 * Int(length) {
+    if uses_ice { week.pick_at_random(edit rng) }
     if rng.below(1000) == 0 { week.start_over() } else { week.act_at_random(edit rng) }
   }
 
@@ -209,6 +214,15 @@ test "a saved week that's finished, or goes on to Sunday, is dropped" {
   var save = fine_week().save()
   expect Week.resume(save) is none
   save.earlier.push(replace(edit save.tonight, []))
+  expect Week.resume(save) is none
+}
+
+test "a saved week is dropped if it has ice on Tuesday, on a bare shelf or on a day to come" {
+  var save = after_evenings([none, :potatoes, none]).save()
+  save.ice[3] = :ham
+  expect Week.resume(save)?.save() == save
+  (day, ingredient) = each((0, Ingredient.beef), (2, :mushrooms), (3, :potatoes), (4, :cream))
+  save.ice[day] = ingredient
   expect Week.resume(save) is none
 }
 
