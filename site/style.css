@@ -10,6 +10,8 @@
   --paper: #fdf6e7;
   --ink: #33231c;
   --brass: #f0bf55;
+  --ice: #cdeeff;
+  --deep-ice: #14527a;
   --slate: #22302c;
   --chalk: #f4f1e6;
   --chalk-blue: #b5dde6;

@@ -7,7 +7,7 @@ import ./records
 import ./rules/board { Refusal }
 import ./rules/cues { cue_for }
 import ./rules/evening { Evening, deal_count }
-import ./rules/menu { Dish }
+import ./rules/menu { Dish, Ingredient }
 import ./rules/play { Play }
 import ./rules/run { Step }
 import ./rules/tally { Tally }
@@ -123,6 +123,11 @@ fn brief() {
   @day = @play.day()
   @phase = :briefing
   @considered = none
+}
+
+pub fn toggle_ice(ingredient: Ingredient) {
+  if edit @play is :week(running) { running.toggle_ice(ingredient) }
+  bookmark.keep(@play)
 }
 
 pub fn open_doors() {

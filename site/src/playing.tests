@@ -1,7 +1,7 @@
 // Steps that the page tests share.
 import json
 import test_tabs { BrowserTab, becomes_true, css, open_tab, wait }
-import ./rules/whole_week { Week }
+import ./rules/whole_week { Week, WeekSave }
 
 // A test that makes a sound has to run in Chromium, which is much slower.
 pub fn open_muted() -> BrowserTab {
@@ -44,6 +44,10 @@ pub fn play_on_to(tab: BrowserTab, next_day: Str) {
 pub fn take_up_at_last_minute(tab: BrowserTab, week: Week) {
   var save = week.save()
   _ = save.tonight.pop()
+  take_up(tab, save)
+}
+
+pub fn take_up(tab: BrowserTab, save: WeekSave) {
   tab.store(:session, "evening", `{"name":"","week":` + json.encode(save) + "}")
   tab.reload()
 }

@@ -2,22 +2,26 @@
 import ./clock { Minute }
 import ./menu { Dish, Ingredient }
 import ./night { Night }
-import ./pantry { Pantry, tomorrow }
+import ./pantry { Pantry, ice_melts_at }
 import ./service { Service }
 
 pub data Change { count: Int, at: Minute }
 
-// Each batch on a shelf that's due to spoil tonight, beginning with the soonest.
+// Each batch on a shelf that's due to spoil tonight and isn't on ice, beginning with the soonest.
 pub fn spoilage(pantry: Pantry, ingredient: Ingredient) -> List<Change> {
   shelf = pantry.bin(ingredient).shelf
   var batches = List<Change>()
   for at in shelf {
-    if at < tomorrow and batches.last()?.at != at {
+    if at < ice_melts_at and batches.last()?.at != at {
       batches.push(Change { count: shelf.count(time => time == at), at })
     }
   }
 
   batches
+}
+
+pub fn on_ice(pantry: Pantry, ingredient: Ingredient) -> Int {
+  pantry.bin(ingredient).shelf.count(time => time == ice_melts_at)
 }
 
 pub fn next_delivery(service: Service, ingredient: Ingredient) -> Change? {

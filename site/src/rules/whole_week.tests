@@ -5,6 +5,7 @@ import ./goals { hats_for }
 import ./ledger { Portions, all_portions, entries, regulars_of }
 import ./menu { Dish, portions }
 import ./model { Model }
+import ./outlook
 import ./weeks {
   after_evenings, cross_everything_off, fine_week, on_wednesday, play_out, play_until,
 }
@@ -35,7 +36,7 @@ fn Week.shelf(self, ingredient: Ingredient) -> List<Minute> {
 }
 
 fn Week.on_ice(self, ingredient: Ingredient) -> Int {
-  @shelf(ingredient).count(time => time == ice_melts_at)
+  outlook.on_ice(@tonight.service.pantry, ingredient)
 }
 
 test "an untouched Tuesday is the usual one, and three of its four pleased diners book" {

@@ -47,6 +47,11 @@
   padding: 0;
 }
 
+/* The leftovers get room for three rows, so that a wide screen keeps the shelves in view. */
+@media (width >= 960px) {
+  .tonight:has(.handover) { grid-template-columns: 1fr 1.1fr }
+}
+
 .story { display: grid; align-content: center; justify-items: start; gap: 0.75rem }
 h2 { margin: 0; font-size: 2.2rem; line-height: 1.1; color: var(--wine) }
 p { margin: 0; font: 1.12rem/1.35 var(--font-heading) }

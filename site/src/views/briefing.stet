@@ -84,7 +84,7 @@ view Handover(pantry: Pantry) {
     <h3>"Regulars, due at {time_of_day(regulars_arrive_at)}"</h3>
     <Bookings regulars={regulars_in(game.tonight.night.parties)}/>
     <h3>"Leftovers, which spoil at {time_of_day(leftovers_spoil_at)}"</h3>
-    <Leftovers pantry={pantry}/>
+    <Leftovers pantry={pantry} has_icebox={true}/>
   </div>
 }
 

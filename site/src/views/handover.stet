@@ -1,9 +1,11 @@
 // What one evening of a week hands on to the next: its regulars and its leftovers.
+import icons { Icon }
 import ../art/dishes { WishPicture }
 import ../art/ingredients { Portion }
 import ../art/people { Portrait }
+import ../game
 import ../rules/diner { Guest }
-import ../rules/pantry { Pantry }
+import ../rules/pantry { Crate, Pantry }
 import ../rules/tally { euros }
 import ../rules/whole_week { leftovers }
 
@@ -23,16 +25,43 @@ pub view Bookings(regulars: List<Guest>, is_compact: Bool = false) {
   </ul>
 }
 
-pub view Leftovers(pantry: Pantry) {
+pub view Leftovers(pantry: Pantry, has_icebox: Bool = false) {
   live crates = leftovers(pantry).filter(crate => crate.count > 0)
+  live ice = game.tonight.night.ice
 
-  <ul class="leftovers">
+  <ul class="leftovers" class.pickable={has_icebox}>
     for crate in @crates key crate.ingredient {
       <li>
-        <Portion ingredient={crate.ingredient} class="portion"/>
-        "{crate.ingredient.label} × {crate.count}"
+        if has_icebox {
+          <button
+            class="plain"
+            aria-pressed={@ice == crate.ingredient}
+            aria-describedby="icebox"
+            on.click={game.toggle_ice(crate.ingredient)}
+          >
+            <Leftover crate={crate}/>
+            if @ice == crate.ingredient { <Icon name={icons.snowflake} class="snowflake"/> }
+          </button>
+        } else {
+          <Leftover crate={crate}/>
+        }
       </li>
     }
     if @crates.is_empty() { <li class="muted">"The shelves were left bare."</li> }
   </ul>
+  if has_icebox and not @crates.is_empty() {
+    <p>
+      <span id="icebox">
+        "Pick one to put on ice: it stays good all evening, and any left at closing is trash. "
+      </span>
+      <span class="on-ice" role="status">
+        if @ice is some(ice) { "On ice: {ice.name}." } else { "Nothing is on ice." }
+      </span>
+    </p>
+  }
+}
+
+view Leftover(crate: Crate) {
+  <Portion ingredient={crate.ingredient} class="portion"/>
+  "{crate.ingredient.label} × {crate.count}"
 }

@@ -50,6 +50,7 @@ p { margin: 0; text-align: center; white-space: nowrap }
 @keyframes land { from { translate: 0 -4rem; opacity: 0 } }
 
 .perishable { filter: drop-shadow(0 0 0.14rem #b6f04a) }
+.chilled { filter: drop-shadow(0 0 0.14rem var(--ice)) }
 
 .label {
   padding: 0.1rem 0;
@@ -67,6 +68,7 @@ p { margin: 0; text-align: center; white-space: nowrap }
 .outlook p { border-radius: 0.25rem; font-size: 0.76rem; font-weight: 600; line-height: 1.4 }
 .coming { background: #24485c; color: #d5f0ff }
 .spoiling { background: #4a5a1c; color: #e8ffb0 }
+.iced { background: var(--ice); color: var(--night) }
 .urgent { background: #d3f268; color: var(--ink); animation: throb 600ms infinite alternate }
 @keyframes throb { to { scale: 1.07 } }
 
@@ -102,4 +104,5 @@ p { margin: 0; text-align: center; white-space: nowrap }
   .fuller .outlook p { font-size: min(0.6rem, 2.6vw); letter-spacing: -0.03em }
 
   .outlook p { font-size: 0.6rem; line-height: 1.1; white-space: normal }
+  .fuller .outlook .iced { font-size: max(0.68rem, 10px); line-height: 1 }
 }

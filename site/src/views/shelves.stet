@@ -4,7 +4,7 @@ import ../game
 import ../rules/clock { time_of_day }
 import ../rules/menu { Ingredient }
 import ../rules/outlook
-import ../rules/pantry { tomorrow }
+import ../rules/pantry { ice_melts_at }
 
 const urgent_minutes = 15
 
@@ -16,6 +16,7 @@ pub view Shelves() {
 
 view Shelf(ingredient: Ingredient) {
   live shelf = game.tonight.pantry.bin(ingredient).shelf
+  live on_ice = outlook.on_ice(game.tonight.pantry, ingredient)
 
   <li
     data-shelf={ingredient.name}
@@ -24,7 +25,9 @@ view Shelf(ingredient: Ingredient) {
   >
     <div class="pile">
       for i, spoils_at in @shelf key i {
-        <span class.perishable={spoils_at < tomorrow}><Portion ingredient={ingredient}/></span>
+        <span class.perishable={spoils_at < ice_melts_at} class.chilled={spoils_at == ice_melts_at}>
+          <Portion ingredient={ingredient}/>
+        </span>
       }
     </div>
     <p class="label"><span>"{ingredient.label} "</span><b>{@shelf.size}</b></p>
@@ -34,6 +37,7 @@ view Shelf(ingredient: Ingredient) {
           "{change.count.with_noun("spoils", "spoil")} {time_of_day(change.at)}"
         </p>
       }
+      if @on_ice > 0 { <p class="iced">"{@on_ice} on ice"</p> }
       if outlook.next_delivery(game.tonight, ingredient) is some(change) {
         <p class="coming">"+{change.count} at {time_of_day(change.at)}"</p>
       }
