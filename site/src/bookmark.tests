@@ -3,6 +3,7 @@ import ./playing {
   choose_day, give_up_the_week, open_for_tuesday, open_muted, play_on_to, play_the_evening,
   reach_wednesday, send_everyone_home, start_a_week, wait_for_closing, wait_minutes, week_so_far,
 }
+import ./rules/weeks { after_evenings }
 
 with test_tabs
 
@@ -265,4 +266,47 @@ test "if the browser stops saving, a week plays on, and a reload doesn't replay 
   tab.set_storage_full(true)
   play_on_to(tab, "Thursday")
   expect week_so_far(tab) == "€263" and has_no_week(tab)
+}
+
+test "a reload keeps the ice at a briefing, in the rush and at a report" {
+  set_time_limit(240s)
+  tab = reach_wednesday()
+  tab.click("Potatoes × 8")
+  expect survives_a_reload(tab) and tab.attribute("Potatoes × 8", "aria-pressed") == "true"
+  play_on_to(tab, "Thursday")
+  for target in ["Beef × 2", "Open the doors"] { tab.click(target) }
+  wait_minutes(50)
+  tab.reload()
+  expect is_back_at(tab, "7:50") and tab.texts(css("[data-shelf=beef] .outlook p")) == ["2 on ice"]
+  tab.click("Resume")
+  wait_for_closing()
+  for target in ["On to Friday", "Ham × 5"] { tab.click(target) }
+  play_the_evening(tab)
+  expect survives_a_reload(tab) and tab.is_visible("An untouched board would have made €342.")
+  for target in ["On to Saturday", "Cream × 1"] { tab.click(target) }
+  play_the_evening(tab)
+  expect week_so_far(tab) == "€1,431"
+}
+
+test "a week that was saved before there was an icebox comes back with nothing on ice" {
+  set_time_limit(120s)
+  (tuesday, tonight) = (List.filled(80, `"wait"`).join(","), List.filled(30, `"wait"`).join(","))
+  week = `{"earlier":[[` + tuesday + `]],"tonight":[` + tonight + `],"has_opened":true}`
+  tab = open_muted()
+  tab.store(:session, "evening", `{"name":"0000000114-5","week":` + week + "}")
+  tab.reload()
+  expect is_back_at(tab, "7:30") and tab.count(css(".iced")) == 0
+  tab.click("Resume")
+  wait_for_closing()
+  expect tab.texts(css(".total dd")) == ["€111"]
+}
+
+test "a saved week with ice on Tuesday, or on an ingredient with no leftovers, is dropped" {
+  set_time_limit(120s)
+  (good, bad) = each((`"ice":[null`, `"ice":["beef"`), (`"beef"`, `"potatoes"`))
+  tab = open_muted()
+  playing.take_up(tab, after_evenings([none, none]).save())
+  tab.click("Beef × 2")
+  damage_saves(tab, good, bad)
+  expect has_no_week(tab)
 }
