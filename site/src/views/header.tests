@@ -143,6 +143,18 @@ test "the house rules cover the week, and open at that during one" {
   }
 }
 
+test "the week's house rules cover the icebox, and fit a laptop's screen" {
+  set_time_limit(120s)
+  tab = open_muted()
+  for step in ["Run the week", "Read the rules"] { tab.click(step) }
+  for words in ["one ingredient's leftovers on ice", "left at closing go in the trash"] {
+    expect tab.has_text(css(".house-rules"), words)
+  }
+
+  button = tab.bounding_box("Got it")
+  expect button.y + button.height < 780.0
+}
+
 test "muting is remembered" {
   tab = open_tab("/")
   tab.click("Mute")

@@ -93,6 +93,10 @@ view WeekRules() {
       "Whatever is on the shelves after closing joins the next day's stock, and spoils at {time_of_day(leftovers_spoil_at)}, at the usual cost. What's left on Saturday costs nothing."
     </li>
     <li>
+      <b>"The icebox. "</b>
+      "Before the doors open, you may put one ingredient's leftovers on ice, for free, by picking it in the briefing. They stay good all evening, and are used after food that has a time to spoil, and before the rest. Any that are left at closing go in the trash."
+    </li>
+    <li>
       <b>"Booking. "</b>
       "A diner is pleased if their first wish is a dish, not the special, and they're served it with nothing sent back. Up to three book for the next evening: first tonight's pleased regulars, in their order, and then the others, beginning with whoever ordered last. Nobody books on Saturday."
     </li>
@@ -110,7 +114,7 @@ view WeekRules() {
     </li>
     <li>
       <b>"Stopping. "</b>
-      "“Start over” replays only tonight, with the same leftovers and regulars, and a finished evening stands. “Give up the week” returns to the single evenings. A week survives a reload or a closed page, between evenings too."
+      "“Start over” replays only tonight, with the same leftovers and regulars and nothing on ice, and a finished evening stands. “Give up the week” returns to the single evenings. A week survives a reload or a closed page, between evenings too."
     </li>
   </ul>
 }
