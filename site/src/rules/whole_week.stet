@@ -39,6 +39,16 @@ fn carried_into(usual: Night, last_night: Service, ice: Ingredient?) -> Night {
         == good_in(usual.stock, ingredient, end_of_night)
   }
 
+  // The ice is on all of one ingredient's leftovers, and changes nothing else's time to spoil.
+  claim every ingredient: Ingredient {
+    every time: Minute {
+      is_good = time < if ingredient == ice { end_of_night } else { 45 }
+      good_in(result.stock, ingredient, time)
+        == good_in(usual.stock, ingredient, time)
+          + if is_good { last_night.pantry.stock(ingredient) } else { 0 }
+    }
+  }
+
   Night {
     ..usual,
     stock: usual.stock + leftovers(last_night.pantry, ice: ice),
@@ -69,6 +79,8 @@ pub type Week {
       )
   }
   claim identical(some(@tonight.service.night), plan_after(@earlier, @tonight.service.night.ice))
+  // Nobody gets to see a minute of the evening while they can still move the ice.
+  claim @has_opened or not @tonight.steps.has(:wait)
 
 pub fn Week.new() -> Week { Week { tonight: Run(Day.tuesday.night()) } }
 
@@ -87,12 +99,21 @@ pub fn Week.is_finished(self) -> Bool { @tomorrow() is none and @tonight.service
 
 pub fn Week.ice(self) -> Ingredient? { @tonight.service.night.ice }
 
-pub fn Week.has_leftovers_of(self, ingredient: Ingredient) -> Bool {
+fn Week.has_leftovers_of(self, ingredient: Ingredient) -> Bool {
   @earlier.last() is some(last_night) and last_night.service.pantry.stock(ingredient) > 0
 }
 
 // Moves the ice to this ingredient's leftovers, or takes it off if it's there already.
 pub fn Week.toggle_ice(edit self, ingredient: Ingredient) {
+  claim identical(@earlier, old @earlier) and @has_opened == old @has_opened
+  claim if @has_opened
+      or @earlier.is_empty()
+      or @service(@earlier.size - 1).pantry.stock(ingredient) == 0 {
+    identical(self, old self)
+  } else {
+    @ice() == if old @ice() == ingredient { none } else { some(ingredient) }
+  }
+
   if @has_opened or not @has_leftovers_of(ingredient) { return }
   var run = @fresh_run(if @ice() == ingredient { none } else { some(ingredient) })
 
@@ -105,11 +126,16 @@ fn Week.fresh_run(self, ice: Ingredient?) -> Run {
   Run(plan_after(@earlier, ice) else panic("every evening has a plan"))
 }
 
-pub fn Week.open_doors(edit self) { @has_opened = true }
+pub fn Week.open_doors(edit self) {
+  claim identical(self, Week { ..old self, has_opened: true })
+
+  @has_opened = true
+}
 
 // The board can be set up before the doors open, but no time passes.
 pub fn Week.make(edit self, step: Step) -> ignorable Refusal? {
   claim identical(@earlier, old @earlier)
+  claim @ice() == old @ice() and @has_opened == old @has_opened
 
   if step == :wait and not @has_opened { return none }
   @tonight.make(step)
@@ -122,6 +148,7 @@ pub fn Week.start_over(edit self) {
     identical(self, old self)
   } else {
     @tonight.steps.is_empty()
+      and @ice() is none
       and identical(some(@tonight.service.night), plan_after(@earlier, none))
   }
 
@@ -133,7 +160,9 @@ pub fn Week.start_over(edit self) {
 // Goes on from a finished evening to the next one's briefing.
 pub fn Week.move_on(edit self) {
   claim if old @tonight.service.is_over() and old @day() != :saturday {
-    identical(@earlier, old @earlier + [old @tonight]) and @tonight.steps.is_empty()
+    identical(@earlier, old @earlier + [old @tonight])
+      and @tonight.steps.is_empty()
+      and @ice() is none
   } else {
     identical(self, old self)
   }
@@ -195,6 +224,10 @@ pub data WeekSave {
 pub WeekSave is Json { is_saved = true }
 
 pub fn Week.save(self) -> WeekSave {
+  claim every i in 0..=@earlier.size { result.ice[i] == @service(i).night.ice }
+  claim identical(result.earlier, @earlier.map(run => run.steps))
+  claim identical(result.tonight, @tonight.steps) and result.has_opened == @has_opened
+
   var ice: [Ingredient?; 5] = [none; 5]
   for i in 0..=@earlier.size { ice[i] = @service(i).night.ice }
   WeekSave {
@@ -237,6 +270,7 @@ pub proof fn resuming_changes_nothing(week: Week) {
 
   if Week.resume(week.save()) is some(resumed) {
     steps_decide_evenings(resumed, week, week.earlier.size)
+    prove resumed.ice() == week.save().ice[week.earlier.size] == week.ice()
   }
 }
 
