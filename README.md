@@ -112,8 +112,10 @@ These hold for any board, pantry, ranking and plan of an evening.
 - A diner has missed the special just when they put it first, and were served while nothing had the star.
 
 **The week**
-- Its evenings go from Tuesday to Saturday, and each is over before the next begins. Each has its usual board, chalk, deliveries and accidents, and opens with its usual stock and all that the last one left. Those leftovers are due to spoil at 7:45.
+- Its evenings go from Tuesday to Saturday, and each is over before the next begins. Each has its usual board, chalk, deliveries and accidents, and opens with its usual stock and all that the last one left. Those leftovers are due to spoil at 7:45, unless they're on ice.
 - Every portion that the days' usual plans brought in is served, trashed or still on a shelf, counted once. No evening leaves more of an ingredient than came in fresh that day, so none is carried over twice.
+- An evening's plan has all of one ingredient's leftovers on ice, or none. They're good until the end of the night, and no other portion's time to spoil changes.
+- A pick moves the ice, or takes it off if it's there already. It changes nothing if there are no such leftovers or the doors are open, and no minute passes before they are. Opening them, moves and minutes leave the ice where it is. Going on and starting over begin with nothing on ice.
 - Three pleased diners book, or all that there are, and nobody else. They keep their names, faces and rankings, count one more evening, and take 13, 16 and 19 minutes to choose. In the line for those places, pleased regulars come first in their order, and then the others, from the latest minute back.
 - No move changes an earlier evening. Starting over keeps tonight's leftovers and regulars, and does nothing to a finished evening. Going on adds tonight to the finished evenings, once.
 
@@ -137,7 +139,9 @@ These hold for any board, pantry, ranking and plan of an evening.
 
 - That the opening stock, with any leftovers, spoils at just the minute that's planned, when parties sit down and leave, and the kitchen's news. All six days, and hectic evenings where much happens at once, are played with random moves beside a plain model. That has its own board, tables and timers, and after every minute the two are compared, with their money and trash.
 - That the places go to the front of the line, where the regulars join the queue, who gets another name, that nobody books on Saturday, and the week's total and the rest of its report. Whole weeks of random moves are played beside the plain model, which hands on its own leftovers and regulars.
-- That a week can earn three hats. A search that knew every ranking found moves that make €3,093, and both the game and the model play them. An untouched week makes €1,402.
+- That what's on ice is taken in its turn and trashed at closing, and that a week with no ice plays as it did. The plain model has its own icebox, and plays those weeks with and without ice.
+- That moving the ice keeps the board, that none of a day's own food is on ice, and that a save with ice where there are no leftovers is dropped.
+- That a week can earn three hats. A search that knew every ranking found moves that make €3,093, and both the game and the model play them. An untouched week with no ice makes €1,402.
 - That single evenings have no regulars or leftovers, even after a week, and that a week's evenings set no day's best.
 - How hints are worded, whose turn it is to speak, and that the favorite gets the most glances.
 - That Tuesday to Saturday never change, that Sunday does and comes to an end, and how many diners wish for the star.
@@ -146,15 +150,15 @@ These hold for any board, pantry, ranking and plan of an evening.
 - That an unfinished evening or week does come back, and which one a tab gets: after a reload, in a new tab, beside another, with a damaged save, and with full storage.
 - The shelves' forecasts, the most wanted dishes and the chef's calls.
 - What the page shows, its controls and its saved scores, even with two tabs playing at once. Page tests compare these with evenings that were worked out by hand, mostly Tuesdays.
-- That the goals, the regulars' booking and the fullest shelves don't overlap, from a phone's width up.
+- That the goals, the regulars' booking and the fullest shelves, with or without ice, don't overlap, from a phone's width up.
 - That a pause lasts until the player ends it, that toasts block no control, and that the keyboard can reach every tooltip.
 
 The tests check which sound is chosen, but not how it sounds. The drawings were checked by eye.
 
 ## The code
 
-In site/src, rules/ has the game as plain types and functions, with the claims, and the plain model in model.tests. There week.stet has the days' usual plans, and whole_week.stet joins them into one game. game.stet has the state and the clock, records.stet and bookmark.stet have what the browser keeps, views/ has the screens, and art/ has the drawings and the chalk handwriting.
+In site/src, rules/ has the game as plain types and functions, with the claims, and the plain model in model.tests. There week.stet has the days' usual plans, and whole_week.stet joins them into one game. The ice is part of an evening's plan, in which those leftovers spoil in the night's last minute. game.stet has the state and the clock, records.stet and bookmark.stet have what the browser keeps, views/ has the screens, and art/ has the drawings and the chalk handwriting.
 
-An evening is saved as its day, its luck and its steps, and a week as the steps of each evening. Both are resumed by playing those again. So a release that changes the rules, a day's plan or the planner also changes the evenings and weeks that are saved, unless it gives bookmark.stet new keys.
+An evening is saved as its day, its luck and its steps, and a week as the ice and the steps of each evening. Both are resumed by playing those again. So a release that changes the rules, a day's plan or the planner also changes the evenings and weeks that are saved, unless it gives bookmark.stet new keys.
 
 The page uses Stet's look, icons, data_table, dialog, tabs, toasts, tooltips and shortcuts. Toasts only say why a substitute was refused, and clicks go through them. The kitchen's news comes from the chef instead, since in a rush a pile of toasts would cover the tables, and would go away during a pause.
