@@ -80,10 +80,10 @@ These must always hold:
 
 ## What's proved
 
-These hold for any board, pantry, ranking and plan of an evening.
+These hold for any evening, whatever its plan. A plan is all that's settled before the doors open: the board, stock, guests, deliveries and accidents.
 
 **Orders**
-- An evening opens with the board and the number of portions that its plan gives, and a ranking keeps its wishes in the order that they were given.
+- An evening opens with its planned board and number of portions. A diner's wishes stay in the order that they were given.
 - A diner chooses their highest-ranked dish that's on the board, and always has a choice unless the board is empty.
 - Each minute takes every order that's due, from that minute's board, in the order that people sat down. Nobody else's order changes.
 - An order is accepted just when the pantry has its whole recipe. It then reserves exactly those portions, beginning with what spoils first. Any other order is sent back, and leaves the pantry as it was.
@@ -99,8 +99,8 @@ These hold for any board, pantry, ranking and plan of an evening.
 - Closing leaves nothing on a shelf that was due to spoil tonight, and takes nothing that keeps until tomorrow.
 
 **The board**
-- It has five different dishes, and the star is never on one that's crossed off. Crossing off, restoring or chalking up a dish puts no other on or off offer.
-- Of those three, only crossing off the special changes the star. Starring a dish that's on offer moves the star there, or rubs it out if it's there already. The passing of a minute changes nothing on the board.
+- It has five different dishes, and the star is never on one that's crossed off. Crossing off, restoring or chalking up a dish doesn't change which others can be ordered.
+- Starring a dish that's on offer moves the star there, or rubs it out if it's there already. Crossing off the special rubs it out too, and no other move changes it. The passing of a minute changes nothing on the board.
 - A substitute goes up just when it isn't up already, there's chalk, and a dish is crossed off. It takes the line that was crossed off last, and one piece of chalk. One that's refused changes nothing.
 
 **Hints**
@@ -109,28 +109,34 @@ These hold for any board, pantry, ranking and plan of an evening.
 **The report**
 - The takings are the prices of the accepted orders and the tips, less the cost of every portion in the trash. A favorite tips €8, and a second or third choice €3, unless an order was sent back or they rank the dish last. A pleased regular tips €8 for each evening in a row.
 - Each diner is in the group for how they fared, which is "Made do" for the dish that they rank last. The trash has every ingredient that was thrown out, with its count.
-- A diner has missed the special just when they put it first, and were served while nothing had the star.
+- A diner counts as having missed the special just when it was their first wish, and they were served while nothing had the star.
 
 **The week**
-- Its evenings go from Tuesday to Saturday, and each is over before the next begins. Each has its usual board, chalk, deliveries and accidents, and opens with its usual stock and all that the last one left. Those leftovers are due to spoil at 7:45, unless they're on ice.
-- Every portion that the days' usual plans brought in is served, trashed or still on a shelf, counted once. No evening leaves more of an ingredient than came in fresh that day, so none is carried over twice.
-- An evening's plan has all of one ingredient's leftovers on ice, or none. They're good until the end of the night, and no other portion's time to spoil changes.
-- A pick moves the ice, or takes it off if it's there already. It changes nothing if there are no such leftovers or the doors are open, and no minute passes before they are. Opening them, moves and minutes leave the ice where it is. Going on and starting over begin with nothing on ice.
-- Three pleased diners book, or all that there are, and nobody else. They keep their names, faces and rankings, count one more evening, and take 13, 16 and 19 minutes to choose. In the line for those places, pleased regulars come first in their order, and then the others, from the latest minute back.
-- No move changes an earlier evening. Starting over keeps tonight's leftovers and regulars, and does nothing to a finished evening. Going on adds tonight to the finished evenings, once.
+- Its evenings go from Tuesday to Saturday, and each is over before the next begins. Each has its usual board, chalk, deliveries and accidents, and opens with its usual stock and all that the last one left.
+- Every portion that came in over the week is served, trashed or still on a shelf, counted once. None is carried over twice.
+- Leftovers are planned to spoil at 7:45, or to last the evening if they're on ice. The ice takes all of one ingredient's leftovers, or nothing, and changes no other food's time to spoil.
+- Picking a leftover moves the ice there, or takes it off if it's there already. Picking an ingredient with no leftovers does nothing.
+- No minute passes until the doors are open, and from then on the ice stays where it is. A new evening, or one that's started over, has nothing on ice.
+- Each evening before Saturday ends with three bookings, or as many as it has pleased diners if that's fewer. Each has a pleased diner's name, face and ranking, counts one more evening, and allows 13, 16 or 19 minutes to choose.
+- Pleased regulars are first in line to book, in their order, and then the others, from the latest to order. That the first three in line get the bookings, one each, is only tested.
+- No move changes an earlier evening. Starting over keeps tonight's leftovers and regulars, and does nothing to a finished evening. Going on to the next day counts tonight once.
 
 **Goals and saves**
-- On any Sunday that's dealt, each goal is higher than the last, the untouched board's takings earn no hat, and the planner's earn three. A player who makes the planner's moves gets the planner's evening. No move or minute changes the goals.
-- Only a finished evening or week is saved as a best. The day's best becomes the higher of the two, and so do Sunday's hats. No day loses a hat, and no other record changes. The best week becomes the higher of the two, which changes no day's record.
-- If a saved evening or week is resumed, it's identical to the one that was saved. Whatever a save holds, it resumes only as an unfinished one that its moves lead to.
+- Each of a Sunday's goals is higher than the last, and none changes during the evening. An untouched board's takings reach none of them. The planner's reach all three, and so do those of anyone who makes the same moves.
+- Only a finished evening or week is saved as a best. That a week isn't finished until Saturday closes is only tested.
+- A new score replaces the best for its day, or for the week, just when it's higher. The same goes for Sunday's hats. No day loses a hat, and no other record changes.
+- If a saved evening or week comes back, it's exactly as it was saved. Even a damaged save can only come back as an unfinished game that its moves lead to.
 
 ### Where the proofs stop
 
 - They take the menu's recipes, prices and costs as written. A test spells those out.
+- They don't say who comes to a week's evening. That the usual guests and the booked regulars all do is only tested.
+- They don't say that the opening stock spoils at its planned minute, or that a diner first orders at theirs. So the leftovers' 7:45, the ice's lasting all evening and the regulars' minutes to choose are proved of the plan, and only tested in play.
 - The first minute that's played is 7:01, so a delivery or an accident that was planned for earlier, or for after closing, would never come. A test checks that no day has one.
-- A diner who never spoke, or a dish that never got a heart, would meet the claims about hints.
-- They cover the rules' answers, and not the words and pictures that show them, or which move a click makes.
-- Code that dealt no Sunday, or dropped every save, would meet the claims about those. They take the untouched board's takings as given, and stop short of the browser's storage.
+- They say that hints are true, and not that any are given.
+- They cover what each move does to the board, and not that a click or a key makes that move. Nor do they cover the words and pictures on the page, or the figures in the week's report.
+- They don't say that a Sunday is ever dealt, or that an untouched board's takings are worked out correctly.
+- They don't say that the score and hats that are saved are those that were earned, or that a save is kept and comes back to the right tab.
 - They say nothing of a call that panics, or that an evening ever ends.
 - That a new board has five different dishes is checked on every call.
 - That only a finished evening or week is a best relies on Stet's experimental model of a page.
