@@ -33,3 +33,32 @@ README.md gives each of these as intended.
 - **Should the player be told when a week isn't being saved?** With local storage full, Wednesday played on with no notice, and closing the page lost the week. A best that can't be saved does get a notice.
 - **Should Saturday's ice cost nothing?** "What's left on Saturday costs nothing", but what's still on ice is trash. In an untouched week, 14 onions that were put on ice on Saturday cost €14, just as they do with no ice, while the 14 beside them are free. The briefing does say so.
 - **Should the week's report survive a reload?** Reloading it returns to the single evenings. After five evenings' play, only the best week's total is kept.
+
+## 2027-01-08, a second look (319fe0c)
+
+I tried the built site in Chromium where the review above didn't, and found two more bugs, neither in the rules of play. The code hasn't changed since that review, and I didn't retry its three.
+
+- I tried Back and Forward, touch at seven screen sizes, tall windows, dark mode, high contrast and damaged best scores.
+- A week and two evenings that were saved by earlier builds came back as they were, and older best scores were kept.
+- Through a week of random keys, all 529 minutes had the right plates left, forecast under the pointer and hearts, as worked out from the shelves and the cards.
+- A week's controls work by the keyboard alone. Holding Enter or double-clicking a substitute spends one piece of chalk. Saturday's guest book has all 47 diners over its two pages, and adds up to the receipt.
+- `stet test --js` passes, though it leaves out 117 tests, mostly the page's. I tried no other browser and no real phone, and didn't listen to the sounds.
+
+### Bugs
+
+**1. The Back button can undo finished evenings, in a single tab.**
+- Input: run the week, and at 7:10 on Tuesday go to another page in the same tab. Open the game again by its address, as a bookmark would. Finish Tuesday untouched (€152), and go on to Wednesday. Press Back twice, cross off the omelet, and reload.
+- Right: Wednesday, with €152. README.md says that "a finished evening stands", and there has been only one tab and one week. Back does show the later evening if Chromium's back/forward cache is turned off.
+- Seen: Back shows Tuesday, paused at 7:10, with €0 and no warning. After the move, a reload and a new tab both give that Tuesday too.
+- The later week isn't erased, but it turns up at the wrong time. Choose "Give up the week", close the tab and open the page again: there's Wednesday, with €152, in place of the single evenings.
+- With two evenings finished, Forward showed Thursday and €263 again, but a reload there went back to Tuesday. README.md says that a reload never changes how a week turns out.
+
+**2. In a tall window, the dark background stops short.** This is only a matter of looks.
+- Input: open the page at 960 by 1000, which is half of a common monitor, or at 1024 by 1366, which is a large tablet held upright.
+- Right: the bistro's dark background down to the bottom, as at 1920 by 1080.
+- Seen: a blank, nearly white band below the game, 328 or 649 pixels tall, in the briefing and during the evening. It's 51 pixels at 1024 by 768, 128 at 1280 by 1024, and 96 at 2560 by 1440.
+
+### For the owner to decide
+
+- **Should the chef tell all of a minute's news?** Only the last piece is called out, and in a week much happens at 7:45. On an untouched Wednesday, 21 portions of six ingredients spoil, for €52, and the chef says just "Pouah! 5 portions of beef spoiled." Thursday's grocer comes in that minute too, and is never announced. The shelves and the till are right.
+- **Should opening the doors scroll a phone to the top?** At 360 by 640, scroll down to put Wednesday's beef on ice, and open the doors. The evening starts with the whole board in view, but the clock, Pause, the chef and the first three tables' diners are above the screen. At 7:12 the room still looks empty. At 390 by 664, the clock, Pause and the chef are out of view.
