@@ -310,3 +310,51 @@ test "a saved week with ice on Tuesday, or on an ingredient with no leftovers, i
   damage_saves(tab, good, bad)
   expect has_no_week(tab)
 }
+
+fn is_at_briefing(tab: BrowserTab, day: Str, takings: Str) -> Bool {
+  tab.is_visible("Open the doors")
+    and tab.texts(css(".progress .current")) == ["{day} Tonight"]
+    and week_so_far(tab) == takings
+}
+
+test "a week that's given up in a second tab outlasts the first, and is forgotten once it's finished" {
+  set_time_limit(240s)
+  first = reach_wednesday()
+  for day in ["Thursday", "Friday"] { play_on_to(first, day) }
+  second = open_tab("/")
+  give_up_the_week(second)
+  second.reload()
+  expect second.is_visible("Run the week")
+  for tab in each([first, second], [second, first]) { tab.close() }
+
+  third = open_tab("/")
+  expect is_at_briefing(third, "Friday", "€675")
+  play_on_to(third, "Saturday")
+  play_the_evening(third)
+  expect week_so_far(third) == "€1,402" and open_tab("/").is_visible("Run the week")
+}
+
+test "a paused evening outlasts its tab, though its copy was ended in another" {
+  set_time_limit(120s)
+  first = open_for_tuesday()
+  wait_minutes(30)
+  first.click("Pause")
+  second = open_tab("/")
+  second.click("Resume")
+  if each(true, false) { wait_for_closing() } else { send_everyone_home(second) }
+  for tab in [first, second] { tab.close() }
+
+  third = open_tab("/")
+  expect is_back_at(third, "7:30") and third.texts(css(".till strong")) == ["€64"]
+}
+
+test "a week that's taken up after its tab was closed is forgotten when it's given up" {
+  set_time_limit(120s)
+  reach_wednesday().close()
+  second = open_tab("/")
+  expect is_at_briefing(second, "Wednesday", "€152")
+  if each(true, false) { second.reload() }
+  give_up_the_week(second)
+  second.close()
+  expect open_tab("/").is_visible("Run the week")
+}
