@@ -1,10 +1,11 @@
 // Keeps the evening or the week that's under way in the browser, twice. The tab has a copy of its
 // own, for a reload. Another outlasts the tab, for a page that's opened afresh.
 //
-// Each lasting copy gets a new key, and a tab removes only the one that it last wrote or took up.
-// So two tabs never write over each other, even if they began with the same evening.
+// Each game has an id, and only the tab that has it open may replace or remove its lasting copy.
+// A tab that takes up a game which is open in another gives it a new id, and so goes its own way.
 import json { Json }
 import page
+import ./open_games { mark, mark_on, random_digits, unmark }
 import ./rules/evening { Evening, Save }
 import ./rules/play { Play }
 import ./rules/whole_week { Week, WeekSave }
@@ -15,19 +16,57 @@ const lasting_prefix = "evening/"
 // A tab with no evening says so, or a reload would take up another tab's.
 const no_evening = "none"
 
-// `name` is the rest of the lasting copy's key. `save` is a single evening's.
-data Bookmark { name: Text, save: Save? = none, week: WeekSave? = none }
+data Bookmark {
+  // This is the rest of the lasting copy's key: a turn, which is highest for the game that was
+  // played last, a dash, and the game's id.
+  name: Text,
+  // This is a single evening's.
+  save: Save? = none,
+  week: WeekSave? = none,
+  // This is the game that it was copied from, until it's played.
+  original: Text? = none,
+}
 
 Bookmark is Json { is_saved = true }
 
-var lasting_name: Text? = none
+fn Bookmark.game(self) -> Str { id_in(@name) }
+
+// Whether this is an unplayed copy of a game that's still saved.
+fn Bookmark.is_spare(self) -> Bool { @original is some(game) and lasting_name(game) is not none }
+
+fn Bookmark.resume(self) -> Play? {
+  match (@save, @week) {
+    (some(save), none) => :single(try Evening.resume(save))
+    (none, some(save)) => :week(try Week.resume(save))
+    else => none
+  }
+}
+
+// The game that this page has open, and the mark that it left on it.
+data Held { bookmark: Bookmark, mark: Text? }
+
+var held: Held? = none
 
 // What this page should open on, if there's anything.
 pub fn take_up() -> Play? {
-  if Storage.get(:session, own_key) is some(text) { return adopt(text) }
-  for key in reverse lasting_keys() {
-    if adopt(Storage.get(:local, key) else continue) is some(play) { return play }
-    _ = Storage.set(:local, key, none)
+  if Storage.get(:session, own_key) is some(text) {
+    bookmark = try json.try_decode<Bookmark>(text)
+    play = try bookmark.resume()
+    if lasting_names().has(bookmark.name) { hold(bookmark) } else { hold_a_copy(bookmark) }
+    return play
+  }
+
+  drop_closed_spares()
+  for name in reverse lasting_names() {
+    if read_lasting(name) is some(bookmark) {
+      if bookmark.is_spare() { continue }
+      if bookmark.resume() is some(play) {
+        if mark_on(bookmark.game()) is none { hold(bookmark) } else { hold_a_copy(bookmark) }
+        return play
+      }
+    }
+
+    remove_lasting(name)
   }
 
   forget()
@@ -35,38 +74,67 @@ pub fn take_up() -> Play? {
 }
 
 pub fn keep(play: Play) {
-  name = next_name()
-  text = json.encode(match play {
+  stale = own_bookmark()
+  name = "{next_turn()}-{if stale is some(it) { it.game() } else { random_digits() }}"
+  write(match play {
     :single(evening) => Bookmark { name, save: evening.save() }
     :week(week) => Bookmark { name, week: week.save() }
   })
 
-  store(:local, lasting_prefix + name, text)
-  store(:session, own_key, text)
-  move_on_to(name)
+  if stale is some(it) and it.name != name { remove_lasting(it.name) }
 }
 
 pub fn forget() {
-  store(:session, own_key, no_evening)
-  move_on_to(none)
-}
-
-fn adopt(text: Str) -> Play? {
-  bookmark = try json.try_decode<Bookmark>(text)
-  play: Play = match (bookmark.save, bookmark.week) {
-    (some(save), none) => :single(try Evening.resume(save))
-    (none, some(save)) => :week(try Week.resume(save))
-    else => return none
+  if own_bookmark() is some(bookmark) {
+    remove_lasting(bookmark.name)
+    unmark(bookmark.game())
   }
 
-  store(:session, own_key, text)
-  @lasting_name = bookmark.name
-  play
+  store(:session, own_key, no_evening)
+  @held = none
 }
 
-fn move_on_to(take name: Text?) {
-  if @lasting_name is some(stale) { _ = Storage.set(:local, lasting_prefix + stale, none) }
-  @lasting_name = name
+task let_go_at_closing {
+  loop {
+    await Window.wait_for(["pagehide"])
+    if own_bookmark() is some(bookmark) { unmark(bookmark.game()) }
+    @held = none
+    drop_closed_spares()
+  }
+}
+
+// A tab that was duplicated, or reopened after it was closed, can't be told from one that was
+// reloaded. So it takes its game over, and any tab that has that open carries on with a copy.
+task give_way {
+  loop {
+    await Window.wait_for(["storage"])
+    if @held is some(held) and own_bookmark() is none { hold_a_copy(held.bookmark) }
+  }
+}
+
+// This is none if another tab has taken the game over.
+fn own_bookmark() -> Bookmark? {
+  Held { bookmark, mark: left } = try @held
+  if mark_on(bookmark.game()) == left { bookmark } else { none }
+}
+
+fn hold(bookmark: Bookmark) {
+  @held = Held { bookmark, mark: mark(bookmark.game()) }
+  store(:session, own_key, json.encode(bookmark))
+}
+
+fn hold_a_copy(bookmark: Bookmark) {
+  write(Bookmark {
+    ..bookmark,
+    name: "{turn_in(bookmark.name)}-{random_digits()}",
+    original: if bookmark.is_spare() { bookmark.original } else { bookmark.game() },
+  })
+}
+
+// The mark goes on first, so that no other tab ever finds the game without one.
+fn write(bookmark: Bookmark) {
+  hold(bookmark)
+  store(:local, lasting_prefix + bookmark.name, json.encode(bookmark))
 }
 
 // If the browser won't save, what it had goes too, or a reload would undo the moves since then.
@@ -74,18 +142,32 @@ fn store(area: page.StorageArea, key: Str, text: Str) {
   if not Storage.set(area, key, text) { _ = Storage.set(area, key, none) }
 }
 
+// A tab that only looked at another's game leaves nothing behind.
+fn drop_closed_spares() {
+  for name in lasting_names() {
+    bookmark = read_lasting(name) else continue
+    if bookmark.is_spare() and mark_on(bookmark.game()) is none { remove_lasting(name) }
+  }
+}
+
 // These are in the order that they were played.
-fn lasting_keys() -> List<Text> {
-  Storage.keys(:local).filter(key => key.starts_with(lasting_prefix))
+fn lasting_names() -> List<Text> {
+  Storage.keys(:local).filter_map(key => key.strip_prefix(lasting_prefix).map(name => Text(name)))
 }
 
-// A name is a number that sorts after the others, and then one that no other tab will pick.
-fn next_name() -> Text {
-  latest = lasting_keys().filter_map(key => number_in(key)).max() else 0
-  "{(Int(latest) + 1).zero_pad(10)}-{Random.below(1_000_000_000)}"
+fn lasting_name(game: Str) -> Text? { lasting_names().last_where(name => id_in(name) == game) }
+
+fn read_lasting(name: Str) -> Bookmark? {
+  json.try_decode<Bookmark>(try Storage.get(:local, lasting_prefix + name))
 }
 
-fn number_in(key: Str) -> u32? {
-  name = try key.strip_prefix(lasting_prefix)
-  u32.of(try name.cut('-').0.to_int())
+fn remove_lasting(name: Str) { _ = Storage.set(:local, lasting_prefix + name, none) }
+
+fn next_turn() -> Text {
+  latest = lasting_names().filter_map(name => u32.of(try turn_in(name).to_int())).max() else 0
+  (Int(latest) + 1).zero_pad(10)
 }
+
+fn turn_in(name: Str) -> Str { name.cut('-').0 }
+
+fn id_in(name: Str) -> Str { name.cut('-').1 else "" }

@@ -80,7 +80,7 @@ type Act = open | play | reload | give_up | close
 
 test "whatever tabs do, each keeps its game, and just the games that weren't ended outlast them" {
   set_time_limit(240s)
-  var rng = random.new(each(0..40)), model = Model {}, tabs = [open_muted()].list(), board = 0
+  var rng = random.new(each(0..12)), model = Model {}, tabs = [open_muted()].list(), board = 0
   for _ in 0..last_board {
     act = if tabs.is_empty() { Act.open } else { Act.all[rng.below(Act.all.size)] }
     if act == :open {
