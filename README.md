@@ -29,9 +29,11 @@ Point at a dish, or tab to it, to see what one more order of it would leave of t
 - **Each Sunday has its own three goals,** in whole euros, each higher than the last. They're shown before the doors open, and never change. An untouched board earns no hat, and some run of moves earns all three. A Sunday that leaves too little room is dealt again.
 - **Sunday's best takings and its most hats are kept apart.** A best that was saved before Sunday's goals varied keeps its amount and its hats.
 - **A reload keeps the evening,** and so does closing the page and opening it again. It comes back paused at the same minute, and says so. Finishing it, or sending everyone home, forgets it.
-- **Two tabs don't disturb each other,** and a page that's opened afresh takes up the evening that was played last. A saved evening that can't be read, or couldn't have been played, is dropped. Where the browser won't save, the game still plays.
+- **Two tabs don't disturb each other,** and a page that's opened afresh takes up the evening that was played last. A saved evening that can't be read, or couldn't have been played, is dropped. Where the browser won't save, the game still plays, with no notice.
+- **Nothing that's done to a copy costs a tab that was still open its game.** A game that's taken up after its tab was closed is the same game, so ending it forgets it. Where the page can't tell which it is, it keeps the game.
 
 These must always hold:
+- Nothing that's done in one tab loses or changes the game in another that's open.
 - When an evening is over, nothing that was due to spoil that night is on a shelf, and every portion that came in is still accounted for, once.
 - On every Sunday, doing nothing earns no hat, and three hats can be earned.
 - A reload never changes how an evening turns out: the same moves at the same minutes give the same report.
@@ -65,7 +67,7 @@ These must always hold:
 - **A substitute** replaces the dish that was crossed off last. Crossing off the special rubs out its star.
 - **Tuesday to Saturday** have the same guests every time. Sunday is random.
 - **Sunday's third goal** is 95% of what a planner makes who knows every ranking. On the other days it's 93% to 98%. The goals climb to it in equal steps from what an untouched board makes, and a Sunday is dealt again if those would be under €50. On a narrow screen, the briefing shows the goals.
-- **A reload gives a tab its own evening,** or none if it had none. A new tab takes up a copy of the unfinished evening that was played last, even if another tab is still playing it. From there the two go their own ways.
+- **A reload gives a tab its own evening,** or none if it had none. A new tab takes up a copy of the unfinished evening that was played last, even if another tab is still playing it. From there the two go their own ways, and each game that wasn't ended turns up in its turn once the tabs are closed. A copy in which nothing was played goes with its tab, unless the game that it copied has ended.
 - **The pace isn't kept** by a reload, and nor is a single evening's board before the doors open. A week's is.
 - **If the browser stops saving** during an evening, a reload loses that evening, and doesn't go back to an earlier minute. In a week, it loses the whole week.
 - **Of two pleased diners who ordered in the same minute,** whoever sat down later ordered last.
@@ -77,6 +79,14 @@ These must always hold:
 - **Moving the ice keeps the board** as it has been set up.
 - **A shelf has a notice for each batch that will spoil,** so that the leftovers don't hide the day's own.
 - **The till's goals are evenly spaced,** whatever their amounts, and the gauge fills from one to the next.
+
+## When the page can't tell that a tab was closed
+
+It knows if the tab is closed while it shows the game, or if the browser has quit since. For that it sets one cookie, which is the same for everyone and ends with the browser.
+
+It can't tell if the tab was closed while it was at another page, had crashed or had been put to sleep, or if the browser has no `pageswap` event. Then the game is kept: a new tab gets a copy, and the game turns up again after that copy has ended. This lasts until the browser is restarted, or longer in one that refuses cookies or keeps them over a restart.
+
+A game that was last saved by a release from before these rules counts as closed.
 
 ## What's proved
 

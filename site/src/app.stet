@@ -4,12 +4,15 @@ import widgets/toasts
 import widgets/tooltips
 import ./game
 import ./keys
+import ./open_games { BrowserNavigations, Navigations }
 import ./views/briefing { Briefing }
 import ./views/chalkboard { Chalkboard }
 import ./views/header { Header }
 import ./views/report { Report }
 import ./views/room { Room }
 import ./views/shelves { Shelves }
+
+with Navigations = BrowserNavigations {}
 
 view Page() {
   <div class="bistro light" class.dealing={game.phase == :dealing} on.keydown={keys.press(event)}>

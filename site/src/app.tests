@@ -1,13 +1,14 @@
 import test_tabs { css }
+import ./open_games { Navigations }
 import ./playing {
-  are_apart, open_for_tuesday, open_muted, reach_wednesday, take_up_at_last_minute,
+  NoNavigations, are_apart, open_for_tuesday, open_muted, reach_wednesday, take_up_at_last_minute,
   wait_for_closing, wait_minutes,
 }
 import ./rules/menu { Dish }
 import ./rules/week { Day }
 import ./rules/weeks { fine_week }
 
-with test_tabs
+with test_tabs, Navigations = NoNavigations {}
 
 test "every screen fits the width of a phone" {
   set_time_limit(240s)

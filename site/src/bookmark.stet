@@ -5,7 +5,7 @@
 // A tab that takes up a game which is open in another gives it a new id, and so goes its own way.
 import json { Json }
 import page
-import ./open_games { mark, mark_on, random_digits, unmark }
+import ./open_games { is_tab_closing, mark, mark_on, random_digits, unmark }
 import ./rules/evening { Evening, Save }
 import ./rules/play { Play }
 import ./rules/whole_week { Week, WeekSave }
@@ -49,6 +49,7 @@ var held: Held? = none
 
 // What this page should open on, if there's anything.
 pub fn take_up() -> Play? {
+  open_games.unmark_all_after_a_restart()
   if Storage.get(:session, own_key) is some(text) {
     bookmark = try json.try_decode<Bookmark>(text)
     play = try bookmark.resume()
@@ -94,10 +95,10 @@ pub fn forget() {
   @held = none
 }
 
-task let_go_at_closing {
+task let_go_on_leaving {
   loop {
     await Window.wait_for(["pagehide"])
-    if own_bookmark() is some(bookmark) { unmark(bookmark.game()) }
+    if is_tab_closing() and own_bookmark() is some(bookmark) { unmark(bookmark.game()) }
     @held = none
     drop_closed_spares()
   }

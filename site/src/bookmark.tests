@@ -1,11 +1,13 @@
 import test_tabs { BrowserTab, TabStorageArea, css, open_tab }
+import ./open_games { Navigations }
 import ./playing {
-  choose_day, give_up_the_week, open_for_tuesday, open_muted, play_on_to, play_the_evening,
-  reach_wednesday, send_everyone_home, start_a_week, wait_for_closing, wait_minutes, week_so_far,
+  NoNavigations, choose_day, give_up_the_week, open_for_tuesday, open_muted, play_on_to,
+  play_the_evening, reach_wednesday, send_everyone_home, start_a_week, wait_for_closing,
+  wait_minutes, week_so_far,
 }
 import ./rules/weeks { after_evenings }
 
-with test_tabs
+with test_tabs, Navigations = NoNavigations {}
 
 fn is_back_at(tab: BrowserTab, time: Str) -> Bool {
   tab.texts(css("time, .paused")) == [time, "Your evening is back, paused at {time}."]

@@ -1,11 +1,12 @@
 import test_tabs { BrowserTab, css }
+import ./open_games { Navigations }
 import ./playing {
-  choose_day, open_for_tuesday, open_muted, play_on_to, play_the_evening, reach_wednesday,
-  start_a_week, wait_minutes, week_so_far,
+  NoNavigations, choose_day, open_for_tuesday, open_muted, play_on_to, play_the_evening,
+  reach_wednesday, start_a_week, wait_minutes, week_so_far,
 }
 import ./rules/clock { time_of_day }
 
-with test_tabs
+with test_tabs, Navigations = NoNavigations {}
 
 type Interruption =
   | pause_key

@@ -1,7 +1,8 @@
 import test_tabs { css }
-import ./playing { open_for_tuesday, open_muted, wait_for_closing }
+import ./open_games { Navigations }
+import ./playing { NoNavigations, open_for_tuesday, open_muted, wait_for_closing }
 
-with test_tabs
+with test_tabs, Navigations = NoNavigations {}
 
 test "the keys cross off, chalk up, star and pause" {
   tab = open_for_tuesday()

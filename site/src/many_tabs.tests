@@ -2,9 +2,10 @@
 // games there are. Every game is a week at its first briefing, with a board that no other has had.
 import random
 import test_tabs { BrowserTab, css, open_tab }
-import ./playing { give_up_the_week, open_muted }
+import ./open_games { Navigations }
+import ./playing { NoNavigations, give_up_the_week, open_muted }
 
-with test_tabs
+with test_tabs, Navigations = NoNavigations {}
 
 // A board has a bit for each line that's crossed off. These count up, so the higher of two boards
 // was played later.

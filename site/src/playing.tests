@@ -1,7 +1,15 @@
 // Steps that the page tests share.
 import json
 import test_tabs { BrowserTab, becomes_true, css, open_tab, wait }
+import ./open_games { Navigations }
 import ./rules/whole_week { Week, WeekSave }
+
+// With this, a page takes any leaving for the closing of its tab. test/closing.py has the real one.
+pub data NoNavigations {}
+
+pub NoNavigations is Navigations {
+  fn wait_for_next(self) -> Navigations.wait_for_next { :canceled }
+}
 
 // A test that makes a sound has to run in Chromium, which is much slower.
 pub fn open_muted() -> BrowserTab {

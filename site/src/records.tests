@@ -1,12 +1,13 @@
 import test_tabs { BrowserTab, css, open_tab }
+import ./open_games { Navigations }
 import ./playing {
-  choose_day, give_up_the_week, open_for_tuesday, open_muted, play_the_evening, reach_wednesday,
-  send_everyone_home, wait_for_closing, wait_for_the_deal, wait_minutes,
+  NoNavigations, choose_day, give_up_the_week, open_for_tuesday, open_muted, play_the_evening,
+  reach_wednesday, send_everyone_home, wait_for_closing, wait_for_the_deal, wait_minutes,
 }
 import ./rules/evening { Luck, Save }
 import ./rules/planner { planned_run }
 
-with test_tabs
+with test_tabs, Navigations = NoNavigations {}
 
 test "a loss is kept as a best until an evening beats it" {
   set_time_limit(120s)

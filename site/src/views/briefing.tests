@@ -1,9 +1,11 @@
 import test_tabs { BrowserTab, css }
+import ../open_games { Navigations }
 import ../playing {
-  choose_day, open_for_tuesday, open_muted, wait_for_closing, wait_for_the_deal, wait_minutes,
+  NoNavigations, choose_day, open_for_tuesday, open_muted, wait_for_closing, wait_for_the_deal,
+  wait_minutes,
 }
 
-with test_tabs
+with test_tabs, Navigations = NoNavigations {}
 
 test "choosing a day brings its story, board, pantry and goals" {
   tab = open_muted()

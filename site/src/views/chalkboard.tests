@@ -1,7 +1,8 @@
 import test_tabs { css }
-import ../playing { open_muted }
+import ../open_games { Navigations }
+import ../playing { NoNavigations, open_muted }
 
-with test_tabs
+with test_tabs, Navigations = NoNavigations {}
 
 test "each dish shows its price, and how many plates the pantry could make" {
   tab = open_muted()

@@ -1,10 +1,11 @@
 import test_tabs { css }
+import ../open_games { Navigations }
 import ../playing {
-  play_the_evening, reach_wednesday, send_everyone_home, start_a_week, wait_for_closing,
-  wait_minutes,
+  NoNavigations, play_the_evening, reach_wednesday, send_everyone_home, start_a_week,
+  wait_for_closing, wait_minutes,
 }
 
-with test_tabs
+with test_tabs, Navigations = NoNavigations {}
 
 const tuesdays_bookings: List<Text> = [
   "Paloma Quiche €16 tip",

@@ -1,7 +1,10 @@
 import test_tabs { css, open_tab, wait }
-import ../playing { are_apart, choose_day, open_for_tuesday, open_muted, wait_minutes }
+import ../open_games { Navigations }
+import ../playing {
+  NoNavigations, are_apart, choose_day, open_for_tuesday, open_muted, wait_minutes,
+}
 
-with test_tabs
+with test_tabs, Navigations = NoNavigations {}
 
 test "the clock waits for the doors to open, and stops for a pause" {
   tab = open_muted()

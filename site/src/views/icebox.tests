@@ -1,13 +1,14 @@
 // Putting leftovers on ice, from the briefing to the shelves and the report.
 import test_tabs { BrowserTab, css }
+import ../open_games { Navigations }
 import ../playing {
-  choose_day, open_muted, play_the_evening, reach_wednesday, send_everyone_home, start_a_week,
-  take_up, wait_for_closing, wait_minutes, week_so_far,
+  NoNavigations, choose_day, open_muted, play_the_evening, reach_wednesday, send_everyone_home,
+  start_a_week, take_up, wait_for_closing, wait_minutes, week_so_far,
 }
 import ../rules/weeks { after_evenings, cross_everything_off, on_wednesday, play_out }
 import ../rules/whole_week { Week }
 
-with test_tabs
+with test_tabs, Navigations = NoNavigations {}
 
 fn notices(tab: BrowserTab, shelf: Str) -> List<Text> {
   tab.texts(css("[data-shelf={shelf}] .outlook p"))

@@ -1,7 +1,10 @@
 import test_tabs { BrowserTab, css }
-import ../playing { choose_day, open_for_tuesday, open_muted, wait_for_closing, wait_minutes }
+import ../open_games { Navigations }
+import ../playing {
+  NoNavigations, choose_day, open_for_tuesday, open_muted, wait_for_closing, wait_minutes,
+}
 
-with test_tabs
+with test_tabs, Navigations = NoNavigations {}
 
 // By hand, an untouched Tuesday sells two soups, three quiches, four omelets and a croque. Idris
 // settles, but leaves no tip, since his first omelet was sent back.

@@ -1,7 +1,8 @@
 import test_tabs { css }
-import ../playing { choose_day, open_for_tuesday, open_muted, wait_minutes }
+import ../open_games { Navigations }
+import ../playing { NoNavigations, choose_day, open_for_tuesday, open_muted, wait_minutes }
 
-with test_tabs
+with test_tabs, Navigations = NoNavigations {}
 
 test "the first table talks in turn, and each card keeps what was said" {
   tab = open_for_tuesday()

@@ -1,11 +1,13 @@
 import random
 import test_tabs { BrowserTab, css, open_tab }
+import ../open_games { Navigations }
 import ../playing {
-  choose_day, open_for_tuesday, open_muted, play_on_to, reach_wednesday, start_a_week, wait_minutes,
+  NoNavigations, choose_day, open_for_tuesday, open_muted, play_on_to, reach_wednesday,
+  start_a_week, wait_minutes,
 }
 import ../rules/menu { Dish }
 
-with test_tabs
+with test_tabs, Navigations = NoNavigations {}
 
 test "a soup, a quiche and an omelet come off the shelves" {
   tab = open_for_tuesday()

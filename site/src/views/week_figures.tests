@@ -1,11 +1,13 @@
 import test_tabs { BrowserTab, css }
+import ../open_games { Navigations }
 import ../playing {
-  open_muted, play_on_to, play_the_evening, start_a_week, take_up_at_last_minute, wait_for_closing,
+  NoNavigations, open_muted, play_on_to, play_the_evening, start_a_week, take_up_at_last_minute,
+  wait_for_closing,
 }
 import ../rules/weeks { cross_everything_off, fine_week, play_out }
 import ../rules/whole_week { Week, week_days }
 
-with test_tabs
+with test_tabs, Navigations = NoNavigations {}
 
 test "after Saturday comes the week's report, and the browser keeps its total" {
   set_time_limit(240s)
