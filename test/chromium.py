@@ -113,13 +113,14 @@ class Tab:
 
     def wait_for_the_game(self):
         # The game writes to session storage as it starts.
-        is_running = "document.readyState == 'complete' && !window.isOld && sessionStorage.length > 0"
+        is_running = "document.readyState == 'complete' && sessionStorage.length > 0"
         wait_until("the game", lambda: self.run(is_running) and self.texts("time"))
         self.settle()
 
     def settle(self):
         self.call("Page.bringToFront")
-        self.run("new Promise(done => requestAnimationFrame(() => setTimeout(done, 100)))")
+        self.run("new Promise(done => requestAnimationFrame(() => requestAnimationFrame(done)))")
+        time.sleep(0.1)
 
     def texts(self, selector):
         found = f"[...document.querySelectorAll({json.dumps(selector)})]"
@@ -136,14 +137,41 @@ class Tab:
         wait_until(label, lambda: self.run(script))
         self.settle()
 
+    def navigate(self, method, **params):
+        self.run("window.isOld = true; addEventListener('pageshow', () => window.isOld = false)")
+        self.call(method, **params)
+        wait_until("the next page", lambda: self.run("!window.isOld && document.readyState == 'complete'"))
+        if self.is_at_the_game():
+            self.wait_for_the_game()
+
+    def is_at_the_game(self):
+        return self.run("location.href") == self.browser.address
+
+    def hurry(self):
+        """Makes this page's clocks run 20 times as fast."""
+        self.run("""if (!window.isHurried) {
+            window.isHurried = true
+            const [wait, now, start] = [setTimeout, performance.now.bind(performance), performance.now()]
+            window.setTimeout = (then, delay) => wait(then, delay / 20)
+            performance.now = () => start + (now() - start) * 20
+        }""")
+
     def reload(self):
-        self.run("window.isOld = true")
-        self.call("Page.reload")
-        self.wait_for_the_game()
+        self.navigate("Page.reload")
 
     def go_elsewhere(self):
-        self.call("Page.navigate", url="data:text/html,Elsewhere")
-        wait_until("another page", lambda: self.texts("body") == ["Elsewhere"])
+        self.navigate("Page.navigate", url="data:text/html,Elsewhere")
+
+    def go_to_the_game(self):
+        self.navigate("Page.navigate", url=self.browser.address)
+
+    def go(self, steps):
+        """Presses Back, if `steps` is negative, or Forward, as far as the history allows."""
+        for _ in range(abs(steps)):
+            history = self.call("Page.getNavigationHistory")
+            index = history["currentIndex"] + (1 if steps > 0 else -1)
+            if 0 <= index < len(history["entries"]):
+                self.navigate("Page.navigateToHistoryEntry", entryId=history["entries"][index]["id"])
 
     def duplicate(self):
         """The new tab begins with a copy of this one's session storage."""
