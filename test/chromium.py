@@ -12,6 +12,7 @@ import threading
 import time
 
 PATIENCE_SECONDS = 60
+LABEL_OF = "it => it.ariaLabel ?? it.textContent.trim()"
 
 
 class QuietHandler(http.server.SimpleHTTPRequestHandler):
@@ -126,11 +127,14 @@ class Tab:
         found = f"[...document.querySelectorAll({json.dumps(selector)})]"
         return self.run(f"{found}.map(it => it.textContent.trim())")
 
+    def labels(self, selector):
+        return self.run(f"[...document.querySelectorAll({json.dumps(selector)})].map({LABEL_OF})")
+
     def click(self, label):
         self.call("Page.bringToFront")
         script = f"""(label => {{
             const button = [...document.querySelectorAll("button")]
-                .find(it => (it.ariaLabel ?? it.textContent.trim()) == label)
+                .findLast(it => ({LABEL_OF})(it) == label)
             button?.click()
             return button != undefined
         }})({json.dumps(label)})"""
