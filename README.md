@@ -29,6 +29,7 @@ Point at a dish, or tab to it, to see what one more order of it would leave of t
 - **Each Sunday has its own three goals,** in whole euros, each higher than the last. They're shown before the doors open, and never change. An untouched board earns no hat, and some run of moves earns all three. A Sunday that leaves too little room is dealt again.
 - **Sunday's best takings and its most hats are kept apart.** A best that was saved before Sunday's goals varied keeps its amount and its hats.
 - **A reload keeps the evening,** and so does closing the page and opening it again. It comes back paused at the same minute, and says so. Finishing it, or sending everyone home, forgets it.
+- **Back and Forward show what a reload would:** the tab's game as it was last played, paused if the doors are open, or the single evenings if that game has ended.
 - **Two tabs don't disturb each other,** and a page that's opened afresh takes up the evening that was played last. A saved evening that can't be read, or couldn't have been played, is dropped. Where the browser won't save, the game still plays, with no notice.
 - **Nothing that's done to a copy costs a tab that was still open its game.** A game that's taken up after its tab was closed is the same game, so ending it forgets it. Where the page can't tell which it is, it keeps the game.
 
@@ -84,9 +85,9 @@ These must always hold:
 
 It knows if the tab is closed while it shows the game, or if the browser has quit since. For that it sets one cookie, which is the same for everyone and ends with the browser.
 
-It can't tell if the tab was closed while it was at another page, had crashed or had been put to sleep, or if the browser has no `pageswap` event. Then the game is kept: a new tab gets a copy, and the game turns up again after that copy has ended. This lasts until the browser is restarted, or longer in one that refuses cookies or keeps them over a restart.
+It can't tell if the tab was closed while it was at another page, had crashed or had been put to sleep, or in a browser that has no `pageswap` event. Then the game is kept: a new tab gets a copy, and the game turns up again after that copy has ended. This lasts until the browser is restarted, or longer in one that refuses cookies or keeps them over a restart.
 
-A game that was last saved by a release from before these rules counts as closed.
+A game that was last saved by a release from before these rules counts as closed. So does one whose tab was open when that cookie was deleted, until it's next played.
 
 ## What's proved
 

@@ -163,19 +163,28 @@ class Tab:
     def reload(self):
         self.navigate("Page.reload")
 
-    def go_elsewhere(self):
-        self.navigate("Page.navigate", url="data:text/html,Elsewhere")
+    def crash_and_reload(self):
+        self.call("Page.navigate", url="chrome://crash")
+        time.sleep(1)
+        self.call("Page.reload")
+        self.wait_for_the_game()
+
+    def go_elsewhere(self, is_same_site=False):
+        address = self.browser.address + "icon.svg" if is_same_site else "data:text/html,Elsewhere"
+        self.navigate("Page.navigate", url=address)
 
     def go_to_the_game(self):
         self.navigate("Page.navigate", url=self.browser.address)
 
     def go(self, steps):
-        """Presses Back, if `steps` is negative, or Forward, as far as the history allows."""
+        """Presses Back, if `steps` is negative, or Forward."""
         for _ in range(abs(steps)):
-            history = self.call("Page.getNavigationHistory")
-            index = history["currentIndex"] + (1 if steps > 0 else -1)
-            if 0 <= index < len(history["entries"]):
-                self.navigate("Page.navigateToHistoryEntry", entryId=history["entries"][index]["id"])
+            self.jump(1 if steps > 0 else -1)
+
+    def jump(self, steps):
+        history = self.call("Page.getNavigationHistory")
+        entry = history["entries"][history["currentIndex"] + steps]
+        self.navigate("Page.navigateToHistoryEntry", entryId=entry["id"])
 
     def duplicate(self):
         """The new tab begins with a copy of this one's session storage."""

@@ -52,6 +52,20 @@ def a_tab_keeps_its_game_when_its_duplicate_gives_up(browser):
     assert has_no_week(browser.open_tab())
 
 
+def a_duplicate_that_was_never_played_leaves_nothing(browser):
+    first = begin_a_week(browser)
+    first.duplicate().close()
+    give_up_and_close(first)
+    assert has_no_week(browser.open_tab())
+
+
+def a_page_that_crashed_comes_back_to_the_same_game(browser):
+    tab = begin_a_week(browser)
+    tab.crash_and_reload()
+    give_up_and_close(tab)
+    assert has_no_week(browser.open_tab())
+
+
 def quitting_the_browser_closes_every_tab(browser):
     first = begin_a_week(browser)
     assert has_the_week(browser.open_tab())
@@ -65,6 +79,8 @@ def quitting_the_browser_closes_every_tab(browser):
 for check in [
     a_closed_tabs_game_is_forgotten_when_it_ends,
     a_tab_keeps_its_game_when_its_duplicate_gives_up,
+    a_duplicate_that_was_never_played_leaves_nothing,
+    a_page_that_crashed_comes_back_to_the_same_game,
     a_tab_at_another_page_keeps_its_game,
     quitting_the_browser_closes_every_tab,
 ]:

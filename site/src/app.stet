@@ -4,7 +4,7 @@ import widgets/toasts
 import widgets/tooltips
 import ./game
 import ./keys
-import ./open_games { BrowserNavigations, Navigations }
+import ./closing { BrowserNavigations, Navigations }
 import ./views/briefing { Briefing }
 import ./views/chalkboard { Chalkboard }
 import ./views/header { Header }

@@ -1,5 +1,5 @@
 import test_tabs { css }
-import ./open_games { Navigations }
+import ./closing { Navigations }
 import ./playing {
   NoNavigations, are_apart, open_for_tuesday, open_muted, reach_wednesday, take_up_at_last_minute,
   wait_for_closing, wait_minutes,

@@ -1,20 +1,15 @@
 // Keeps the evening or the week that's under way in the browser, twice. The tab has a copy of its
 // own, for a reload. Another outlasts the tab, for a page that's opened afresh.
 //
-// Each game has an id, and only the tab that has it open may replace or remove its lasting copy.
-// A tab that takes up a game which is open in another gives it a new id, and so goes its own way.
+// Only the tab that has a game open may replace or remove its lasting copy. A tab that takes up a
+// game which is open in another saves it under a new id, and so goes its own way.
 import json { Json }
-import page
-import ./open_games { is_tab_closing, mark, mark_on, random_digits, unmark }
 import ./rules/evening { Evening, Save }
 import ./rules/play { Play }
 import ./rules/whole_week { Week, WeekSave }
+import ./this_tab { is_open_elsewhere, local_keys, new_id, store }
 
-const own_key = "evening"
 const lasting_prefix = "evening/"
-
-// A tab with no evening says so, or a reload would take up another tab's.
-const no_evening = "none"
 
 data Bookmark {
   // This is the rest of the lasting copy's key: a turn, which is highest for the game that was
@@ -42,118 +37,115 @@ fn Bookmark.resume(self) -> Play? {
   }
 }
 
-// The game that this page has open, and the mark that it left on it.
-data Held { bookmark: Bookmark, mark: Text? }
-
-var held: Held? = none
+// This is the game that the page has open.
+var held: Bookmark? = none
 
 // What this page should open on, if there's anything.
 pub fn take_up() -> Play? {
-  open_games.unmark_all_after_a_restart()
-  if Storage.get(:session, own_key) is some(text) {
-    bookmark = try json.try_decode<Bookmark>(text)
-    play = try bookmark.resume()
-    if lasting_names().has(bookmark.name) { hold(bookmark) } else { hold_a_copy(bookmark) }
-    return play
+  @held = none
+  play = match this_tab.arrive() {
+    :new_tab => take_up_latest()
+    :no_game => none
+    :text(text) => adopt(json.try_decode<Bookmark>(text))
+    :lasting(name) => adopt(read_lasting(name))
   }
 
+  if play is none { this_tab.forget() }
+  play
+}
+
+fn take_up_latest() -> Play? {
   drop_closed_spares()
   for name in reverse lasting_names() {
-    if read_lasting(name) is some(bookmark) {
-      if bookmark.is_spare() { continue }
-      if bookmark.resume() is some(play) {
-        if mark_on(bookmark.game()) is none { hold(bookmark) } else { hold_a_copy(bookmark) }
-        return play
-      }
-    }
-
+    saved = read_lasting(name)
+    if saved is some(bookmark) and bookmark.is_spare() { continue }
+    if adopt(saved) is some(play) { return play }
     remove_lasting(name)
   }
 
-  forget()
   none
 }
 
+fn adopt(saved: Bookmark?) -> Play? {
+  bookmark = try saved
+  play = try bookmark.resume()
+  hold_or_copy(bookmark)
+  play
+}
+
+fn hold_or_copy(bookmark: Bookmark) {
+  if lasting_names().has(bookmark.name) and not is_open_elsewhere(bookmark.name) {
+    return hold(bookmark)
+  }
+
+  write(Bookmark {
+    ..bookmark,
+    name: "{turn_in(bookmark.name)}-{new_id()}",
+    original: if bookmark.is_spare() { bookmark.original } else { bookmark.game() },
+  })
+}
+
 pub fn keep(play: Play) {
-  stale = own_bookmark()
-  name = "{next_turn()}-{if stale is some(it) { it.game() } else { random_digits() }}"
+  stale = own_name()
+  name = "{next_turn()}-{if stale is some(it) { id_in(it) } else { new_id() }}"
   write(match play {
     :single(evening) => Bookmark { name, save: evening.save() }
     :week(week) => Bookmark { name, week: week.save() }
   })
 
-  if stale is some(it) and it.name != name { remove_lasting(it.name) }
+  if stale is some(it) and it != name { remove_lasting(it) }
 }
 
 pub fn forget() {
-  if own_bookmark() is some(bookmark) {
-    remove_lasting(bookmark.name)
-    unmark(bookmark.game())
-  }
-
-  store(:session, own_key, no_evening)
+  if own_name() is some(name) { remove_lasting(name) }
+  this_tab.forget()
   @held = none
 }
 
-task let_go_on_leaving {
-  loop {
-    await Window.wait_for(["pagehide"])
-    if is_tab_closing() and own_bookmark() is some(bookmark) { unmark(bookmark.game()) }
-    @held = none
-    drop_closed_spares()
-  }
-}
-
-// A tab that was duplicated, or reopened after it was closed, can't be told from one that was
-// reloaded. So it takes its game over, and any tab that has that open carries on with a copy.
-task give_way {
-  loop {
-    await Window.wait_for(["storage"])
-    if @held is some(held) and own_bookmark() is none { hold_a_copy(held.bookmark) }
-  }
-}
-
-// This is none if another tab has taken the game over.
-fn own_bookmark() -> Bookmark? {
-  Held { bookmark, mark: left } = try @held
-  if mark_on(bookmark.game()) == left { bookmark } else { none }
+// Two tabs that open at the same moment can both take up a closed game, and then neither owns it.
+fn own_name() -> Text? {
+  name = try @held?.name
+  if is_open_elsewhere(name) { none } else { name }
 }
 
 fn hold(bookmark: Bookmark) {
-  @held = Held { bookmark, mark: mark(bookmark.game()) }
-  store(:session, own_key, json.encode(bookmark))
+  @held = bookmark
+  this_tab.keep(bookmark.name, json.encode(bookmark))
 }
 
-fn hold_a_copy(bookmark: Bookmark) {
-  write(Bookmark {
-    ..bookmark,
-    name: "{turn_in(bookmark.name)}-{random_digits()}",
-    original: if bookmark.is_spare() { bookmark.original } else { bookmark.game() },
-  })
-}
-
-// The mark goes on first, so that no other tab ever finds the game without one.
+// The tab's note comes first, so that no other tab ever takes the game for a closed one.
 fn write(bookmark: Bookmark) {
   hold(bookmark)
   store(:local, lasting_prefix + bookmark.name, json.encode(bookmark))
 }
 
-// If the browser won't save, what it had goes too, or a reload would undo the moves since then.
-fn store(area: page.StorageArea, key: Str, text: Str) {
-  if not Storage.set(area, key, text) { _ = Storage.set(area, key, none) }
+task part_from_duplicates {
+  loop {
+    await Window.wait_for(["storage"])
+    if not this_tab.hear_a_duplicate() { continue }
+    if @held is some(bookmark) { hold_or_copy(bookmark) } else { this_tab.forget() }
+  }
+}
+
+task tidy_on_leaving {
+  loop {
+    await Window.wait_for(["pagehide"])
+    this_tab.leave()
+    drop_closed_spares()
+  }
 }
 
 // A tab that only looked at another's game leaves nothing behind.
 fn drop_closed_spares() {
   for name in lasting_names() {
     bookmark = read_lasting(name) else continue
-    if bookmark.is_spare() and mark_on(bookmark.game()) is none { remove_lasting(name) }
+    if bookmark.is_spare() and not this_tab.is_open_anywhere(name) { remove_lasting(name) }
   }
 }
 
 // These are in the order that they were played.
 fn lasting_names() -> List<Text> {
-  Storage.keys(:local).filter_map(key => key.strip_prefix(lasting_prefix).map(name => Text(name)))
+  local_keys(lasting_prefix).map(key => Text(key[lasting_prefix.size..]))
 }
 
 fn lasting_name(game: Str) -> Text? { lasting_names().last_where(name => id_in(name) == game) }

@@ -24,10 +24,14 @@ pub table Pace | label: Str  | minute: Duration {
   brisk        | "Brisk"     | 600ms
 }
 
+fn first_evening() -> Play {
+  :single(Evening.deal(:tuesday, 0) else panic("Tuesday's goals are fixed"))
+}
+
 pub var day = Day.tuesday
 
 // While a day is being dealt, this is still what came before it.
-pub var play = Play.single(Evening.deal(:tuesday, 0) else panic("Tuesday's goals are fixed"))
+pub var play = first_evening()
 pub var phase = Phase.briefing
 pub var pace = Pace.steady
 
@@ -42,15 +46,30 @@ pub live week: Week? = if @play is :week(running) { running } else { none }
 pub live tally = Tally(@tonight)
 pub live is_open = @phase is :serving | :paused
 
-task come_back {
-  @play = bookmark.take_up() else return
+// Back and Forward can bring the page back as it was left, though the tab has played on since.
+task open_the_page {
+  loop {
+    come_back(bookmark.take_up())
+    await Window.wait_for(["pagehide"])
+    prepare.stop()
+    start_over.stop()
+    give_up_the_week.stop()
+    await Window.wait_for(["pageshow"])
+  }
+}
+
+fn come_back(saved: Play?) {
+  @play = saved else first_evening()
   @day = @play.day()
-  @phase = match @play {
-    :week(running) if not running.has_opened => :briefing
+  @phase = match saved {
+    none => :briefing
+    some(:week(running)) if not running.has_opened => :briefing
     else => if @tonight.is_over() { :closed } else { :paused }
   }
 
-  @has_just_come_back = true
+  @pace = :steady
+  @considered = none
+  @has_just_come_back = saved is not none
 }
 
 task run_the_clock {

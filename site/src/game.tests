@@ -1,5 +1,5 @@
 import test_tabs { BrowserTab, css }
-import ./open_games { Navigations }
+import ./closing { Navigations }
 import ./playing {
   NoNavigations, choose_day, open_for_tuesday, open_muted, play_on_to, play_the_evening,
   reach_wednesday, start_a_week, wait_minutes, week_so_far,

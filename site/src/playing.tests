@@ -1,7 +1,7 @@
 // Steps that the page tests share.
 import json
 import test_tabs { BrowserTab, becomes_true, css, open_tab, wait }
-import ./open_games { Navigations }
+import ./closing { Navigations }
 import ./rules/whole_week { Week, WeekSave }
 
 // With this, a page takes any leaving for the closing of its tab. test/closing.py has the real one.

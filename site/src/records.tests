@@ -1,5 +1,5 @@
 import test_tabs { BrowserTab, css, open_tab }
-import ./open_games { Navigations }
+import ./closing { Navigations }
 import ./playing {
   NoNavigations, choose_day, give_up_the_week, open_for_tuesday, open_muted, play_the_evening,
   reach_wednesday, send_everyone_home, wait_for_closing, wait_for_the_deal, wait_minutes,

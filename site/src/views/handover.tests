@@ -1,5 +1,5 @@
 import test_tabs { css }
-import ../open_games { Navigations }
+import ../closing { Navigations }
 import ../playing {
   NoNavigations, play_the_evening, reach_wednesday, send_everyone_home, start_a_week,
   wait_for_closing, wait_minutes,

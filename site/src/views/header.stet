@@ -23,6 +23,14 @@ pub view Header() {
 view Controls() {
   var shows_rules = false
 
+  // Back and Forward show what a reload would.
+  task close_the_rules_on_leaving {
+    run while @shows_rules
+
+    await Window.wait_for(["pagehide"])
+    @shows_rules = false
+  }
+
   <div class="controls">
     <div class="paces" role="group" aria-label="Pace">
       for pace in Pace.all {

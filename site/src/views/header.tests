@@ -1,5 +1,5 @@
 import test_tabs { css, open_tab, wait }
-import ../open_games { Navigations }
+import ../closing { Navigations }
 import ../playing {
   NoNavigations, are_apart, choose_day, open_for_tuesday, open_muted, wait_minutes,
 }

@@ -1,6 +1,6 @@
 // Putting leftovers on ice, from the briefing to the shelves and the report.
 import test_tabs { BrowserTab, css }
-import ../open_games { Navigations }
+import ../closing { Navigations }
 import ../playing {
   NoNavigations, choose_day, open_muted, play_the_evening, reach_wednesday, send_everyone_home,
   start_a_week, take_up, wait_for_closing, wait_minutes, week_so_far,

@@ -1,5 +1,5 @@
 import test_tabs { BrowserTab, css }
-import ../open_games { Navigations }
+import ../closing { Navigations }
 import ../playing {
   NoNavigations, choose_day, open_for_tuesday, open_muted, wait_for_closing, wait_minutes,
 }

@@ -1,5 +1,5 @@
 import test_tabs { css }
-import ../open_games { Navigations }
+import ../closing { Navigations }
 import ../playing { NoNavigations, choose_day, open_for_tuesday, open_muted, wait_minutes }
 
 with test_tabs, Navigations = NoNavigations {}

@@ -1,6 +1,6 @@
 import random
 import test_tabs { BrowserTab, css, open_tab }
-import ../open_games { Navigations }
+import ../closing { Navigations }
 import ../playing {
   NoNavigations, choose_day, open_for_tuesday, open_muted, play_on_to, reach_wednesday,
   start_a_week, wait_minutes,

@@ -1,5 +1,5 @@
 import test_tabs { BrowserTab, css }
-import ../open_games { Navigations }
+import ../closing { Navigations }
 import ../playing {
   NoNavigations, open_muted, play_on_to, play_the_evening, start_a_week, take_up_at_last_minute,
   wait_for_closing,
