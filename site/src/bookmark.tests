@@ -360,3 +360,24 @@ test "a week that's taken up after its tab was closed is forgotten when it's giv
   second.close()
   expect open_tab("/").is_visible("Run the week")
 }
+
+test "with full storage, a reload doesn't give the game of another tab" {
+  set_time_limit(120s)
+  first = start_a_week()
+  first.click("Open the doors")
+  wait_minutes(10)
+  first.click("Pause")
+  second = open_tab("/")
+  second.click("Cross off Omelet")
+  second.close()
+  first.click("Resume")
+  wait_for_closing()
+  first.click("On to Wednesday")
+  first.set_storage_full(true)
+  first.click("Open the doors")
+  wait_minutes(30)
+  for _ in 0..2 {
+    first.reload()
+    expect first.is_visible("Run the week")
+  }
+}
