@@ -1,7 +1,7 @@
 // Several tabs are opened, played, reloaded and closed at random, beside a plain model of which
 // games there are. Every game is a week at its first briefing, with a board that no other has had.
 import random
-import test_tabs { BrowserTab, css, open_tab }
+import test_tabs { BrowserTab, css, open_blank_tab, open_tab }
 import ./closing { Navigations }
 import ./playing { NoNavigations, give_up_the_week, open_muted }
 
@@ -133,4 +133,37 @@ fn give_up_all() -> List<Int> {
   }
 
   boards
+}
+
+type ActWhenFull = open | play | reload | give_up | fill_or_free
+
+test "whenever storage is full, a reload gives a tab its own game as it was last played, or none" {
+  set_time_limit(240s)
+  var rng = random.new(each(0..6)), tabs = [open_muted()].list(), is_full = false, board = 1
+  play_to(tabs[0], board)
+  for _ in 0..20 {
+    tab = tabs[rng.below(tabs.size)]
+    match ActWhenFull.all[rng.below(ActWhenFull.all.size)] {
+      :open => {
+        opened = open_blank_tab()
+        opened.set_storage_full(is_full)
+        opened.visit("/")
+        tabs.push(opened)
+      }
+      :play => {
+        board += 1
+        play_to(tab, board)
+      }
+      :reload => {
+        before = board_in(tab)
+        tab.reload()
+        expect board_in(tab) == before or board_in(tab) is none
+      }
+      :give_up => if board_in(tab) is not none { give_up_the_week(tab) }
+      :fill_or_free => {
+        is_full = not is_full
+        for it in tabs { it.set_storage_full(is_full) }
+      }
+    }
+  }
 }
