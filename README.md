@@ -35,6 +35,7 @@ Point at a dish, or tab to it, to see what one more order of it would leave of t
 
 These must always hold:
 - Nothing that's done in one tab loses or changes the game in another that's open.
+- A finished evening stands: a reload, Back or Forward never gives a tab an earlier minute, or another tab's game.
 - When an evening is over, nothing that was due to spoil that night is on a shelf, and every portion that came in is still accounted for, once.
 - On every Sunday, doing nothing earns no hat, and three hats can be earned.
 - A reload never changes how an evening turns out: the same moves at the same minutes give the same report.
@@ -70,7 +71,7 @@ These must always hold:
 - **Sunday's third goal** is 95% of what a planner makes who knows every ranking. On the other days it's 93% to 98%. The goals climb to it in equal steps from what an untouched board makes, and a Sunday is dealt again if those would be under €50. On a narrow screen, the briefing shows the goals.
 - **A reload gives a tab its own evening,** or none if it had none. A new tab takes up a copy of the unfinished evening that was played last, even if another tab is still playing it. From there the two go their own ways, and each game that wasn't ended turns up in its turn once the tabs are closed. A copy in which nothing was played goes with its tab, unless the game that it copied has ended.
 - **The pace isn't kept** by a reload, and nor is a single evening's board before the doors open. A week's is.
-- **If the browser stops saving** during an evening, a reload loses that evening, and doesn't go back to an earlier minute. In a week, it loses the whole week.
+- **If the browser stops saving** during an evening, a reload loses that evening, and doesn't go back to an earlier minute or to another tab's game. In a week, it loses the whole week.
 - **Of two pleased diners who ordered in the same minute,** whoever sat down later ordered last.
 - **A guest who gets another name** has one that nobody else has that evening, and keeps it if they book.
 - **Regulars count** toward the most wanted dishes, and their favorites get hearts as they sit down. Their booking stays in view all evening.

@@ -4,19 +4,18 @@
 // The note tells other tabs that the game is open. It also shows when the copy is out of date:
 // after Back or Forward, Chromium can give a page the session storage that it had before the tab
 // went to another site.
+import browser
 import page
 import ./closing
 
 const text_key = "evening"
 const name_key = "name"
 const id_key = "tab"
+const no_evening = "none"
 
 const open_prefix = "open/"
 const note_prefix = "{open_prefix}tab/"
 const greeting_prefix = "{open_prefix}greeting/"
-
-// A tab with no evening says so, or a reload would take up another tab's.
-const no_evening = "none"
 
 // Every page in the tab's history has the same.
 var id = ""
@@ -33,14 +32,27 @@ pub fn arrive() -> Own {
     for key in local_keys(open_prefix) { _ = Storage.set(:local, key, none) }
   }
 
-  go_by(Storage.get(:session, id_key) else new_id())
+  earlier_id = if @id.is_empty() { Storage.get(:session, id_key) } else { @id }
+  go_by(earlier_id else new_id())
   text = Storage.get(:session, text_key)
   if Storage.get(:local, note_key()) is some(latest)
       and (text is none or Storage.get(:session, name_key) != latest) {
     return if latest == no_evening { :no_game } else { :lasting(latest) }
   }
 
-  if text == no_evening { :no_game } else { :text(text else return :new_tab) }
+  if text is some(own) and own != no_evening { return :text(own) }
+
+  // A save that was refused leaves nothing, so it's the id that shows a tab not to be new. If that
+  // was refused too, the browser can still say how the page was reached.
+  has_id = Storage.get(:session, id_key) is not none
+  is_new = text is none and earlier_id is none and (has_id or was_reached_by_address())
+  if is_new { :new_tab } else { :no_game }
+}
+
+// This is false after a reload, Back or Forward.
+fn was_reached_by_address() -> Bool {
+  entry = window.performance.get_entries_by_type("navigation").first()
+  entry?.as<PerformanceNavigationTiming>()?.type == :navigate
 }
 
 fn go_by(id: Str) {
@@ -76,6 +88,8 @@ pub fn keep(name: Str, text: Str) {
 pub fn forget() { keep(no_evening, no_evening) }
 
 pub fn leave() {
+  // There may be room for this by now, if there wasn't before.
+  store(:session, id_key, @id)
   @greeting = none
   if not closing.is_tab_closing() { return }
   for key in [note_key(), greeting_key()] { _ = Storage.set(:local, key, none) }
