@@ -1,4 +1,4 @@
-import test_tabs { css }
+import test_tabs { BrowserTab, becomes_true, css }
 import ./closing { Navigations }
 import ./playing {
   NoNavigations, are_apart, open_for_tuesday, open_muted, reach_wednesday, take_up_at_last_minute,
@@ -6,7 +6,7 @@ import ./playing {
 }
 import ./rules/menu { Dish }
 import ./rules/week { Day }
-import ./rules/weeks { fine_week }
+import ./rules/weeks { after_evenings, fine_week }
 
 with test_tabs, Navigations = NoNavigations {}
 
@@ -97,4 +97,34 @@ test "on every screen, the keyboard can reach whatever has a tooltip" {
   expect tab.count(mouse_only) == 0
   wait_for_closing()
   expect tab.count(mouse_only) == 0
+}
+
+fn is_on_screen(tab: BrowserTab, target: Str, height: Int) -> Bool {
+  box = tab.bounding_box(target)
+  box.y >= 0.0 and box.y + box.height <= F64(height)
+}
+
+fn scroll_to_the_bottom(tab: BrowserTab) {
+  tab.scroll_by(css(".chalkboard"), 0.0, 5000.0)
+  expect becomes_true(5s, () => tab.bounding_box(css("header")).y < 0.0)
+}
+
+test "on a phone, the evening starts in sight, and then stays where it's scrolled" {
+  set_time_limit(240s)
+  (width, height) = each((360, 640), (390, 664))
+  tab = open_muted()
+  tab.resize(width, height)
+  playing.take_up(tab, after_evenings([none]).save())
+  scroll_to_the_bottom(tab)
+  for target in ["Beef × 5", "Open the doors"] { tab.click(target) }
+  for target in [css("time"), "Pause", css(".hatch"), css(`[aria-label="Table 1"]`)] {
+    expect is_on_screen(tab, target, height)
+  }
+
+  scroll_to_the_bottom(tab)
+  for _ in 0..2 { tab.press("p") }
+  expect becomes_true(30s, () => tab.texts(css("time")) == ["7:12"])
+  expect is_on_screen(tab, css(".substitutes"), height)
+  wait_for_closing()
+  expect tab.texts(css(".total dd")) == ["€136"]
 }
