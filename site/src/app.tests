@@ -128,3 +128,26 @@ test "on a phone, the evening starts in sight, and then stays where it's scrolle
   wait_for_closing()
   expect tab.texts(css(".total dd")) == ["€136"]
 }
+
+type Opening = click | enter | space
+
+test "however the doors are opened, the page goes to its top, and then only the player scrolls it" {
+  set_time_limit(240s)
+  (is_week, opening) = (each(true, false), Opening.all[each(0..Opening.all.size)])
+  tab = open_muted()
+  if opening == :space { tab.resize(740, 360) } else { tab.resize(360, 560) }
+  if is_week { playing.take_up(tab, after_evenings([none]).save()) }
+  tab.focus("Open the doors")
+  scroll_to_the_bottom(tab)
+  if opening == :click { tab.click("Open the doors") } else { tab.press(opening.name) }
+  wait_minutes(1)
+  expect tab.is_enabled("Pause") and tab.bounding_box(css("header")).y == 0.0
+
+  tab.scroll_by(css("header"), 0.0, 100.0)
+  expect becomes_true(5s, () => tab.bounding_box(css("header")).y == -100.0)
+  for key in ["p", "1", "p", "w", "a"] {
+    tab.press(key)
+    wait_minutes(3)
+    expect tab.bounding_box(css("header")).y == -100.0
+  }
+}
