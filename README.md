@@ -11,7 +11,7 @@ It's a page of HTML and SVG, written in Stet. Stet's pages are experimental, and
 
 ## Playing
 
-Pick a day or "Run the week", and open the doors. Each diner orders when the ring over their head runs out.
+Pick a day or "Run the week", and open the doors. That brings the top of the page into view, and from then until closing it stays where you scroll it. Each diner orders when the ring over their head runs out.
 
 | To | Click | Keys |
 |-|-|-|

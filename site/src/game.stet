@@ -153,6 +153,9 @@ pub fn open_doors() {
   if @phase != :briefing { return }
   if edit @play is :week(running) { running.open_doors() }
   @phase = :serving
+
+  // On a phone, the briefing may have been scrolled past where the clock and the tables will be.
+  Window.scroll("html", 0, 0)
 }
 
 pub fn pause() {
