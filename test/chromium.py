@@ -1,4 +1,5 @@
 """Drives the built site in a real Chromium, for what a page test's browser can't show."""
+import base64
 import contextlib
 import functools
 import http.server
@@ -10,6 +11,7 @@ import sys
 import tempfile
 import threading
 import time
+import zlib
 
 PATIENCE_SECONDS = 60
 LABEL_OF = "it => it.ariaLabel ?? it.textContent.trim()"
@@ -150,6 +152,23 @@ class Tab:
 
     def is_at_the_game(self):
         return self.run("location.href") == self.browser.address
+
+    def resize(self, width, height):
+        self.call("Emulation.setDeviceMetricsOverride",
+                  width=width, height=height, deviceScaleFactor=1, mobile=False)
+        self.settle()
+
+    def color_at(self, x, y):
+        """The red, green and blue of a pixel, counted from the top left of the page."""
+        clip = {"x": x, "y": y, "width": 1, "height": 1, "scale": 1}
+        png = base64.b64decode(self.call("Page.captureScreenshot", clip=clip)["data"])
+        packed, at = b"", 8
+        while at < len(png):
+            size = int.from_bytes(png[at:at + 4], "big")
+            if png[at + 4:at + 8] == b"IDAT":
+                packed += png[at + 8:at + 8 + size]
+            at += size + 12
+        return tuple(zlib.decompress(packed)[1:4])
 
     def hurry(self):
         """Makes this page's clocks run 20 times as fast."""
