@@ -22,7 +22,7 @@
     repeating-conic-gradient(from 45deg, #d3aa78 0 25%, #c99d69 0 50%) 0 0 / 4.5rem 4.5rem;
 }
 
-body { background: var(--night) }
+html, body { background: var(--night) }
 h2, h3 { font-family: var(--font-heading) }
 button { touch-action: manipulation }
 
