@@ -60,7 +60,24 @@ def back_forward_and_a_reload_agree(browser):
     assert has_no_week(tab)
 
 
-for check in [back_shows_the_week_as_it_was_last_played, back_forward_and_a_reload_agree]:
+def back_shows_the_best_of_an_evening_that_was_finished_since(browser):
+    tab = browser.open_tab()
+    for label in ["Mute", "Open the doors"]:
+        tab.click(label)
+    tab.go_elsewhere()
+    tab.go_to_the_game()
+    tab.hurry()
+    tab.click("Resume")
+    wait_until("the report", lambda: tab.texts(".total dd"))
+    tab.go(-2)
+    assert has_no_week(tab) and "Your best is €152." in tab.texts(".muted")
+
+
+for check in [
+    back_shows_the_week_as_it_was_last_played,
+    back_forward_and_a_reload_agree,
+    back_shows_the_best_of_an_evening_that_was_finished_since,
+]:
     print(check.__name__, flush=True)
     with new_browser() as browser:
         check(browser)

@@ -184,6 +184,15 @@ test "an evening that was saved before there were weeks still comes back" {
   expect is_back_at(tab, "7:30") and is_back_at(open_tab("/"), "7:30")
 }
 
+test "an evening that an older release left in a closed tab comes back, and is forgotten at its end" {
+  text = `{"name":"0000000002-5","save":{"day":"tuesday","luck":7,"steps":["wait"]}}`
+  open_muted().store(:local, "evening/0000000002-5", text)
+  tab = open_tab("/")
+  expect is_back_at(tab, "7:01")
+  send_everyone_home(tab)
+  expect open_tab("/").is_visible("Run the week")
+}
+
 fn survives_a_reload(tab: BrowserTab) -> Bool {
   before = tab.texts(css("header, main"))
   tab.reload()
