@@ -5,7 +5,7 @@ A game in which you run a bistro from its chalkboard alone. Diners drop hints ab
 It's a page of HTML and SVG, written in Stet. Stet's pages are experimental, and this one has been tried only in Chromium.
 
     stet run --watch    # serves the page, and needs Node 22.15 or later
-    stet test           # a few of the tests need Chromium
+    stet test           # a few of the tests need Chromium, and --scripts needs Python 3.10 too
     stet prove
     stet release        # writes the site to site/dist
 
@@ -28,6 +28,7 @@ Point at a dish, or tab to it, to see what one more order of it would leave of t
 - **The star is a place in a ranking,** even when nothing is starred. But a diner who's served the dish that they rank last has "Made do", star or no star. They pay its price, and leave no tip. The guest book explains both.
 - **Each Sunday has its own three goals,** in whole euros, each higher than the last. They're shown before the doors open, and never change. An untouched board earns no hat, and some run of moves earns all three. A Sunday that leaves too little room is dealt again.
 - **Sunday's best takings and its most hats are kept apart.** A best that was saved before Sunday's goals varied keeps its amount and its hats.
+- **The chef calls out one piece of news at a time.**
 - **A reload keeps the evening,** and so does closing the page and opening it again. It comes back paused at the same minute, and says so. Finishing it, or sending everyone home, forgets it.
 - **Back and Forward show what a reload would:** the tab's game as it was last played, paused if the doors are open, or the single evenings if that game has ended.
 - **Two tabs don't disturb each other,** and a page that's opened afresh takes up the evening that was played last. A saved evening that can't be read, or couldn't have been played, is dropped. Where the browser won't save, the game still plays, with no notice.
@@ -165,7 +166,9 @@ These hold for any evening, whatever its plan. A plan is all that's settled befo
 - That Tuesday to Saturday never change, that Sunday does and comes to an end, and how many diners wish for the star.
 - That the goals are fair from Tuesday to Saturday. Doing nothing earns no hat, tidying up after the pantry earns one, and a planner who knows every ranking earns three.
 - That most Sundays leave room for goals, and the untouched board's takings. The plain model plays 200 Sundays, both untouched and with the planner's moves.
-- That an unfinished evening or week does come back, and which one a tab gets: after a reload, in a new tab, beside another, with a damaged save, and with full storage.
+- That an unfinished evening or week does come back, and which one a tab gets: after a reload, in a new tab, beside another, with a damaged save, and with full storage. Random sessions of several tabs are played beside a plain model of which games there are.
+- Back and Forward, duplicated tabs, crashes, quitting the browser and its real quota. The scripts in test/ try those in Chromium, and compare each screen that Back or Forward gives with a fresh load.
+- That the evening starts in sight and stays where it's scrolled, and that the background fills the window.
 - The shelves' forecasts, the most wanted dishes and the chef's calls.
 - What the page shows, its controls and its saved scores, even with two tabs playing at once. Page tests compare these with evenings that were worked out by hand, mostly Tuesdays.
 - That the goals, the regulars' booking and the fullest shelves, with or without ice, don't overlap, from a phone's width up.
@@ -175,8 +178,10 @@ The tests check which sound is chosen, but not how it sounds. The drawings were 
 
 ## The code
 
-In site/src, rules/ has the game as plain types and functions, with the claims, and the plain model in model.tests. There week.stet has the days' usual plans, and whole_week.stet joins them into one game. The ice is part of an evening's plan, in which those leftovers spoil in the night's last minute. game.stet has the state and the clock, records.stet and bookmark.stet have what the browser keeps, views/ has the screens, and art/ has the drawings and the chalk handwriting.
+In site/src, rules/ has the game as plain types and functions, with the claims, and the plain model in model.tests. There week.stet has the days' usual plans, and whole_week.stet joins them into one game. The ice is part of an evening's plan, in which those leftovers spoil in the night's last minute. game.stet has the state and the clock, records.stet and bookmark.stet have what the browser keeps, this_tab.stet and closing.stet tell which tab has which game open, views/ has the screens, and art/ has the drawings and the chalk handwriting.
 
-An evening is saved as its day, its luck and its steps, and a week as the ice and the steps of each evening. Both are resumed by playing those again. So a release that changes the rules, a day's plan or the planner also changes the evenings and weeks that are saved, unless it gives bookmark.stet new keys.
+An evening is saved as its day, its luck and its steps, and a week as the ice and the steps of each evening. Both are resumed by playing those again. So a release that changes the rules, a day's plan or the planner also changes the evenings and weeks that are saved, unless it gives bookmark.stet and this_tab.stet new keys.
+
+The simulated browser has no `pageswap` event, so a file of page tests says `with test_tabs, Navigations = NoNavigations {}`. Without that fake, its tests would all run in Chromium.
 
 The page uses Stet's look, icons, data_table, dialog, tabs, toasts, tooltips and shortcuts. Toasts only say why a substitute was refused, and clicks go through them. The kitchen's news comes from the chef instead, since in a rush a pile of toasts would cover the tables, and would go away during a pause.
