@@ -83,11 +83,18 @@ These must always hold:
 - **A shelf has a notice for each batch that will spoil,** so that the leftovers don't hide the day's own.
 - **The till's goals are evenly spaced,** whatever their amounts, and the gauge fills from one to the next.
 
+## Limits
+
+- At 740 by 360 and 700 by 380, the regulars' cards overlap in a briefing.
+- On a phone, the names at the tables are tiny, and the icebox and the substitutes can need scrolling.
+- The chef tells only one piece of a minute's news, so the rest is never announced.
+- Resuming begins the current minute again.
+
 ## When the page can't tell that a tab was closed
 
 It knows if the tab is closed while it shows the game, or if the browser has quit since. For that it sets one cookie, which is the same for everyone and ends with the browser.
 
-It can't tell if the tab was closed while it was at another page, had crashed or had been put to sleep, or in a browser that has no `pageswap` event. Then the game is kept: a new tab gets a copy, and the game turns up again after that copy has ended. This lasts until the browser is restarted, or longer in one that refuses cookies or keeps them over a restart.
+It can't tell if the tab was closed while it was at another page, had crashed or had been put to sleep, or in a browser that has no `pageswap` event. Then the game is kept: a new tab gets a copy, and the game turns up again however often a copy is ended. This lasts until the browser is restarted, or longer in one that refuses cookies or keeps them over a restart.
 
 A game that was last saved by a release from before these rules counts as closed. So does one whose tab was open when that cookie was deleted, until it's next played.
 
@@ -171,7 +178,7 @@ These hold for any evening, whatever its plan. A plan is all that's settled befo
 - That the evening starts in sight and stays where it's scrolled, and that the background fills the window.
 - The shelves' forecasts, the most wanted dishes and the chef's calls.
 - What the page shows, its controls and its saved scores, even with two tabs playing at once. Page tests compare these with evenings that were worked out by hand, mostly Tuesdays.
-- That the goals, the regulars' booking and the fullest shelves, with or without ice, don't overlap, from a phone's width up.
+- That the goals, the regulars' booking in the dining room and the fullest shelves, with or without ice, don't overlap at a few sizes, from a phone's width up.
 - That a pause lasts until the player ends it, that toasts block no control, and that the keyboard can reach every tooltip.
 
 The tests check which sound is chosen, but not how it sounds. The drawings were checked by eye.
