@@ -1,4 +1,4 @@
-import test_tabs { BrowserTab, TabStorageArea, css, open_tab }
+import test_tabs { BrowserTab, TabStorageArea, css, open_blank_tab, open_tab, wait }
 import ./closing { Navigations }
 import ./playing {
   NoNavigations, choose_day, give_up_the_week, open_for_tuesday, open_muted, play_on_to,
@@ -72,6 +72,27 @@ test "moves are kept from before the opening, the last moment and a pause, in th
   expect is_back_at(again, "7:03")
   for dish in ["Gratin", "Tartine", "Soufflé"] { again.click("Chalk up {dish}") }
   expect again.texts(css(".line .name")) == ["Omelet", "Gratin", "Soufflé", "Onion soup", "Tartine"]
+}
+
+test "a reload doesn't keep the pace" {
+  tab = open_muted()
+  for target in ["Brisk", "Open the doors"] { tab.click(target) }
+  wait(600ms * 10)
+  tab.reload()
+  expect is_back_at(tab, "7:10") and tab.attribute("Steady", "aria-pressed") == "true"
+  tab.click("Resume")
+  wait(15s)
+  expect tab.texts(css("time")) == ["7:20"]
+}
+
+test "a single evening isn't kept until its doors have opened" {
+  tab = open_muted()
+  choose_day(tab, "Friday")
+  tab.click("Cross off Steak frites")
+  expect tab.count(css(".crossed")) == 1
+  tab.reload()
+  expect tab.is_visible("Not enough eggs") and tab.is_visible("Open the doors")
+  expect tab.count(css(".crossed")) == 0
 }
 
 test "a later pause is an ordinary one" {
@@ -310,6 +331,36 @@ test "a week that was saved before there was an icebox comes back with nothing o
   tab.click("Resume")
   wait_for_closing()
   expect tab.texts(css(".total dd")) == ["€111"]
+}
+
+// The keys and the text are just as the release of January 2027 left them.
+test "a week that was saved with beef on ice comes back after a reload, or in a new tab" {
+  set_time_limit(120s)
+  name = "0000000115-196761589"
+  (tuesday, tonight) = (List.filled(80, `"wait"`).join(","), List.filled(30, `"wait"`).join(","))
+  text = `{"name":"`
+    + name
+    + `","week":{"earlier":[[`
+    + tuesday
+    + `]],"tonight":[`
+    + tonight
+    + `],"has_opened":true,"ice":[null,"beef",null,null,null]}}`
+  tab = open_blank_tab()
+  tab.store(:local, "evening/{name}", text)
+  is_reload = each(true, false)
+  if is_reload {
+    tab.store(:local, "open/tab/330359800", name)
+    for (key, value) in [("evening", text), ("name", name), ("tab", "330359800")] {
+      tab.store(:session, key, value)
+    }
+  }
+
+  tab.visit("/")
+  expect is_back_at(tab, "7:30") and tab.texts(css(".amount")) == ["€56 tonight", "€208 this week"]
+  expect tab.texts(css("[data-shelf=beef] .iced")) == ["5 on ice"]
+  for target in ["Mute", "Resume"] { tab.click(target) }
+  wait_for_closing()
+  expect tab.texts(css(".total dd")) == ["€136"]
 }
 
 test "a saved week with ice on Tuesday, or on an ingredient with no leftovers, is dropped" {

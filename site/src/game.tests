@@ -1,8 +1,8 @@
-import test_tabs { BrowserTab, css }
+import test_tabs { BrowserTab, css, wait }
 import ./closing { Navigations }
 import ./playing {
   NoNavigations, choose_day, open_for_tuesday, open_muted, play_on_to, play_the_evening,
-  reach_wednesday, start_a_week, wait_minutes, week_so_far,
+  reach_wednesday, start_a_week, wait_for_closing, wait_minutes, week_so_far,
 }
 import ./rules/clock { time_of_day }
 
@@ -59,6 +59,18 @@ test "a paused evening stays paused until the player resumes it" {
   }
 }
 
+test "resuming begins the current minute again" {
+  tab = open_for_tuesday()
+  for _ in 0..5 {
+    wait(1s)
+    for target in ["Pause", "Resume"] { tab.click(target) }
+  }
+
+  expect tab.texts(css("time")) == ["7:00"]
+  wait(1500ms)
+  expect tab.texts(css("time")) == ["7:01"]
+}
+
 test "a week goes from Tuesday to Saturday, and leaves the single evenings as they were" {
   set_time_limit(240s)
   tab = start_a_week()
@@ -108,6 +120,28 @@ test "giving up the week asks first, and the next week starts from nothing" {
   tab.click("Run the week")
   expect tab.is_visible("Eggs 10") and tab.is_visible("18 still to come")
   expect week_so_far(tab) == "€0"
+}
+
+test "backing out of giving up leaves a pause, a report or a briefing as it was" {
+  set_time_limit(120s)
+  tab = start_a_week()
+  tab.click("Open the doors")
+  wait_minutes(10)
+  for target in ["Pause", "Give up the week", "Carry on"] { tab.click(target) }
+  wait(15s)
+  expect tab.texts(css("time")) == ["7:10"] and tab.is_visible("Resume")
+
+  tab.click("Resume")
+  wait_for_closing()
+  for target in ["Give up the week", "Carry on"] { tab.click(target) }
+  wait(15s)
+  expect tab.is_visible("Closing report") and tab.texts(css(".total dd")) == ["€152"]
+
+  for target in ["On to Wednesday", "Give up the week"] { tab.click(target) }
+  tab.press("escape")
+  wait(15s)
+  expect tab.is_visible("A glut of mushrooms") and tab.is_visible("Open the doors")
+  expect tab.texts(css("time")) == ["7:00"] and week_so_far(tab) == "€152"
 }
 
 test "a week that's begun while Sunday is being dealt isn't replaced by it" {

@@ -98,6 +98,17 @@ test "Saturday's cream has a notice for the ice, and one for the day's own" {
   expect tab.texts(css(".amount")) == ["€376 tonight", "€1,388 this week"]
 }
 
+test "onions that are still on ice as Saturday closes are trash, and the others are free" {
+  set_time_limit(120s)
+  tab = open_muted()
+  take_up(tab, after_evenings([none, none, none, none]).save())
+  tab.click("Onions × 14")
+  play_the_evening(tab)
+  expect tab.texts(css(".trash li")).has("Onions × 14: €14")
+  expect tab.texts(css(".leftovers li")).has("Onions × 14") and tab.is_visible("cost nothing")
+  expect tab.texts(css(".amount")) == ["€390 tonight", "€1,402 this week"]
+}
+
 test "a pause can't change the ice, and starting over takes it off" {
   set_time_limit(120s)
   tab = reach_wednesday()

@@ -1,6 +1,8 @@
 import test_tabs { css }
 import ../closing { Navigations }
-import ../playing { NoNavigations, choose_day, open_for_tuesday, open_muted, wait_minutes }
+import ../playing {
+  NoNavigations, choose_day, open_for_tuesday, open_muted, reach_wednesday, wait_minutes,
+}
 
 with test_tabs, Navigations = NoNavigations {}
 
@@ -81,6 +83,16 @@ test "the chef calls out the news, and nags about a dish that has run out" {
   tab.click("Cross off Steak frites")
   wait_minutes(10)
   expect tab.texts(css(".call")) == ["Pouah! 2 portions of cream spoiled."]
+}
+
+test "of the six ingredients that spoil at 7:45 on a week's Wednesday, the chef tells only of one" {
+  set_time_limit(120s)
+  tab = reach_wednesday()
+  tab.click("Open the doors")
+  wait_minutes(44)
+  expect tab.texts(css(".spoiling")).count(it => it.ends_with("7:45")) == 6
+  wait_minutes(1)
+  expect tab.texts(css(".call")) == ["Pouah! 5 portions of beef spoiled."]
 }
 
 // Esme and Xavier both want quiche, but Esme has only mentioned ham.

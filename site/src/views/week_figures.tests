@@ -1,10 +1,10 @@
 import test_tabs { BrowserTab, css }
 import ../closing { Navigations }
 import ../playing {
-  NoNavigations, open_muted, play_on_to, play_the_evening, start_a_week, take_up_at_last_minute,
-  wait_for_closing,
+  NoNavigations, give_up_the_week, open_muted, play_on_to, play_the_evening, start_a_week,
+  take_up_at_last_minute, wait_for_closing, week_so_far,
 }
-import ../rules/weeks { cross_everything_off, fine_week, play_out }
+import ../rules/weeks { after_evenings, cross_everything_off, fine_week, play_out }
 import ../rules/whole_week { Week, week_days }
 
 with test_tabs, Navigations = NoNavigations {}
@@ -37,6 +37,19 @@ fn finish(tab: BrowserTab, week: Week) {
   take_up_at_last_minute(tab, week)
   tab.click("Resume")
   wait_for_closing()
+}
+
+test "running the week again starts from nothing, and keeps the best week" {
+  set_time_limit(120s)
+  tab = open_muted()
+  finish(tab, after_evenings([none, none, none, none, :onions]))
+  tab.click("Run the week again")
+  if each(false, true) { tab.reload() }
+  expect tab.texts(css(".progress .current")) == ["Tuesday Tonight"] and week_so_far(tab) == "€0"
+  expect tab.is_visible("Open the doors") and tab.is_visible("Eggs 10")
+  expect tab.is_visible("18 still to come") and tab.count(css(".bookings")) == 0
+  give_up_the_week(tab)
+  expect tab.is_visible("Best week €1,402")
 }
 
 fn empty_week() -> Week {
