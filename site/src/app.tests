@@ -6,7 +6,7 @@ import ./playing {
 }
 import ./rules/menu { Dish }
 import ./rules/week { Day }
-import ./rules/weeks { after_evenings, fine_week }
+import ./rules/weeks { fine_week, on_wednesday }
 
 with test_tabs, Navigations = NoNavigations {}
 
@@ -114,7 +114,7 @@ test "on a phone, the evening starts in sight, and then stays where it's scrolle
   (width, height) = each((360, 640), (390, 664))
   tab = open_muted()
   tab.resize(width, height)
-  playing.take_up(tab, after_evenings([none]).save())
+  playing.take_up(tab, on_wednesday().save())
   scroll_to_the_bottom(tab)
   for target in ["Beef × 5", "Open the doors"] { tab.click(target) }
   for target in [css("time"), "Pause", css(".hatch"), css(`[aria-label="Table 1"]`)] {
@@ -136,7 +136,7 @@ test "however the doors are opened, the page goes to its top, and then only the 
   (is_week, opening) = (each(true, false), Opening.all[each(0..Opening.all.size)])
   tab = open_muted()
   if opening == :space { tab.resize(740, 360) } else { tab.resize(360, 560) }
-  if is_week { playing.take_up(tab, after_evenings([none]).save()) }
+  if is_week { playing.take_up(tab, on_wednesday().save()) }
   tab.focus("Open the doors")
   scroll_to_the_bottom(tab)
   if opening == :click { tab.click("Open the doors") } else { tab.press(opening.name) }

@@ -1,8 +1,8 @@
 import test_tabs { BrowserTab, TabStorageArea, css, open_blank_tab, open_tab, wait }
 import ./closing { Navigations }
 import ./playing {
-  NoNavigations, choose_day, give_up_the_week, open_for_tuesday, open_muted, play_on_to,
-  play_the_evening, reach_wednesday, send_everyone_home, start_a_week, wait_for_closing,
+  NoNavigations, choose_day, cross_everything_off, give_up_the_week, open_for_tuesday, open_muted,
+  play_on_to, play_the_evening, reach_wednesday, send_everyone_home, start_a_week, wait_for_closing,
   wait_minutes, week_so_far,
 }
 import ./rules/weeks { after_evenings }
@@ -268,7 +268,7 @@ test "two tabs that play the same week at once go their own ways" {
   set_time_limit(120s)
   first = reach_wednesday()
   second = open_tab("/")
-  for dish in second.texts(css(".line .name")) { second.click("Cross off {dish}") }
+  cross_everything_off(second)
   for tab in [first, second] { tab.click("Open the doors") }
   wait_for_closing()
   expect survives_a_reload(first) and survives_a_reload(second)

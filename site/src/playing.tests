@@ -2,6 +2,7 @@
 import json
 import test_tabs { BrowserTab, becomes_true, css, open_tab, wait }
 import ./closing { Navigations }
+import ./rules/evening { Save }
 import ./rules/whole_week { Week, WeekSave }
 
 // With this, a page takes any leaving for the closing of its tab. test/closing.py has the real one.
@@ -48,6 +49,10 @@ pub fn play_on_to(tab: BrowserTab, next_day: Str) {
   tab.click("On to {next_day}")
 }
 
+pub fn cross_everything_off(tab: BrowserTab) {
+  for dish in tab.texts(css(".line .name")) { tab.click("Cross off {dish}") }
+}
+
 // The page comes back to this finished week, a minute before its end.
 pub fn take_up_at_last_minute(tab: BrowserTab, week: Week) {
   var save = week.save()
@@ -55,8 +60,12 @@ pub fn take_up_at_last_minute(tab: BrowserTab, week: Week) {
   take_up(tab, save)
 }
 
-pub fn take_up(tab: BrowserTab, save: WeekSave) {
-  tab.store(:session, "evening", `{"name":"","week":` + json.encode(save) + "}")
+pub fn take_up(tab: BrowserTab, save: WeekSave) { reload_with(tab, "week", json.encode(save)) }
+
+pub fn take_up_evening(tab: BrowserTab, save: Save) { reload_with(tab, "save", json.encode(save)) }
+
+fn reload_with(tab: BrowserTab, field: Str, save: Str) {
+  tab.store(:session, "evening", `{"name":"","` + field + `":` + save + "}")
   tab.reload()
 }
 
@@ -92,4 +101,14 @@ pub fn wait_minutes(minutes: Int) { wait(1500ms * minutes) }
 pub fn are_apart(tab: BrowserTab, selector: Str) -> Bool {
   boxes = tab.bounding_boxes(css(selector))
   every i in 1..boxes.size { boxes[i - 1].x + boxes[i - 1].width + 6.0 <= boxes[i].x }
+}
+
+// Each count and notice is on the shelves and clear of the others, and the page fits its width.
+pub fn expect_full_shelves_to_fit(tab: BrowserTab) {
+  shelves = tab.bounding_box(css(".shelves"))
+  notes = tab.bounding_boxes(css(".shelves b, .outlook p"))
+  expect notes.size > 20
+  expect notes.all(note => notes.count(other => other.overlaps(note)) == 1)
+  expect notes.all(note => note.y + note.height <= shelves.y + shelves.height)
+  expect not tab.overflows_horizontally(css("html"))
 }

@@ -1,8 +1,9 @@
 import test_tabs { BrowserTab, css, open_tab }
 import ./closing { Navigations }
 import ./playing {
-  NoNavigations, choose_day, give_up_the_week, open_for_tuesday, open_muted, play_the_evening,
-  reach_wednesday, send_everyone_home, wait_for_closing, wait_for_the_deal, wait_minutes,
+  NoNavigations, choose_day, cross_everything_off, give_up_the_week, open_for_tuesday, open_muted,
+  play_the_evening, reach_wednesday, send_everyone_home, take_up_evening, wait_for_closing,
+  wait_for_the_deal, wait_minutes,
 }
 import ./rules/evening { Luck, Save }
 import ./rules/planner { planned_run }
@@ -12,7 +13,7 @@ with test_tabs, Navigations = NoNavigations {}
 test "a loss is kept as a best until an evening beats it" {
   set_time_limit(120s)
   tab = open_for_tuesday()
-  for dish in tab.texts(css(".line .name")) { tab.click("Cross off {dish}") }
+  cross_everything_off(tab)
   wait_for_closing()
   tab.click("Play Tuesday again")
   expect tab.is_visible("Your best is −€8.")
@@ -49,7 +50,7 @@ test "two tabs that play different days at once each keep their own day's best" 
   second = open_tab("/")
   send_everyone_home(second)
   choose_day(second, "Wednesday")
-  for dish in second.texts(css(".line .name")) { second.click("Cross off {dish}") }
+  cross_everything_off(second)
   second.click("Open the doors")
   wait_for_closing()
   first.reload()
@@ -90,9 +91,7 @@ test "bests that were saved while Sunday's goals were fixed keep their amounts a
 // The page takes up a Sunday on which the planner has made so many steps, and plays out the rest.
 fn finish_sunday(tab: BrowserTab, luck: Luck, step_count: Size) {
   steps = planned_run(Day.sunday.night(luck)).steps
-  save = json.encode(Save { day: :sunday, luck, steps: steps[..step_count] })
-  tab.store(:session, "evening", `{"name":"","save":` + save + "}")
-  tab.reload()
+  take_up_evening(tab, Save { day: :sunday, luck, steps: steps[..step_count] })
   tab.click("Resume")
   wait_for_closing()
 }

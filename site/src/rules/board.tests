@@ -1,4 +1,4 @@
-fn usual_board(chalk: u8 = 2) -> Board { Board([:omelet, :quiche, :croque, :soup, :steak], chalk) }
+import ./samples { usual_board }
 
 test "a dish is off while it's crossed, and one restoring undoes two crossings" {
   var board = usual_board()

@@ -1,8 +1,7 @@
 import ./pantry { Crate }
 import ./menu { Ingredient }
 import ./ranking { Wish }
-
-fn usual_board() -> Board { Board([:omelet, :quiche, :croque, :soup, :steak], 2) }
+import ./samples { usual_board }
 
 fn pantry_with(count: u8) -> Pantry {
   Pantry(Ingredient.all.map(ingredient => Crate { ingredient, count }))

@@ -21,12 +21,7 @@ pub fn cross_everything_off(edit week: Week) {
 }
 
 // This is the briefing that follows an untouched Tuesday.
-pub fn on_wednesday() -> Week {
-  var week = Week()
-  play_out(edit week)
-  week.move_on()
-  week
-}
+pub fn on_wednesday() -> Week { after_evenings([none]) }
 
 // Plays an untouched evening for each of these, with that on ice, and stops at the next briefing.
 pub fn after_evenings(ice: [Ingredient?]) -> Week {
@@ -34,6 +29,22 @@ pub fn after_evenings(ice: [Ingredient?]) -> Week {
   for choice in ice {
     if choice is some(ingredient) { week.toggle_ice(ingredient) }
     play_out(edit week)
+    week.move_on()
+  }
+
+  week
+}
+
+pub fn sell_nothing(edit week: Week) {
+  cross_everything_off(edit week)
+  play_out(edit week)
+}
+
+// This stops at the next briefing too, or at the week's end.
+pub fn after_selling_nothing(evenings: Int) -> Week {
+  var week = Week()
+  for _ in 0..evenings {
+    sell_nothing(edit week)
     week.move_on()
   }
 

@@ -7,7 +7,8 @@ import ./menu { Dish, portions }
 import ./model { Model }
 import ./outlook
 import ./weeks {
-  after_evenings, cross_everything_off, fine_week, on_wednesday, play_out, play_until,
+  after_evenings, after_selling_nothing, cross_everything_off, fine_week, on_wednesday, play_out,
+  play_until, sell_nothing,
 }
 
 fn Week.promises(self) -> List<Text> {
@@ -83,19 +84,17 @@ test "regulars who are looked after tip more each evening, and one who settles i
 }
 
 test "with everything crossed off all week, nobody books, and only Saturday's leftovers are free" {
-  var week = Week(), takings = List<Int>()
-  for day in week_days {
+  for evenings, day in week_days {
+    var week = after_selling_nothing(evenings)
     expect week.day() == day and not week.is_finished()
     if day == :saturday { expect [0, 1, 7].map(i => week.stock()[i]) == [34, 33, 36] }
-    cross_everything_off(edit week)
-    play_out(edit week)
+    sell_nothing(edit week)
     expect week.booked().is_empty()
-    takings.push(week.tonights_takings())
-    week.move_on()
+    expect week.tonights_takings() == [-8, -182, -138, -217, -362][evenings]
   }
 
-  expect takings == [-8, -182, -138, -217, -362] and week.takings() == -907
-  expect week.is_finished() and week.stock().sum() == 100
+  whole = after_selling_nothing(5)
+  expect whole.is_finished() and whole.takings() == -907 and whole.stock().sum() == 100
 }
 
 test "an evening that's under way can be started over but not left, and a finished one stands" {

@@ -1,8 +1,8 @@
 import test_tabs { css }
 import ../closing { Navigations }
 import ../playing {
-  NoNavigations, play_the_evening, reach_wednesday, send_everyone_home, start_a_week,
-  wait_for_closing, wait_minutes,
+  NoNavigations, cross_everything_off, play_the_evening, reach_wednesday, send_everyone_home,
+  start_a_week, wait_for_closing, wait_minutes,
 }
 
 with test_tabs, Navigations = NoNavigations {}
@@ -36,7 +36,7 @@ test "the closing report and the next briefing give the leftovers, and who has b
 test "if nobody has booked, the report and the briefing say so" {
   set_time_limit(120s)
   tab = start_a_week()
-  for dish in tab.texts(css(".line .name")) { tab.click("Cross off {dish}") }
+  cross_everything_off(tab)
   play_the_evening(tab)
   expect tab.is_visible("Nobody has booked.")
   tab.click("On to Wednesday")
@@ -70,7 +70,7 @@ test "the regulars are in view until they sit down, and stand out at the table a
 test "pleased regulars pay what they promised, and promise more" {
   set_time_limit(120s)
   tab = reach_wednesday()
-  for dish in tab.texts(css(".line .name")) { tab.click("Cross off {dish}") }
+  cross_everything_off(tab)
   tab.click("Open the doors")
   wait_minutes(70)
   for move in ["Chalk up Onion soup", "Restore Quiche", "Restore Omelet"] { tab.click(move) }

@@ -2,11 +2,11 @@
 import test_tabs { BrowserTab, css }
 import ../closing { Navigations }
 import ../playing {
-  NoNavigations, choose_day, open_muted, play_the_evening, reach_wednesday, send_everyone_home,
-  start_a_week, take_up, wait_for_closing, wait_minutes, week_so_far,
+  NoNavigations, choose_day, expect_full_shelves_to_fit, open_muted, play_the_evening,
+  reach_wednesday, send_everyone_home, start_a_week, take_up, wait_for_closing, wait_minutes,
+  week_so_far,
 }
-import ../rules/weeks { after_evenings, cross_everything_off, on_wednesday, play_out }
-import ../rules/whole_week { Week }
+import ../rules/weeks { after_evenings, after_selling_nothing, on_wednesday }
 
 with test_tabs, Navigations = NoNavigations {}
 
@@ -136,25 +136,15 @@ test "a week's Tuesday and a single Wednesday have no icebox" {
 // Selling nothing leaves the most. Wednesday and Saturday have the shelves with three notices.
 test "the icebox and its notice fit any screen, whatever is on ice" {
   set_time_limit(480s)
-  var week = Week()
-  for _ in 0..each(1, 4) {
-    cross_everything_off(edit week)
-    play_out(edit week)
-    week.move_on()
-  }
-
+  week = after_selling_nothing(each(1, 4))
   tab = open_muted()
   take_up(tab, week.save())
   for (width, height) in [(320, 640), (360, 760), (700, 380), (960, 700), (1280, 800)] {
     tab.resize(width, height)
     for leftover in tab.texts(css(".leftovers button")) {
       tab.click(leftover)
-      shelves = tab.bounding_box(css(".shelves"))
-      notes = tab.bounding_boxes(css(".shelves b, .outlook p"))
-      expect notes.all(note => notes.count(other => other.overlaps(note)) == 1)
-      expect notes.all(note => note.y + note.height <= shelves.y + shelves.height)
+      expect_full_shelves_to_fit(tab)
       expect not tab.overflows_horizontally(css(".iced"))
-      expect not tab.overflows_horizontally(css("html"))
     }
   }
 }

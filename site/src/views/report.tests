@@ -1,7 +1,8 @@
 import test_tabs { BrowserTab, css }
 import ../closing { Navigations }
 import ../playing {
-  NoNavigations, choose_day, open_for_tuesday, open_muted, wait_for_closing, wait_minutes,
+  NoNavigations, choose_day, cross_everything_off, open_for_tuesday, open_muted, wait_for_closing,
+  wait_minutes,
 }
 
 with test_tabs, Navigations = NoNavigations {}
@@ -42,7 +43,7 @@ test "those who are served the dish that they rank last make do, and look it" {
 
 test "an empty board loses money" {
   tab = open_for_tuesday()
-  for dish in tab.texts(css(".line .name")) { tab.click("Cross off {dish}") }
+  cross_everything_off(tab)
   wait_for_closing()
   expect tab.texts(css(".receipt dd")) == ["€0", "€0", "−€8", "−€8"]
   expect tab.is_visible("An untouched board would have made €152.")
@@ -54,7 +55,7 @@ test "the till, the report and the saved best all count what's thrown out at clo
   choose_day(tab, "Wednesday")
   tab.click("Open the doors")
   wait_minutes(79)
-  for dish in tab.texts(css(".line .name")) { tab.click("Cross off {dish}") }
+  cross_everything_off(tab)
   wait_for_closing()
   expect tab.is_visible("Wednesday, closed at 8:26")
   expect tab.texts(css(".trash li")) == ["Mushrooms × 19: €38"]
@@ -69,7 +70,7 @@ test "the report lists and charges for every ingredient in Saturday's trash" {
   set_time_limit(120s)
   tab = open_muted()
   choose_day(tab, "Saturday")
-  for dish in tab.texts(css(".line .name")) { tab.click("Cross off {dish}") }
+  cross_everything_off(tab)
   tab.click("Open the doors")
   wait_for_closing()
   expect tab.texts(css(".trash li")) == [

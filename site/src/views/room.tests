@@ -1,7 +1,8 @@
 import test_tabs { css }
 import ../closing { Navigations }
 import ../playing {
-  NoNavigations, choose_day, open_for_tuesday, open_muted, reach_wednesday, wait_minutes,
+  NoNavigations, choose_day, cross_everything_off, open_for_tuesday, open_muted, reach_wednesday,
+  wait_minutes,
 }
 
 with test_tabs, Navigations = NoNavigations {}
@@ -109,7 +110,7 @@ test "the board can be changed during a pause" {
   tab = open_for_tuesday()
   tab.click("Pause")
   expect tab.is_visible("Paused. You can still use the chalk.")
-  for dish in tab.texts(css(".line .name")) { tab.click("Cross off {dish}") }
+  cross_everything_off(tab)
   expect tab.texts(css(".call")) == ["An empty board? They'll all walk out!"]
   tab.click("Resume")
   wait_minutes(16)

@@ -2,8 +2,8 @@ import random
 import test_tabs { BrowserTab, css, open_tab }
 import ../closing { Navigations }
 import ../playing {
-  NoNavigations, choose_day, open_for_tuesday, open_muted, play_on_to, reach_wednesday,
-  start_a_week, wait_minutes,
+  NoNavigations, choose_day, expect_full_shelves_to_fit, open_for_tuesday, open_muted, play_on_to,
+  reach_wednesday, start_a_week, wait_minutes,
 }
 import ../rules/menu { Dish }
 
@@ -115,10 +115,6 @@ test "the fullest Saturday's counts and notices are all on the shelves, and clea
   expect ["Eggs 34", "Cheese 33", "Potatoes 36"].all(words => tab.is_visible(words))
   for (width, height) in [(320, 640), (360, 760), (800, 380), (960, 700), (1280, 800)] {
     tab.resize(width, height)
-    shelves = tab.bounding_box(css(".shelves"))
-    notes = tab.bounding_boxes(css(".shelves b, .outlook p"))
-    expect notes.size > 20 and notes.all(note => notes.count(other => other.overlaps(note)) == 1)
-    expect notes.all(note => note.y + note.height <= shelves.y + shelves.height)
-    expect not tab.overflows_horizontally(css("html"))
+    expect_full_shelves_to_fit(tab)
   }
 }

@@ -4,8 +4,8 @@ import ../playing {
   NoNavigations, give_up_the_week, open_muted, play_on_to, play_the_evening, start_a_week,
   take_up_at_last_minute, wait_for_closing, week_so_far,
 }
-import ../rules/weeks { after_evenings, cross_everything_off, fine_week, play_out }
-import ../rules/whole_week { Week, week_days }
+import ../rules/weeks { after_evenings, after_selling_nothing, fine_week }
+import ../rules/whole_week { Week }
 
 with test_tabs, Navigations = NoNavigations {}
 
@@ -52,17 +52,6 @@ test "running the week again starts from nothing, and keeps the best week" {
   expect tab.is_visible("Best week €1,402")
 }
 
-fn empty_week() -> Week {
-  var week = Week()
-  for _ in week_days {
-    cross_everything_off(edit week)
-    play_out(edit week)
-    week.move_on()
-  }
-
-  week
-}
-
 test "a fine week earns three hats, which outlast a worse week, and gives none to its days" {
   set_time_limit(240s)
   tab = open_muted()
@@ -70,7 +59,7 @@ test "a fine week earns three hats, which outlast a worse week, and gives none t
   expect tab.attribute(css(".award"), "aria-label") == "3 of 3 hats"
   expect tab.texts(css(".regulars li")).map(it => it.contains("5 evenings, €120 in tips"))
     == [true, true, true]
-  finish(tab, empty_week())
+  finish(tab, after_selling_nothing(5))
   expect tab.texts(css(".total dd"))[0] == "−€907" and tab.is_visible("Nobody booked all week.")
   expect tab.texts(css(".portions li")) == ["586 came in", "0 served", "486 trashed", "100 left"]
   tab.click("Back to single evenings")
