@@ -1,6 +1,7 @@
 #!/usr/bin/env -S python3 -B
 """A reload after the browser's real storage has filled up, with another tab's game in it."""
 from chromium import new_browser
+from playing import has_no_week
 
 FILL = """for (let size = 1 << 22, filler = ""; size >= 1; size >>= 1) {
     try { AREA.setItem("filler", filler + "x".repeat(size)); filler += "x".repeat(size) } catch {}
@@ -25,4 +26,4 @@ for areas, expected in [
         for _ in range(2):
             first.reload()
             assert first.texts(".crossed .name") == expected, first.texts(".crossed .name")
-            assert ("Run the week" in first.texts("button")) == (expected == [])
+            assert has_no_week(first) == (expected == [])

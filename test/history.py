@@ -4,20 +4,12 @@
 A page test's browser loads the page afresh instead.
 """
 from chromium import new_browser, wait_until
+from playing import give_up_the_week, has_no_week
 
 
 def briefing(tab):
     assert "Open the doors" in tab.texts("button"), tab.texts("time, .so-far strong")
     return tab.texts(".so-far strong, .crossed .name, .progress .current")
-
-
-def has_no_week(tab):
-    return "Run the week" in tab.texts("button")
-
-
-def give_up(tab):
-    for label in ["Give up the week", "Give up"]:
-        tab.click(label)
 
 
 def leave_and_reach_wednesday(browser):
@@ -43,7 +35,7 @@ def back_shows_the_week_as_it_was_last_played(browser):
     tab.click("Cross off Omelet")
     tab.reload()
     assert briefing(tab) == ["€152", "Omelet", "Wednesday Tonight"]
-    give_up(tab)
+    give_up_the_week(tab)
     tab.close()
     assert has_no_week(browser.open_tab())
 
@@ -55,7 +47,7 @@ def back_forward_and_a_reload_agree(browser):
     for step in [lambda: tab.go(-2), lambda: tab.go(2), tab.reload]:
         step()
         assert briefing(tab) == ["€263", "Thursday Tonight"]
-    give_up(tab)
+    give_up_the_week(tab)
     tab.go(-2)
     assert has_no_week(tab)
 

@@ -5,7 +5,8 @@ import ./closing { Navigations }
 import ./rules/evening { Save }
 import ./rules/whole_week { Week, WeekSave }
 
-// With this, a page takes any leaving for the closing of its tab. test/closing.py has the real one.
+// With this, a page takes any leaving for the closing of its tab. test/closed_tabs.py has the real
+// one.
 pub data NoNavigations {}
 
 pub NoNavigations is Navigations {

@@ -4,6 +4,7 @@
 A page test's browser can't tell closing a tab from going to another page, and never quits.
 """
 from chromium import new_browser
+from playing import give_up_the_week, has_no_week
 
 
 def begin_a_week(browser):
@@ -17,14 +18,9 @@ def has_the_week(tab):
     return tab.texts(".progress .current, .crossed .name") == ["Quiche", "Tuesday Tonight"]
 
 
-def has_no_week(tab):
-    return "Run the week" in tab.texts("button")
-
-
 def give_up_and_close(tab):
     assert has_the_week(tab)
-    for label in ["Give up the week", "Give up"]:
-        tab.click(label)
+    give_up_the_week(tab)
     tab.close()
 
 
