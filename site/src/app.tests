@@ -5,8 +5,8 @@ import ./playing {
   wait_for_closing, wait_minutes,
 }
 import ./rules/menu { Dish }
-import ./rules/week { Day }
-import ./rules/weeks { fine_week, on_wednesday }
+import ./rules/day { Day }
+import ./rules/sample_weeks { fine_week, on_wednesday }
 
 with test_tabs, Navigations = NoNavigations {}
 

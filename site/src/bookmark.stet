@@ -4,7 +4,7 @@
 // Only the tab that has a game open may replace or remove its lasting copy. A tab that takes up a
 // game which is open in another saves it under a new id, and so goes its own way.
 import json { Json }
-import ./rules/evening { Evening, Save }
+import ./rules/evening { Evening, EveningSave }
 import ./rules/play { Play }
 import ./rules/whole_week { Week, WeekSave }
 import ./this_tab { is_open_elsewhere, local_keys, new_id, store }
@@ -16,7 +16,7 @@ data Bookmark {
   // played last, a dash, and the game's id.
   name: Text,
   // This is a single evening's.
-  save: Save? = none,
+  save: EveningSave? = none,
   week: WeekSave? = none,
   // This is the game that it was copied from, until it's played.
   original: Text? = none,

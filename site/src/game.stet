@@ -11,7 +11,7 @@ import ./rules/menu { Dish, Ingredient }
 import ./rules/play { Play }
 import ./rules/run { Step }
 import ./rules/tally { Tally }
-import ./rules/week { Day }
+import ./rules/day { Day }
 import ./rules/whole_week { Week }
 import ./sound
 

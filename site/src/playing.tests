@@ -2,7 +2,7 @@
 import json
 import test_tabs { BrowserTab, becomes_true, css, open_tab, wait }
 import ./closing { Navigations }
-import ./rules/evening { Save }
+import ./rules/evening { EveningSave }
 import ./rules/whole_week { Week, WeekSave }
 
 // With this, a page takes any leaving for the closing of its tab. test/closed_tabs.py has the real
@@ -63,7 +63,9 @@ pub fn take_up_at_last_minute(tab: BrowserTab, week: Week) {
 
 pub fn take_up(tab: BrowserTab, save: WeekSave) { reload_with(tab, "week", json.encode(save)) }
 
-pub fn take_up_evening(tab: BrowserTab, save: Save) { reload_with(tab, "save", json.encode(save)) }
+pub fn take_up_evening(tab: BrowserTab, save: EveningSave) {
+  reload_with(tab, "save", json.encode(save))
+}
 
 fn reload_with(tab: BrowserTab, field: Str, save: Str) {
   tab.store(:session, "evening", `{"name":"","` + field + `":` + save + "}")

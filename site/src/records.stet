@@ -4,7 +4,7 @@ import storage
 import ./rules/bests { add_score, add_week, best_week, most_hats }
 import ./rules/play { Play }
 import ./rules/tally { Tally }
-import ./rules/week { Day }
+import ./rules/day { Day }
 
 type BestTakings = distinct Map<Text, Int>
 

@@ -5,7 +5,7 @@ import ./playing {
   play_the_evening, reach_wednesday, send_everyone_home, take_up_evening, wait_for_closing,
   wait_for_the_deal, wait_minutes,
 }
-import ./rules/evening { Luck, Save }
+import ./rules/evening { Luck, EveningSave }
 import ./rules/planner { planned_run }
 
 with test_tabs, Navigations = NoNavigations {}
@@ -91,7 +91,7 @@ test "bests that were saved while Sunday's goals were fixed keep their amounts a
 // The page takes up a Sunday on which the planner has made so many steps, and plays out the rest.
 fn finish_sunday(tab: BrowserTab, luck: Luck, step_count: Size) {
   steps = planned_run(Day.sunday.night(luck)).steps
-  take_up_evening(tab, Save { day: :sunday, luck, steps: steps[..step_count] })
+  take_up_evening(tab, EveningSave { day: :sunday, luck, steps: steps[..step_count] })
   tab.click("Resume")
   wait_for_closing()
 }

@@ -1,4 +1,4 @@
-import ./samples { usual_board }
+import ./sample_nights { usual_board }
 
 test "a dish is off while it's crossed, and one restoring undoes two crossings" {
   var board = usual_board()

@@ -1,6 +1,6 @@
 import ./night { Accident, Delivery }
 import ./pantry { Crate }
-import ./samples { guest, night_for }
+import ./sample_nights { guest, night_for }
 
 test "the chef names what came, and counts what was really lost" {
   crates: List<Crate> = [

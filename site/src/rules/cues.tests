@@ -1,6 +1,6 @@
 import ./night { Delivery }
 import ./pantry { Crate }
-import ./samples { guest, night_for }
+import ./sample_nights { guest, night_for }
 
 test "each event of an evening is heard once" {
   guests = [

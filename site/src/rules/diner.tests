@@ -1,7 +1,7 @@
 import ./pantry { Crate }
 import ./menu { Ingredient }
 import ./ranking { Wish }
-import ./samples { usual_board }
+import ./sample_nights { usual_board }
 
 fn pantry_with(count: u8) -> Pantry {
   Pantry(Ingredient.all.map(ingredient => Crate { ingredient, count }))

@@ -4,15 +4,15 @@ import ./board { Refusal }
 import ./goals { Goals, fair_goals, hats_for }
 import ./run { Run, Step }
 import ./tally { Tally }
-import ./week { Day }
+import ./day { Day }
 
 pub const deal_count = 1_000_000_000
 pub type Luck = Int where 0 <= it < deal_count
 
 // Nothing is left to chance after the deal, so this is enough to play an evening over again.
-pub data Save { day: Day, luck: Luck, steps: List<Step> }
+pub data EveningSave { day: Day, luck: Luck, steps: List<Step> }
 
-pub Save is Json { is_saved = true }
+pub EveningSave is Json { is_saved = true }
 
 pub type Evening {
   pub readonly day: Day,
@@ -38,11 +38,13 @@ pub fn Evening.make(edit self, step: Step) -> ignorable Refusal? {
 
 pub fn Evening.hats(self) -> Int { hats_for(@goals, Tally(@run.service).takings()) }
 
-pub fn Evening.save(self) -> Save { Save { day: @day, luck: @luck, steps: @run.steps } }
+pub fn Evening.save(self) -> EveningSave {
+  EveningSave { day: @day, luck: @luck, steps: @run.steps }
+}
 
 // This is none unless a player could have made those steps, and the evening would still be under
 // way.
-pub fn Evening.resume(save: Save) -> Evening? {
+pub fn Evening.resume(save: EveningSave) -> Evening? {
   claim if result is some(resumed) {
     identical(resumed.save(), save) and not resumed.run.service.is_over()
   }

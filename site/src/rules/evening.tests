@@ -1,5 +1,5 @@
 fn reloaded(evening: Evening) -> Evening? {
-  Evening.resume(try json.try_decode<Save>(json.encode(evening.save())))
+  Evening.resume(try json.try_decode<EveningSave>(json.encode(evening.save())))
 }
 
 // The steps repeat, with a minute after each round of them.
@@ -17,7 +17,7 @@ test "an evening comes back just as it was, at any point until it's over" (
 }
 
 fn resumes_on_tuesday(steps: [Step]) -> Bool {
-  Evening.resume(Save { day: :tuesday, luck: 0, steps }) is not none
+  Evening.resume(EveningSave { day: :tuesday, luck: 0, steps }) is not none
 }
 
 test "a save with a move that nobody could make is dropped" {
@@ -37,6 +37,6 @@ test "a save that reaches closing is dropped" {
 }
 
 test "a save of a Sunday that would have been dealt again is dropped" {
-  expect Evening.resume(Save { day: :sunday, luck: 0, steps: [] }) is not none
-  expect Evening.resume(Save { day: :sunday, luck: 3, steps: [] }) is none
+  expect Evening.resume(EveningSave { day: :sunday, luck: 0, steps: [] }) is not none
+  expect Evening.resume(EveningSave { day: :sunday, luck: 3, steps: [] }) is none
 }

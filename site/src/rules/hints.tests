@@ -1,6 +1,6 @@
 import ./crowd
 import ./diner { Guest }
-import ./samples { guest }
+import ./sample_nights { guest }
 
 fn soup_lover(seat: Int) -> Diner {
   var odile = guest("Odile", [:soup, :steak])

@@ -4,7 +4,7 @@ import ./diner { Diner, Verdict }
 import ./menu { Ingredient }
 import ./service { Service }
 import ./tally { Tally, diners_who }
-import ./week { Day }
+import ./day { Day }
 import ./whole_week { Week, came_in_on, leftovers_are_carried_once, week_days }
 
 pub data Entry { key day: Day, takings: Int, favorites: Int, walkouts: Int, trashed: Int }
@@ -54,8 +54,8 @@ fn portions_of(week: Week, ingredient: Ingredient) -> Portions {
     proof leftovers_are_carried_once(week, i, ingredient)
     bin = week.service(i).pantry.bin(ingredient)
 
-    // The bin counts last night's leftovers as delivered, but they've come in already.
-    found.came_in += bin.delivered - found.left
+    // The bin received last night's leftovers too, but the week has counted those already.
+    found.came_in += bin.received - found.left
     found.served += bin.reserved
     found.trashed += bin.trashed
     found.left = bin.shelf.size

@@ -1,5 +1,5 @@
 import ./menu { Dish }
-import ./weeks { cross_everything_off, on_wednesday, play_out, play_until }
+import ./sample_weeks { cross_everything_off, on_wednesday, play_out, play_until }
 
 fn finished(take week: Week) -> Week {
   while not week.is_finished() {

@@ -1,6 +1,6 @@
 import ./night { Delivery, Party }
 import ./pantry { Crate }
-import ./samples { guest, night_for }
+import ./sample_nights { guest, night_for }
 
 test "spoilage is counted a batch at a time, beginning with what turns first" {
   pantry = Pantry([

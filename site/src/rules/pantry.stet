@@ -33,12 +33,13 @@ pub spec fn good_on_shelf(pantry: Pantry, ingredient: Ingredient, time: Minute) 
 // spoils, so there's no way to write down half a portion or fewer than none.
 pub type Bin {
   pub readonly shelf: List<Minute> = [],
-  pub readonly delivered: Int = 0,
+  // This is the opening stock, with any leftovers, and the deliveries so far.
+  pub readonly received: Int = 0,
   pub readonly reserved: Int = 0,
   pub readonly trashed: Int = 0,
 }
   // Every portion that came in is on the shelf, in an order or in the trash.
-  claim @delivered == @shelf.size + @reserved + @trashed
+  claim @received == @shelf.size + @reserved + @trashed
   claim @reserved >= 0 and @trashed >= 0
   // Whatever spoils first is at the front, where the cook reaches first.
   claim every i in 1..@shelf.size { @shelf[i - 1] <= @shelf[i] }
@@ -46,7 +47,7 @@ pub type Bin {
 fn Bin.receive(edit self, count: u8, spoils_at: Minute) {
   @shelf.grow_by(count, spoils_at)
   @shelf.sort()
-  @delivered += count
+  @received += count
 }
 
 fn Bin.reserve(edit self, count: Size) {

@@ -4,7 +4,7 @@ import ./evening { Evening }
 import ./goals { Goals }
 import ./run { Step }
 import ./service { Service }
-import ./week { Day }
+import ./day { Day }
 import ./whole_week { Week, week_goals }
 
 pub type Play = single(Evening) | week(Week)

@@ -1,6 +1,6 @@
 import ./ranking { Choice }
-import ./samples { guest }
-import ./week { Day }
+import ./sample_nights { guest }
+import ./day { Day }
 
 fn pleased(name: Str, at: Minute, evenings_in_a_row: Int = 1) -> Diner {
   Diner {

@@ -19,7 +19,7 @@ spec fn has_just_its_plans_food(service: Service) -> Bool {
   if service.now < 0 or (service.is_over() and not is_fresh(pantry, end_of_night)) { return false }
   every ingredient: Ingredient {
     delivered = delivered_by(service.night.deliveries, ingredient, service.now)
-    pantry.bin(ingredient).delivered == portions_in(stock, ingredient) + delivered
+    pantry.bin(ingredient).received == portions_in(stock, ingredient) + delivered
       and good_on_shelf(pantry, ingredient, end_of_night)
         <= good_in(stock, ingredient, end_of_night) + delivered
   }

@@ -1,4 +1,4 @@
-import ./samples { guest, night_for }
+import ./sample_nights { guest, night_for }
 
 fn short_run() -> Run { Run(night_for([guest("Odile", [:soup])])) }
 

@@ -117,7 +117,7 @@ spec fn spares_what_keeps(before: Pantry, after: Pantry) -> Bool {
 spec fn freshens_nothing(before: Pantry, after: Pantry) -> Bool {
   every ingredient: Ingredient {
     good_on_shelf(after, ingredient, end_of_night) - good_on_shelf(before, ingredient, end_of_night)
-      <= after.bin(ingredient).delivered - before.bin(ingredient).delivered
+      <= after.bin(ingredient).received - before.bin(ingredient).received
   }
 }
 
@@ -150,8 +150,8 @@ pub fn Service.advance(edit self) {
   // This minute's deliveries all come, and nothing that has turned stays on a shelf.
   claim if not old @is_over() {
     every ingredient: Ingredient {
-      @pantry.bin(ingredient).delivered
-        == (old @pantry).bin(ingredient).delivered
+      @pantry.bin(ingredient).received
+        == (old @pantry).bin(ingredient).received
           + portions_due(@night.deliveries, ingredient, @now)
     }
   }
@@ -241,8 +241,8 @@ pub fn Service.has_orders_to_come(self) -> Bool {
 fn Service.receive_deliveries(edit self) {
   claim freshens_nothing(old @pantry, @pantry)
   claim every ingredient: Ingredient {
-    @pantry.bin(ingredient).delivered
-        == (old @pantry).bin(ingredient).delivered
+    @pantry.bin(ingredient).received
+        == (old @pantry).bin(ingredient).received
           + portions_due(@night.deliveries, ingredient, @now)
       and @pantry.bin(ingredient).trashed == (old @pantry).bin(ingredient).trashed
   }
@@ -267,8 +267,8 @@ fn Service.receive_deliveries(edit self) {
     }
 
     invariant every ingredient: Ingredient {
-      @pantry.bin(ingredient).delivered
-          == (old @pantry).bin(ingredient).delivered
+      @pantry.bin(ingredient).received
+          == (old @pantry).bin(ingredient).received
             + due[..done].sum(it => portions_in(it.crates, ingredient))
         and @pantry.bin(ingredient).trashed == (old @pantry).bin(ingredient).trashed
     }
@@ -281,7 +281,7 @@ fn Service.receive_deliveries(edit self) {
 fn Service.throw_out_spoiled(edit self) {
   claim every ingredient: Ingredient {
     @pantry.bin(ingredient).shelf == (old @pantry).bin(ingredient).shelf.filter(time => time > @now)
-      and @pantry.bin(ingredient).delivered == (old @pantry).bin(ingredient).delivered
+      and @pantry.bin(ingredient).received == (old @pantry).bin(ingredient).received
   }
 
   claim every ingredient: Ingredient {
@@ -300,7 +300,7 @@ fn Service.have_accidents(edit self) {
   claim every ingredient: Ingredient {
     lost = losses_due(@night.accidents, ingredient, @now)
     @pantry.stock(ingredient) == max((old @pantry).stock(ingredient) - lost, 0)
-      and @pantry.bin(ingredient).delivered == (old @pantry).bin(ingredient).delivered
+      and @pantry.bin(ingredient).received == (old @pantry).bin(ingredient).received
   }
 
   claim if is_fresh(old @pantry, @now) { is_fresh(@pantry, @now) }
@@ -443,7 +443,7 @@ fn Service.clear_the_shelves(edit self) {
   claim if is_fresh(old @pantry, @now) { is_fresh(@pantry, @now) }
   claim every ingredient: Ingredient {
     @pantry.stock(ingredient) == good_on_shelf(old @pantry, ingredient, end_of_night)
-      and @pantry.bin(ingredient).delivered == (old @pantry).bin(ingredient).delivered
+      and @pantry.bin(ingredient).received == (old @pantry).bin(ingredient).received
   }
 
   for done, ingredient in Ingredient.all {

@@ -3,9 +3,9 @@ import ./clock { time_of_day }
 import ./model { Model, Move }
 import ./pantry { Crate }
 import ./ranking { Ranking, Wish }
-import ./samples { guest, night_for }
+import ./sample_nights { guest, night_for }
 import ./tally { Tally, Waste }
-import ./week { Day }
+import ./day { Day }
 
 fn Service.run_until(edit self, time: Minute) {
   while @now < time and not @is_over() { @advance() }

@@ -1,6 +1,6 @@
 import ./night { Accident }
 import ./pantry { Crate }
-import ./samples { guest, night_for }
+import ./sample_nights { guest, night_for }
 
 test "takings are the bills and tips, less the trash" {
   var night = night_for(

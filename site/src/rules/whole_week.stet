@@ -11,7 +11,7 @@ import ./regulars { bookings, with_regulars }
 import ./run { Run, Step }
 import ./service { Service, delivered_by }
 import ./tally { Tally }
-import ./week { Day }
+import ./day { Day }
 
 pub const week_days: [Day; 5] = [:tuesday, :wednesday, :thursday, :friday, :saturday]
 pub const week_goals: Goals = [2000, 2600, 2800]
@@ -195,7 +195,7 @@ pub proof fn leftovers_are_carried_once(week: Week, number: Size, ingredient: In
 
   spec service = week.service(number)
   spec carried = if number == 0 { 0 } else { week.service(number - 1).pantry.stock(ingredient) }
-  claim service.pantry.bin(ingredient).delivered == came_in_on(week, number, ingredient) + carried
+  claim service.pantry.bin(ingredient).received == came_in_on(week, number, ingredient) + carried
 
   // An evening leaves no more than came in fresh that day.
   claim if service.is_over() {

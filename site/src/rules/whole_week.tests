@@ -6,7 +6,7 @@ import ./ledger { Portions, all_portions, entries, regulars_of }
 import ./menu { Dish, portions }
 import ./model { Model }
 import ./outlook
-import ./weeks {
+import ./sample_weeks {
   after_evenings, after_selling_nothing, cross_everything_off, fine_week, on_wednesday, play_out,
   play_until, sell_nothing,
 }

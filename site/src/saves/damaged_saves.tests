@@ -4,7 +4,7 @@ import ../closing { Navigations }
 import ../playing {
   NoNavigations, open_for_tuesday, open_muted, reach_wednesday, take_up, wait_minutes,
 }
-import ../rules/weeks { after_evenings }
+import ../rules/sample_weeks { after_evenings }
 import ./checks { reload_and_expect_no_week }
 
 with test_tabs, Navigations = NoNavigations {}

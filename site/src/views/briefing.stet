@@ -14,7 +14,7 @@ import ../rules/pantry { Pantry }
 import ../rules/ranking { Choice, Ranking }
 import ../rules/regulars { regulars_arrive_at, regulars_in }
 import ../rules/tally { euros }
-import ../rules/week { Day, story }
+import ../rules/day { Day, story }
 import ../rules/whole_week { Week, leftovers_spoil_at, week_days, week_goals }
 import ./dining_table { DiningTable }
 import ./handover { Bookings, Leftovers }

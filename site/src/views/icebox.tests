@@ -6,7 +6,7 @@ import ../playing {
   reach_wednesday, send_everyone_home, start_a_week, take_up, wait_for_closing, wait_minutes,
   week_so_far,
 }
-import ../rules/weeks { after_evenings, after_selling_nothing, on_wednesday }
+import ../rules/sample_weeks { after_evenings, after_selling_nothing, on_wednesday }
 
 with test_tabs, Navigations = NoNavigations {}
 

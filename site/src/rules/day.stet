@@ -1,4 +1,4 @@
-// The six evenings of the game. Five are fixed, and Sunday is different every time.
+// The six days, and the usual plan for each. Five are fixed, and Sunday is different every time.
 import random
 import ./board { Board }
 import ./clock { Minute }
