@@ -4,8 +4,8 @@ import ./playing {
   NoNavigations, are_apart, open_for_tuesday, open_muted, reach_wednesday, take_up_at_last_minute,
   wait_for_closing, wait_minutes,
 }
-import ./rules/menu { Dish }
 import ./rules/day { Day }
+import ./rules/menu { Dish }
 import ./rules/sample_weeks { fine_week, on_wednesday }
 
 with test_tabs, Navigations = NoNavigations {}

@@ -4,10 +4,10 @@
 // Only the tab that has a game open may replace or remove its lasting copy. A tab that takes up a
 // game which is open in another saves it under a new id, and so goes its own way.
 import json { Json }
+import ./this_tab { is_open_elsewhere, local_keys, new_id, store }
 import ./rules/evening { Evening, EveningSave }
 import ./rules/play { Play }
-import ./rules/whole_week { Week, WeekSave }
-import ./this_tab { is_open_elsewhere, local_keys, new_id, store }
+import ./rules/week { Week, WeekSave }
 
 const lasting_prefix = "evening/"
 

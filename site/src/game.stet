@@ -4,16 +4,16 @@ import widgets/dialog
 import widgets/toasts
 import ./bookmark
 import ./records
+import ./sound
 import ./rules/board { Refusal }
 import ./rules/cues { cue_for }
+import ./rules/day { Day }
 import ./rules/evening { Evening, deal_count }
 import ./rules/menu { Dish, Ingredient }
 import ./rules/play { Play }
 import ./rules/run { Step }
 import ./rules/tally { Tally }
-import ./rules/day { Day }
-import ./rules/whole_week { Week }
-import ./sound
+import ./rules/week { Week }
 
 pub type Phase = dealing | briefing | serving | paused | closed
 

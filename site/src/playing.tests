@@ -3,7 +3,7 @@ import json
 import test_tabs { BrowserTab, becomes_true, css, open_tab, wait }
 import ./closing { Navigations }
 import ./rules/evening { EveningSave }
-import ./rules/whole_week { Week, WeekSave }
+import ./rules/week { Week, WeekSave }
 
 // With this, a page takes any leaving for the closing of its tab. test/closed_tabs.py has the real
 // one.

@@ -2,9 +2,9 @@
 import json { Json }
 import storage
 import ./rules/bests { add_score, add_week, best_week, most_hats }
+import ./rules/day { Day }
 import ./rules/play { Play }
 import ./rules/tally { Tally }
-import ./rules/day { Day }
 
 type BestTakings = distinct Map<Text, Int>
 

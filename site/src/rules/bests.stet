@@ -1,6 +1,6 @@
 // The player's best takings for each day and for the week, and the hats that go with them.
-import ./goals { Goals, hats_for }
 import ./day { Day }
+import ./goals { Goals, hats_for }
 
 // Every Sunday had these, until each got its own. A best from that time is still judged by them.
 const old_sunday_goals: Goals = [380, 450, 510]

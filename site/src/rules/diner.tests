@@ -1,5 +1,5 @@
-import ./pantry { Crate }
 import ./menu { Ingredient }
+import ./pantry { Crate }
 import ./ranking { Wish }
 import ./sample_nights { usual_board }
 

@@ -1,10 +1,10 @@
 // One day's game: what was dealt, and how far it has been played.
 import json { Json }
 import ./board { Refusal }
+import ./day { Day }
 import ./goals { Goals, fair_goals, hats_for }
 import ./run { Run, Step }
 import ./tally { Tally }
-import ./day { Day }
 
 pub const deal_count = 1_000_000_000
 pub type Luck = Int where 0 <= it < deal_count

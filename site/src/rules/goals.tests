@@ -1,6 +1,6 @@
+import ./day { Day }
 import ./model { Model }
 import ./run { Step }
-import ./day { Day }
 
 // The plain model does the playing here, so the goals aren't judged by the code that set them.
 fn takings_by_model(night: Night, steps: [Step]) -> Int { Model.played(night, steps).takings() }

@@ -1,11 +1,11 @@
 // The week's figures, for its report.
 import fields
+import ./day { Day }
 import ./diner { Diner, Verdict }
 import ./menu { Ingredient }
 import ./service { Service }
 import ./tally { Tally, diners_who }
-import ./day { Day }
-import ./whole_week { Week, came_in_on, leftovers_are_carried_once, week_days }
+import ./week { Week, came_in_on, leftovers_are_carried_once, week_days }
 
 pub data Entry { key day: Day, takings: Int, favorites: Int, walkouts: Int, trashed: Int }
 

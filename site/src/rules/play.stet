@@ -1,11 +1,18 @@
-// What's being played: a single evening, or the whole week.
+// What's being played: a single evening, or the whole week. The game's types nest like this:
+//
+// - A Night is a plan, with all that's settled before the doors open.
+// - A Service is a Night as it stands at one minute, with its board, pantry and diners.
+// - A Run is a Service, with the steps that led to it.
+// - An Evening is one Run that's played by itself, with its day and its goals.
+// - A Week is up to five Runs, of which the last is tonight's.
+// - A Play is an Evening or a Week.
 import ./board { Refusal }
+import ./day { Day }
 import ./evening { Evening }
 import ./goals { Goals }
 import ./run { Step }
 import ./service { Service }
-import ./day { Day }
-import ./whole_week { Week, week_goals }
+import ./week { Week, week_goals }
 
 pub type Play = single(Evening) | week(Week)
 

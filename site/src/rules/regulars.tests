@@ -1,6 +1,6 @@
+import ./day { Day }
 import ./ranking { Choice }
 import ./sample_nights { guest }
-import ./day { Day }
 
 fn pleased(name: Str, at: Minute, evenings_in_a_row: Int = 1) -> Diner {
   Diner {

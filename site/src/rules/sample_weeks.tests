@@ -2,7 +2,7 @@
 import ./clock { Minute }
 import ./menu { Dish, Ingredient }
 import ./run { Step }
-import ./whole_week { Week }
+import ./week { Week }
 
 pub fn play_until(edit week: Week, time: Minute) {
   week.open_doors()

@@ -1,11 +1,11 @@
 import random { Rng }
 import ./clock { time_of_day }
+import ./day { Day }
 import ./model { Model, Move }
 import ./pantry { Crate }
 import ./ranking { Ranking, Wish }
 import ./sample_nights { guest, night_for }
 import ./tally { Tally, Waste }
-import ./day { Day }
 
 fn Service.run_until(edit self, time: Minute) {
   while @now < time and not @is_over() { @advance() }

@@ -4,7 +4,9 @@ import ../art/dishes { DishPicture }
 import ../art/hats { Hats }
 import ../game
 import ../records
+import ../rules/carry_over { leftovers_spoil_at }
 import ../rules/clock { time_of_day }
+import ../rules/day { Day, story }
 import ../rules/diner { Diner, Guest, Verdict }
 import ../rules/goals { hats_for }
 import ../rules/ledger
@@ -14,8 +16,7 @@ import ../rules/pantry { Pantry }
 import ../rules/ranking { Choice, Ranking }
 import ../rules/regulars { regulars_arrive_at, regulars_in }
 import ../rules/tally { euros }
-import ../rules/day { Day, story }
-import ../rules/whole_week { Week, leftovers_spoil_at, week_days, week_goals }
+import ../rules/week { Week, week_days, week_goals }
 import ./dining_table { DiningTable }
 import ./handover { Bookings, Leftovers }
 

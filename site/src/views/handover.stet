@@ -4,10 +4,10 @@ import ../art/dishes { WishPicture }
 import ../art/ingredients { Portion }
 import ../art/people { Portrait }
 import ../game
+import ../rules/carry_over { leftovers }
 import ../rules/diner { Guest }
 import ../rules/pantry { Crate, Pantry }
 import ../rules/tally { euros }
-import ../rules/whole_week { leftovers }
 
 pub view Bookings(regulars: List<Guest>, is_compact: Bool = false) {
   <ul class="bookings" class.compact={is_compact}>

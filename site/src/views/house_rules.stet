@@ -4,12 +4,13 @@ import widgets/shortcuts
 import widgets/tabs
 import ../game
 import ../keys
+import ../rules/carry_over { leftovers_spoil_at }
 import ../rules/clock { time_of_day }
 import ../rules/diner { Verdict, rethinking_minutes }
 import ../rules/menu { Ingredient }
 import ../rules/regulars { regulars_arrive_at }
 import ../rules/tally { euros }
-import ../rules/whole_week { leftovers_spoil_at, week_goals }
+import ../rules/week { week_goals }
 
 table Chapter | label: Str {
   evening     | "An evening"

@@ -3,11 +3,12 @@ import ../art/hats { Hats }
 import ../art/ingredients { Portion }
 import ../art/people { Portrait, mood_of }
 import ../game
+import ../rules/carry_over { leftovers_spoil_at }
 import ../rules/clock { time_of_day }
 import ../rules/diner { Diner, Verdict }
 import ../rules/goals { hats_for }
 import ../rules/tally { diners_who, euros, untouched_takings }
-import ../rules/whole_week { Week, leftovers_spoil_at }
+import ../rules/week { Week }
 import ./guest_book { GuestBook }
 import ./handover { Bookings, Leftovers }
 import ./week_figures { WeekFigures }

@@ -3,7 +3,7 @@ import extra/data_table
 import ../art/people { Portrait, mood_of }
 import ../rules/ledger
 import ../rules/tally { euros }
-import ../rules/whole_week { Week }
+import ../rules/week { Week }
 
 pub view WeekFigures(week: Week) {
   <h3>"Day by day"</h3>

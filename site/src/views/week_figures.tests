@@ -5,7 +5,7 @@ import ../playing {
   take_up_at_last_minute, wait_for_closing, week_so_far,
 }
 import ../rules/sample_weeks { after_evenings, after_selling_nothing, fine_week }
-import ../rules/whole_week { Week }
+import ../rules/week { Week }
 
 with test_tabs, Navigations = NoNavigations {}
 

@@ -1,11 +1,12 @@
 import random
-import ./clock { time_of_day }
+import ./clock { Minute, time_of_day }
 import ./diner { Diner }
 import ./goals { hats_for }
 import ./ledger { Portions, all_portions, entries, regulars_of }
 import ./menu { Dish, portions }
 import ./model { Model }
 import ./outlook
+import ./pantry { ice_melts_at }
 import ./sample_weeks {
   after_evenings, after_selling_nothing, cross_everything_off, fine_week, on_wednesday, play_out,
   play_until, sell_nothing,

@@ -1,61 +1,22 @@
 // Tuesday to Saturday as one game, in which each evening hands its leftovers and regulars on.
 import json { Json }
 import ./board { Refusal }
-import ./clock { Minute }
+import ./carry_over { carried_into }
+import ./day { Day }
 import ./diner { Guest }
 import ./goals { Goals }
 import ./menu { Ingredient }
 import ./night { Night }
-import ./pantry { Crate, Pantry, end_of_night, good_in, good_on_shelf, ice_melts_at, portions_in }
-import ./regulars { bookings, with_regulars }
+import ./pantry { end_of_night, good_in, good_on_shelf, portions_in }
+import ./regulars { bookings }
 import ./run { Run, Step }
 import ./service { Service, delivered_by }
 import ./tally { Tally }
-import ./day { Day }
+
+part week_save
 
 pub const week_days: [Day; 5] = [:tuesday, :wednesday, :thursday, :friday, :saturday]
 pub const week_goals: Goals = [2000, 2600, 2800]
-pub const leftovers_spoil_at: Minute = 45
-
-pub fn leftovers(pantry: Pantry, ice: Ingredient? = none) -> List<Crate> {
-  claim every ingredient: Ingredient { portions_in(result, ingredient) == pantry.stock(ingredient) }
-  claim every crate in result {
-    crate.spoils_at == if crate.ingredient == ice { end_of_night } else { 45 }
-  }
-
-  Ingredient.all.map(ingredient => Crate {
-    ingredient,
-    count: u8(pantry.stock(ingredient)),
-    spoils_at: if ingredient == ice { ice_melts_at } else { leftovers_spoil_at },
-  })
-}
-
-fn carried_into(usual: Night, last_night: Service, ice: Ingredient?) -> Night {
-  claim identical(result, Night { ..usual, stock: result.stock, ice, parties: result.parties })
-  claim every ingredient: Ingredient {
-    portions_in(result.stock, ingredient)
-        == portions_in(usual.stock, ingredient) + last_night.pantry.stock(ingredient)
-      and good_in(result.stock, ingredient, end_of_night)
-        == good_in(usual.stock, ingredient, end_of_night)
-  }
-
-  // The ice is on all of one ingredient's leftovers, and changes nothing else's time to spoil.
-  claim every ingredient: Ingredient {
-    every time: Minute {
-      is_good = time < if ingredient == ice { end_of_night } else { 45 }
-      good_in(result.stock, ingredient, time)
-        == good_in(usual.stock, ingredient, time)
-          + if is_good { last_night.pantry.stock(ingredient) } else { 0 }
-    }
-  }
-
-  Night {
-    ..usual,
-    stock: usual.stock + leftovers(last_night.pantry, ice: ice),
-    ice,
-    parties: with_regulars(usual.parties, bookings(last_night.diners)),
-  }
-}
 
 // This is optional only because a proof reads a call that doesn't return as none.
 fn plan_after(earlier: [Run], ice: Ingredient?) -> Night? {
@@ -208,78 +169,5 @@ pub proof fn leftovers_are_carried_once(week: Week, number: Size, ingredient: In
     == good_in(stock, ingredient, end_of_night)
   prove if service.is_over() {
     service.pantry.stock(ingredient) == good_on_shelf(service.pantry, ingredient, end_of_night)
-  }
-}
-
-// The leftovers, the regulars and the takings all follow from the ice and the steps, so none of
-// them is saved.
-pub data WeekSave {
-  earlier: List<List<Step>>,
-  tonight: List<Step>,
-  has_opened: Bool,
-  // This has a place for each of the week's days.
-  ice: [Ingredient?; 5] = [none; 5],
-}
-
-pub WeekSave is Json { is_saved = true }
-
-pub fn Week.save(self) -> WeekSave {
-  claim every i in 0..=@earlier.size { result.ice[i] == @service(i).night.ice }
-  claim identical(result.earlier, @earlier.map(run => run.steps))
-  claim identical(result.tonight, @tonight.steps) and result.has_opened == @has_opened
-
-  var ice: [Ingredient?; 5] = [none; 5]
-  for i in 0..=@earlier.size { ice[i] = @service(i).night.ice }
-  WeekSave {
-    earlier: @earlier.map(run => run.steps),
-    tonight: @tonight.steps,
-    has_opened: @has_opened,
-    ice,
-  }
-}
-
-// This is none unless a player could have made those choices, and the week would still be under
-// way.
-pub fn Week.resume(save: WeekSave) -> Week? {
-  claim if result is some(resumed) {
-    identical(resumed.save(), save) and not resumed.is_finished()
-  }
-
-  var week = Week()
-  for steps in save.earlier {
-    week.restore_ice(save)
-    week.open_doors()
-    for step in steps { week.make(step) }
-    week.move_on()
-  }
-
-  week.restore_ice(save)
-  if save.has_opened { week.open_doors() }
-  for step in save.tonight { week.make(step) }
-  if week.save() != save or week.is_finished() { return none }
-  week
-}
-
-fn Week.restore_ice(edit self, save: WeekSave) {
-  if save.ice[@earlier.size] is some(ingredient) { @toggle_ice(ingredient) }
-}
-
-// What comes back from a save is the very week that was saved.
-pub proof fn resuming_changes_nothing(week: Week) {
-  claim if Week.resume(week.save()) is some(resumed) { identical(resumed, week) }
-
-  if Week.resume(week.save()) is some(resumed) {
-    steps_decide_evenings(resumed, week, week.earlier.size)
-    prove resumed.ice() == week.save().ice[week.earlier.size] == week.ice()
-  }
-}
-
-proof fn steps_decide_evenings(a: Week, b: Week, count: Size) {
-  require identical(a.save(), b.save()) and count <= a.earlier.size
-  claim identical(a.earlier[..count], b.earlier[..count])
-
-  if count > 0 {
-    steps_decide_evenings(a, b, count - 1)
-    prove identical(a.earlier[count - 1].steps, b.earlier[count - 1].steps)
   }
 }
