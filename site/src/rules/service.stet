@@ -1,11 +1,16 @@
 // An evening as it's played, a minute at a time. Nothing here is left to chance.
+//
+// The game comes first, from `play_a_minute` on. What's claimed of a whole minute comes last, in
+// `advance`, and rests on what each step claims of itself.
 import ./board { Board }
 import ./clock { Minute }
 import ./diner { Diner, Guest, has_had_turn }
 import ./menu { Dish, Ingredient, portions }
 import ./night { Accident, Delivery, Night, Party }
-import ./pantry { Pantry, end_of_night, good_in, good_on_shelf, portions_in, tomorrow }
+import ./pantry { Pantry, end_of_night, good_in, good_on_shelf, portions_in }
 import ./ranking { is_best }
+
+part service_specs
 
 pub const table_count = 6
 
@@ -39,95 +44,6 @@ pub type Service {
     every earlier in 0..later { not share_a_chair(@diners[earlier], @diners[later]) }
   }
 
-spec fn guests_of(parties: [Party]) -> [Guest] { parties.flat_map(party => party.guests) }
-
-spec fn share_a_chair(a: Diner, b: Diner) -> Bool {
-  a.table == b.table and a.seat == b.seat and not a.has_gone_home and not b.has_gone_home
-}
-
-spec fn is_overdue(diner: Diner, now: Minute) -> Bool {
-  diner.stage is :choosing(until) and until <= now
-}
-
-spec fn portions_for(diner: Diner, ingredient: Ingredient) -> Int {
-  if diner.stage is :ordered(choice, _) { portions(choice.dish, ingredient) } else { 0 }
-}
-
-spec fn has_had_minute(before: Diner, after: Diner, board: Board, now: Minute) -> Bool {
-  seated = Diner { ..after, has_gone_home: before.has_gone_home }
-  if before.stage == :choosing(now) {
-    has_had_turn(before, seated, board, now)
-  } else {
-    identical(seated, before)
-  }
-}
-
-spec fn was_refused_fairly(before: Diner, after: Diner, pantry: Pantry) -> Bool {
-  if after.sent_back.get(before.sent_back.size) is some(dish) {
-    any needed: Ingredient { pantry.stock(needed) < portions(dish, needed) }
-  }
-}
-
-spec fn portions_due(deliveries: [Delivery], ingredient: Ingredient, now: Minute) -> Int {
-  deliveries.filter(it => it.at == now).sum(delivery => portions_in(delivery.crates, ingredient))
-}
-
-pub spec fn delivered_by(deliveries: [Delivery], ingredient: Ingredient, now: Minute) -> Int {
-  deliveries
-    .filter(it => 1 <= it.at <= now)
-    .sum(delivery => portions_in(delivery.crates, ingredient))
-}
-
-pub proof fn deliveries_add_up(deliveries: [Delivery], ingredient: Ingredient, now: Minute) {
-  about delivered_by
-  claim delivered_by(deliveries, ingredient, now)
-    == if now < 1 {
-      0
-    } else {
-      delivered_by(deliveries, ingredient, now - 1) + portions_due(deliveries, ingredient, now)
-    }
-}
-
-// How many of the portions that come now will still be good at `time`.
-spec fn good_due(deliveries: [Delivery], ingredient: Ingredient, now: Minute, time: Minute) -> Int {
-  deliveries.filter(it => it.at == now).sum(delivery => good_in(delivery.crates, ingredient, time))
-}
-
-spec fn losses_due(accidents: [Accident], ingredient: Ingredient, now: Minute) -> Int {
-  accidents
-    .filter(it => it.at == now)
-    .sum(it => if it.ingredient == ingredient { it.count } else { 0 })
-}
-
-pub spec fn is_fresh(pantry: Pantry, now: Minute) -> Bool {
-  every ingredient: Ingredient {
-    every spoils_at in pantry.bin(ingredient).shelf { spoils_at > now }
-  }
-}
-
-// No food that keeps until tomorrow has gone, unless all the rest of its shelf has.
-spec fn spares_what_keeps(before: Pantry, after: Pantry) -> Bool {
-  every ingredient: Ingredient {
-    good_on_shelf(after, ingredient, end_of_night)
-      == min(after.stock(ingredient), good_on_shelf(before, ingredient, end_of_night))
-  }
-}
-
-// Only a delivery adds to the food that keeps until tomorrow.
-spec fn freshens_nothing(before: Pantry, after: Pantry) -> Bool {
-  every ingredient: Ingredient {
-    good_on_shelf(after, ingredient, end_of_night) - good_on_shelf(before, ingredient, end_of_night)
-      <= after.bin(ingredient).received - before.bin(ingredient).received
-  }
-}
-
-// Someone isn't ready to go, so the evening can't close this minute.
-spec fn is_anyone_busy(diners: [Diner], now: Minute) -> Bool {
-  any i in 0..diners.size {
-    not diners[i].has_gone_home and not diners[i].has_finished(now)
-  }
-}
-
 pub fn Service.new(night: Night) -> Service {
   claim identical(result.night, night) and identical(result.board, night.board)
   claim result.now == 0 and result.diners.is_empty() and not result.is_over()
@@ -143,99 +59,14 @@ pub fn Service.new(night: Night) -> Service {
 
 // The pantry changes before anyone orders, so a delivery is in time for an order in the same
 // minute, and food that turns in that minute isn't.
-pub fn Service.advance(edit self) {
-  claim if old @is_over() { identical(self, old self) } else { @now == old @now + 1 }
-  claim identical(@board, old @board) and identical(@night, old @night)
-
-  // This minute's deliveries all come, and nothing that has turned stays on a shelf.
-  claim if not old @is_over() {
-    every ingredient: Ingredient {
-      @pantry.bin(ingredient).received
-        == (old @pantry).bin(ingredient).received
-          + portions_due(@night.deliveries, ingredient, @now)
-    }
-  }
-
-  claim if not old @is_over() { is_fresh(@pantry, @now) }
-
-  // However early the evening ends, nothing that was due to spoil tonight is left on a shelf.
-  claim if @is_over() and not old @is_over() { is_fresh(@pantry, tomorrow - 1) }
-
-  // Good food goes only to orders and to this minute's accidents, which take all that they can.
-  // At closing, what's left of it stays only if it keeps until tomorrow.
-  claim if not old @is_over() {
-    every ingredient: Ingredient {
-      good = good_on_shelf(old @pantry, ingredient, @now)
-        + good_due(@night.deliveries, ingredient, @now, @now)
-      ordered = @pantry.bin(ingredient).reserved - (old @pantry).bin(ingredient).reserved
-      left = max(good - losses_due(@night.accidents, ingredient, @now), 0) - ordered
-      keeping = good_on_shelf(old @pantry, ingredient, end_of_night)
-        + good_due(@night.deliveries, ingredient, @now, end_of_night)
-      @pantry.stock(ingredient) == if @is_over() { min(left, keeping) } else { left }
-    }
-  }
-
-  claim freshens_nothing(old @pantry, @pantry)
-
-  // No food comes in or is thrown out once the minute's first order has been taken.
-  claim before Pantry.receive { Diner.order never called }
-  claim before Pantry.throw_out { Diner.order never called }
-
-  // Nobody is served food that has turned.
-  claim before Diner.order(_, _, stocked, time) { is_fresh(stocked, time) }
-
-  // Everyone whose minute it is has their turn, and nobody else's order changes.
-  claim @diners.size >= old @diners.size
-  claim if not old @is_over() {
-    every i in 0..old @diners.size { has_had_minute((old @diners)[i], @diners[i], @board, @now) }
-  }
-
-  // Nobody is left waiting for a minute that has passed.
-  claim if every diner in old @diners { not is_overdue(diner, old @now) } {
-    every diner in @diners { not is_overdue(diner, @now) }
-  }
-
-  // Nobody is turned away while the food for their dish is left on the shelves.
-  claim every i in 0..old @diners.size { was_refused_fairly((old @diners)[i], @diners[i], @pantry) }
-
-  if @is_over() { return }
+fn Service.play_a_minute(edit self) {
   @now += 1
   @receive_deliveries()
   @throw_out_spoiled()
-  prove every ingredient: Ingredient {
-    @pantry.stock(ingredient)
-      == good_on_shelf(old @pantry, ingredient, @now)
-        + good_due(@night.deliveries, ingredient, @now, @now)
-  }
-
   @have_accidents()
   @take_orders()
   @turn_tables()
   if @is_over() { @clear_the_shelves() }
-}
-
-pub fn Service.is_over(self) -> Bool {
-  // By closing, every guest has ordered or walked out, so the report leaves nobody out.
-  claim if result {
-    @diners.map(diner => diner.guest) == guests_of(@night.parties)
-      and every diner in @diners { diner.stage is not :choosing(_) }
-  }
-
-  // Even an evening with no guests lasts a minute, at the end of which its shelves are cleared.
-  @now >= max(@night.doors_close_at, 1)
-    and @unseated.is_empty()
-    and @diners.all(it => it.has_gone_home)
-}
-
-pub fn Service.seated_at(self, table: Int) -> List<Diner> {
-  @diners.filter(diner => diner.table == table and not diner.has_gone_home)
-}
-
-// How many people have yet to sit down, whether or not they've arrived.
-pub fn Service.still_to_come(self) -> Int { @unseated.sum(party => party.guests.size) }
-
-pub fn Service.has_orders_to_come(self) -> Bool {
-  not @unseated.is_empty() or @diners.any(diner => diner.stage is :choosing(_))
 }
 
 fn Service.receive_deliveries(edit self) {
@@ -398,19 +229,6 @@ fn Service.turn_tables(edit self) {
   for table in 0..table_count { @turn_table(table) }
 }
 
-// People may have come or gone home, but that's all.
-spec fn keeps_orders(before: [Diner], after: [Diner], now: Minute) -> Bool {
-  if after.size < before.size { return false }
-  every i in 0..after.size {
-    if i < before.size {
-      identical(before[i], Diner { ..after[i], has_gone_home: before[i].has_gone_home })
-        and (after[i].has_gone_home == before[i].has_gone_home or before[i].has_finished(now))
-    } else {
-      after[i].stage is :choosing(until) and until > now
-    }
-  }
-}
-
 // Sees out a party that has finished, or seats the next one. A table is empty for a minute between.
 fn Service.turn_table(edit self, table: Int) {
   claim keeps_orders(old @diners, @diners, @now)
@@ -462,4 +280,87 @@ fn Service.clear_the_shelves(edit self) {
 
 fn Service.announce(edit self, take happening: Happening) {
   @news.push(News { at: @now, happening })
+}
+
+pub fn Service.is_over(self) -> Bool {
+  // By closing, every guest has ordered or walked out, so the report leaves nobody out.
+  claim if result {
+    @diners.map(diner => diner.guest) == guests_of(@night.parties)
+      and every diner in @diners { diner.stage is not :choosing(_) }
+  }
+
+  // Even an evening with no guests lasts a minute, at the end of which its shelves are cleared.
+  @now >= max(@night.doors_close_at, 1)
+    and @unseated.is_empty()
+    and @diners.all(it => it.has_gone_home)
+}
+
+pub fn Service.seated_at(self, table: Int) -> List<Diner> {
+  @diners.filter(diner => diner.table == table and not diner.has_gone_home)
+}
+
+// How many people have yet to sit down, whether or not they've arrived.
+pub fn Service.still_to_come(self) -> Int { @unseated.sum(party => party.guests.size) }
+
+pub fn Service.has_orders_to_come(self) -> Bool {
+  not @unseated.is_empty() or @diners.any(diner => diner.stage is :choosing(_))
+}
+
+// Plays a minute, unless the evening is over. These claims are the rules of every minute.
+pub fn Service.advance(edit self) {
+  claim if old @is_over() { identical(self, old self) } else { @now == old @now + 1 }
+  claim identical(@board, old @board) and identical(@night, old @night)
+
+  // This minute's deliveries all come, and nothing that has turned stays on a shelf.
+  claim if not old @is_over() {
+    every ingredient: Ingredient {
+      @pantry.bin(ingredient).received
+        == (old @pantry).bin(ingredient).received
+          + portions_due(@night.deliveries, ingredient, @now)
+    }
+  }
+
+  claim if not old @is_over() { is_fresh(@pantry, @now) }
+
+  // However early the evening ends, nothing that was due to spoil tonight is left on a shelf.
+  claim if @is_over() and not old @is_over() { is_fresh(@pantry, end_of_night) }
+
+  // Good food goes only to orders and to this minute's accidents, which take all that they can.
+  // At closing, what's left of it stays only if it keeps until tomorrow.
+  claim if not old @is_over() {
+    every ingredient: Ingredient {
+      good = good_on_shelf(old @pantry, ingredient, @now)
+        + good_due(@night.deliveries, ingredient, @now, @now)
+      ordered = @pantry.bin(ingredient).reserved - (old @pantry).bin(ingredient).reserved
+      left = max(good - losses_due(@night.accidents, ingredient, @now), 0) - ordered
+      keeping = good_on_shelf(old @pantry, ingredient, end_of_night)
+        + good_due(@night.deliveries, ingredient, @now, end_of_night)
+      @pantry.stock(ingredient) == if @is_over() { min(left, keeping) } else { left }
+    }
+  }
+
+  claim freshens_nothing(old @pantry, @pantry)
+
+  // No food comes in or is thrown out once the minute's first order has been taken.
+  claim before Pantry.receive { Diner.order never called }
+  claim before Pantry.throw_out { Diner.order never called }
+
+  // Nobody is served food that has turned.
+  claim before Diner.order(_, _, stocked, time) { is_fresh(stocked, time) }
+
+  // Everyone whose minute it is has their turn, and nobody else's order changes.
+  claim @diners.size >= old @diners.size
+  claim if not old @is_over() {
+    every i in 0..old @diners.size { has_had_minute((old @diners)[i], @diners[i], @board, @now) }
+  }
+
+  // Nobody is left waiting for a minute that has passed.
+  claim if every diner in old @diners { not is_overdue(diner, old @now) } {
+    every diner in @diners { not is_overdue(diner, @now) }
+  }
+
+  // Nobody is turned away while the food for their dish is left on the shelves.
+  claim every i in 0..old @diners.size { was_refused_fairly((old @diners)[i], @diners[i], @pantry) }
+
+  if not @is_over() { @play_a_minute() }
 }

@@ -2,7 +2,7 @@ import random { Rng }
 import ./clock { time_of_day }
 import ./day { Day }
 import ./model { Model, Move }
-import ./pantry { Crate }
+import ./pantry { Crate, tomorrow }
 import ./ranking { Ranking, Wish }
 import ./sample_nights { guest, night_for }
 import ./tally { Tally, Waste }
