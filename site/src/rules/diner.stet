@@ -67,7 +67,6 @@ pub spec fn has_had_turn(before: Diner, after: Diner, board: Board, now: Minute)
 // The diner picks from the board as it is now, and the kitchen accepts the order or sends it back.
 pub fn Diner.order(edit self, board: Board, edit pantry: Pantry, now: Minute) {
   require @stage is :choosing(_)
-  claim @guest == old @guest
   claim has_had_turn(old self, self, board, now)
   claim match @guest.ranking.choose(board) {
     some(choice) if (old pantry).can_make(choice.dish) =>

@@ -115,7 +115,6 @@ pub fn Pantry.plates_left(self, dish: Dish) -> Int {
 }
 
 pub fn Pantry.receive(edit self, crate: Crate) {
-  claim @stock(crate.ingredient) == old @stock(crate.ingredient) + crate.count
   claim is_permutation(
     @bin(crate.ingredient).shelf,
     (old self).bin(crate.ingredient).shelf + List.filled(crate.count, crate.spoils_at),

@@ -115,6 +115,7 @@ fn Service.throw_out_spoiled(edit self) {
       and @pantry.bin(ingredient).received == (old @pantry).bin(ingredient).received
   }
 
+  // This follows from the claim above, but `advance` needs it for a quick proof of its stock.
   claim every ingredient: Ingredient {
     @pantry.stock(ingredient) == good_on_shelf(old @pantry, ingredient, @now)
   }
