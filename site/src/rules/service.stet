@@ -71,38 +71,12 @@ fn Service.play_a_minute(edit self) {
 
 fn Service.receive_deliveries(edit self) {
   claim freshens_nothing(old @pantry, @pantry)
-  claim every ingredient: Ingredient {
-    @pantry.bin(ingredient).received
-        == (old @pantry).bin(ingredient).received
-          + portions_due(@night.deliveries, ingredient, @now)
-      and @pantry.bin(ingredient).trashed == (old @pantry).bin(ingredient).trashed
-  }
-
-  claim every ingredient: Ingredient {
-    every time: Minute {
-      good_on_shelf(@pantry, ingredient, time)
-        == good_on_shelf(old @pantry, ingredient, time)
-          + good_due(@night.deliveries, ingredient, @now, time)
-    }
-  }
+  claim has_unloaded(old @pantry, @pantry, @night.deliveries.filter(it => it.at == @now))
 
   due = @night.deliveries.filter(it => it.at == @now)
   for done, delivery in due {
     invariant freshens_nothing(old @pantry, @pantry)
-    invariant every ingredient: Ingredient {
-      every time: Minute {
-        good_on_shelf(@pantry, ingredient, time)
-          == good_on_shelf(old @pantry, ingredient, time)
-            + due[..done].sum(it => good_in(it.crates, ingredient, time))
-      }
-    }
-
-    invariant every ingredient: Ingredient {
-      @pantry.bin(ingredient).received
-          == (old @pantry).bin(ingredient).received
-            + due[..done].sum(it => portions_in(it.crates, ingredient))
-        and @pantry.bin(ingredient).trashed == (old @pantry).bin(ingredient).trashed
-    }
+    invariant has_unloaded(old @pantry, @pantry, due[..done])
 
     @pantry.unload(delivery.crates)
     @announce(:delivered(delivery))
@@ -129,21 +103,13 @@ fn Service.throw_out_spoiled(edit self) {
 }
 
 fn Service.have_accidents(edit self) {
-  claim every ingredient: Ingredient {
-    lost = losses_due(@night.accidents, ingredient, @now)
-    @pantry.stock(ingredient) == max((old @pantry).stock(ingredient) - lost, 0)
-      and @pantry.bin(ingredient).received == (old @pantry).bin(ingredient).received
-  }
-
+  claim has_lost(old @pantry, @pantry, @night.accidents.filter(it => it.at == @now))
   claim if is_fresh(old @pantry, @now) { is_fresh(@pantry, @now) }
   claim spares_what_keeps(old @pantry, @pantry)
 
   due = @night.accidents.filter(it => it.at == @now)
   for done, accident in due {
-    invariant every ingredient: Ingredient {
-      lost = due[..done].sum(it => if it.ingredient == ingredient { it.count } else { 0 })
-      @pantry.stock(ingredient) == max((old @pantry).stock(ingredient) - lost, 0)
-    }
+    invariant has_lost(old @pantry, @pantry, due[..done])
 
     count = @pantry.throw_out(accident.ingredient, accident.count)
     if count > 0 { @announce(:dropped(accident, count)) }

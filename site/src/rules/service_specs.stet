@@ -103,3 +103,26 @@ spec fn freshens_nothing(before: Pantry, after: Pantry) -> Bool {
       <= after.bin(ingredient).received - before.bin(ingredient).received
   }
 }
+
+// Just these deliveries have come in, each with its time to spoil, and nothing was thrown out.
+spec fn has_unloaded(before: Pantry, after: Pantry, deliveries: [Delivery]) -> Bool {
+  every ingredient: Ingredient {
+    brought = deliveries.sum(it => portions_in(it.crates, ingredient))
+    after.bin(ingredient).received == before.bin(ingredient).received + brought
+      and after.bin(ingredient).trashed == before.bin(ingredient).trashed
+      and every time: Minute {
+        good_on_shelf(after, ingredient, time)
+          == good_on_shelf(before, ingredient, time)
+            + deliveries.sum(it => good_in(it.crates, ingredient, time))
+      }
+  }
+}
+
+// These accidents have taken all that they could, and nothing has come in.
+spec fn has_lost(before: Pantry, after: Pantry, accidents: [Accident]) -> Bool {
+  every ingredient: Ingredient {
+    lost = accidents.sum(it => if it.ingredient == ingredient { it.count } else { 0 })
+    after.stock(ingredient) == max(before.stock(ingredient) - lost, 0)
+      and after.bin(ingredient).received == before.bin(ingredient).received
+  }
+}
