@@ -46,6 +46,23 @@ pub live week: Week? = if @play is :week(running) { running } else { none }
 pub live tally = Tally(@tonight)
 pub live is_open = @phase is :serving | :paused
 
+// Each evening arrives on the screen through here, so that nothing of the last one is left.
+fn show(chosen: Day, next: Phase) {
+  @day = chosen
+  @phase = next
+  @considered = none
+}
+
+// This alone decides when the game is saved, and when it's forgotten.
+fn save_or_forget() {
+  match @phase {
+    :dealing => bookmark.forget()
+    :briefing => if @play.has_a_briefing_to_keep() { bookmark.keep(@play) }
+    :serving | :paused => bookmark.keep(@play)
+    :closed => if @play.is_finished() { bookmark.forget() }
+  }
+}
+
 // Back and Forward can bring the page back as it was left, though the tab has played on since.
 task open_the_page {
   loop {
@@ -60,55 +77,24 @@ task open_the_page {
 
 fn come_back(saved: Play?) {
   @play = saved else first_evening()
-  @day = @play.day()
-  @phase = match saved {
-    none => :briefing
-    some(:week(running)) if not running.has_opened => :briefing
-    else => if @tonight.is_over() { :closed } else { :paused }
-  }
-
+  show(@play.day(), if saved is none { :briefing } else { phase_on_return(@play) })
   @pace = :steady
-  @considered = none
   @has_just_come_back = saved is not none
 }
 
-task run_the_clock {
-  run while @phase == :serving
-
-  @has_just_come_back = false
-  bookmark.keep(@play)
-  while not @tonight.is_over() {
-    // Once the last order is in there's nothing left to decide, so the clock hurries to closing.
-    await sleep(if @tonight.has_orders_to_come() { @pace.minute } else { 400ms })
-    make(:wait)
-    if cue_for(@tonight) is some(cue) { sound.play(cue) }
-  }
-
-  if @play.is_finished() {
-    records.record(@play)
-    bookmark.forget()
-  }
-
-  @phase = :closed
+fn phase_on_return(saved: Play) -> Phase {
+  if saved.has_a_briefing_to_keep() { return :briefing }
+  if saved.tonight().is_over() { :closed } else { :paused }
 }
 
-task pause_when_hidden {
-  run while @phase == :serving
-
-  while Window.is_visible() { await Window.wait_for(["visibilitychange"]) }
-  @phase = :paused
-}
-
-// Lays the tables for a day, and forgets any evening or week that was under way.
+// Lays the tables for a single evening, in place of any game that was under way.
 pub action prepare(chosen: Day) {
   restart if running
 
-  bookmark.forget()
-  @day = chosen
-  @phase = :dealing
-  @considered = none
+  show(chosen, :dealing)
+  save_or_forget()
   @play = :single(await deal(chosen))
-  @phase = :briefing
+  brief()
 }
 
 // Finding a Sunday's goals means playing it hundreds of times, so a worker does it if there is one.
@@ -125,6 +111,11 @@ fn deal(chosen: Day) -> Evening {
   }
 }
 
+fn brief() {
+  show(@play.day(), :briefing)
+  save_or_forget()
+}
+
 pub fn run_the_week() {
   prepare.stop()
   @play = :week(Week())
@@ -132,30 +123,50 @@ pub fn run_the_week() {
 }
 
 pub fn move_on() {
-  if edit @play is :week(running) { running.move_on() }
+  change_the_week(running => running.move_on())
   brief()
 }
 
-// Shows the briefing for the evening that the week has come to.
-fn brief() {
-  bookmark.keep(@play)
-  @day = @play.day()
-  @phase = :briefing
-  @considered = none
+pub fn toggle_ice(ingredient: Ingredient) {
+  change_the_week(running => running.toggle_ice(ingredient))
+  save_or_forget()
 }
 
-pub fn toggle_ice(ingredient: Ingredient) {
-  if edit @play is :week(running) { running.toggle_ice(ingredient) }
-  bookmark.keep(@play)
+fn change_the_week(change: fn(edit Week)) {
+  if edit @play is :week(running) { change(edit running) }
 }
 
 pub fn open_doors() {
   if @phase != :briefing { return }
-  if edit @play is :week(running) { running.open_doors() }
+  @play.open_doors()
   @phase = :serving
 
   // On a phone, the briefing may have been scrolled past where the clock and the tables will be.
   Window.scroll("html", 0, 0)
+}
+
+task run_the_clock {
+  run while @phase == :serving
+
+  @has_just_come_back = false
+  save_or_forget()
+  while not @tonight.is_over() {
+    // Once the last order is in there's nothing left to decide, so the clock hurries to closing.
+    await sleep(if @tonight.has_orders_to_come() { @pace.minute } else { 400ms })
+    make(:wait)
+    if cue_for(@tonight) is some(cue) { sound.play(cue) }
+  }
+
+  if @play.is_finished() { records.record(@play) }
+  @phase = :closed
+  save_or_forget()
+}
+
+task pause_when_hidden {
+  run while @phase == :serving
+
+  while Window.is_visible() { await Window.wait_for(["visibilitychange"]) }
+  @phase = :paused
 }
 
 pub fn pause() {
@@ -169,42 +180,53 @@ pub fn pause_or_resume() {
 pub action start_over() {
   skip if running
 
-  was_serving = @phase == :serving
-  pause()
-  if await dialog.confirm(
+  if await pause_to_ask(
     "Start the evening over?",
-    detail: "Tonight's takings won't count.",
-    accept: "Send everyone home",
-    decline: "Carry on",
+    "Tonight's takings won't count.",
+    "Send everyone home",
   ) {
     send_everyone_home()
-  } else if was_serving {
-    @phase = :serving
   }
 }
 
+// A single evening is dealt afresh, while a week keeps tonight's leftovers and regulars.
 fn send_everyone_home() {
-  if @play is :single(_) { return prepare(@day) }
-  if edit @play is :week(running) { running.start_over() }
-  brief()
+  match @play {
+    :single(_) => prepare(@day)
+    :week(_) => {
+      change_the_week(running => running.start_over())
+      brief()
+    }
+  }
 }
 
 pub action give_up_the_week() {
   skip if running
 
-  was_serving = @phase == :serving
-  pause()
-  if await dialog.confirm(
+  if await pause_to_ask(
     "Give up the week?",
-    detail: "Its takings, leftovers and regulars will be lost.",
-    accept: "Give up",
-    decline: "Carry on",
+    "Its takings, leftovers and regulars will be lost.",
+    "Give up",
     is_destructive: true,
   ) {
     prepare(:tuesday)
-  } else if was_serving {
-    @phase = :serving
   }
+}
+
+// If the player carries on, the clock runs again only if it was running before.
+fn pause_to_ask(question: Str, detail: Str, accept: Str, is_destructive: Bool = false) -> Bool {
+  was_serving = @phase == :serving
+  pause()
+  has_agreed = await dialog.confirm(
+    question,
+    detail: detail,
+    accept: accept,
+    decline: "Carry on",
+    is_destructive: is_destructive,
+  )
+
+  if was_serving and not has_agreed { @phase = :serving }
+  has_agreed
 }
 
 pub fn set_pace(chosen: Pace) { @pace = chosen }
@@ -216,10 +238,9 @@ pub fn stop_considering(dish: Dish) {
   if @considered == dish { @considered = none }
 }
 
-// A single evening is kept only once its doors have opened, and a week from its first briefing on.
 fn make(step: Step) -> ignorable Refusal? {
   refusal = @play.make(step)
-  if @is_open or @play is :week(_) { bookmark.keep(@play) }
+  save_or_forget()
   refusal
 }
 

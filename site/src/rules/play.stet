@@ -44,6 +44,21 @@ pub fn Play.is_finished(self) -> Bool {
   }
 }
 
+// A week's briefings are part of its game. A single evening begins only as its doors open.
+pub fn Play.has_a_briefing_to_keep(self) -> Bool {
+  match self {
+    :single(_) => false
+    :week(week) => not week.has_opened
+  }
+}
+
+pub fn Play.open_doors(edit self) {
+  match edit self {
+    :single(_) => {}
+    :week(week) => week.open_doors()
+  }
+}
+
 pub fn Play.make(edit self, step: Step) -> ignorable Refusal? {
   match edit self {
     :single(evening) => evening.make(step)
