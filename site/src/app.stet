@@ -4,7 +4,7 @@ import widgets/toasts
 import widgets/tooltips
 import ./game
 import ./keys
-import ./closing { BrowserNavigations, Navigations }
+import ./saves/departures { BrowserNavigations, Navigations }
 import ./views/briefing { Briefing }
 import ./views/chalkboard { Chalkboard }
 import ./views/header { Header }

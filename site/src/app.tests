@@ -1,5 +1,4 @@
 import test_tabs { BrowserTab, becomes_true, css }
-import ./closing { Navigations }
 import ./playing {
   NoNavigations, are_apart, open_for_tuesday, open_muted, reach_wednesday, take_up_at_last_minute,
   wait_for_closing, wait_minutes,
@@ -7,6 +6,7 @@ import ./playing {
 import ./rules/day { Day }
 import ./rules/menu { Dish }
 import ./rules/sample_weeks { fine_week, on_wednesday }
+import ./saves/departures { Navigations }
 
 with test_tabs, Navigations = NoNavigations {}
 

@@ -2,7 +2,6 @@
 import worker
 import widgets/dialog
 import widgets/toasts
-import ./bookmark
 import ./records
 import ./sound
 import ./rules/board { Refusal }
@@ -14,6 +13,7 @@ import ./rules/play { Play }
 import ./rules/run { Step }
 import ./rules/tally { Tally }
 import ./rules/week { Week }
+import ./saves/autosave
 
 pub type Phase = dealing | briefing | serving | paused | closed
 
@@ -56,17 +56,17 @@ fn show(chosen: Day, next: Phase) {
 // This alone decides when the game is saved, and when it's forgotten.
 fn save_or_forget() {
   match @phase {
-    :dealing => bookmark.forget()
-    :briefing => if @play.has_a_briefing_to_keep() { bookmark.keep(@play) }
-    :serving | :paused => bookmark.keep(@play)
-    :closed => if @play.is_finished() { bookmark.forget() }
+    :dealing => autosave.forget()
+    :briefing => if @play.has_a_briefing_to_keep() { autosave.save(@play) }
+    :serving | :paused => autosave.save(@play)
+    :closed => if @play.is_finished() { autosave.forget() }
   }
 }
 
 // Back and Forward can bring the page back as it was left, though the tab has played on since.
 task open_the_page {
   loop {
-    come_back(bookmark.take_up())
+    come_back(autosave.load())
     await Window.wait_for(["pagehide"])
     prepare.stop()
     start_over.stop()

@@ -1,10 +1,10 @@
 import test_tabs { BrowserTab, css, wait }
-import ./closing { Navigations }
 import ./playing {
   NoNavigations, choose_day, open_for_tuesday, open_muted, play_on_to, play_the_evening,
   reach_wednesday, start_a_week, wait_for_closing, wait_minutes, week_so_far,
 }
 import ./rules/clock { time_of_day }
+import ./saves/departures { Navigations }
 
 with test_tabs, Navigations = NoNavigations {}
 

@@ -1,6 +1,6 @@
 import test_tabs { css }
-import ./closing { Navigations }
 import ./playing { NoNavigations, open_for_tuesday, open_muted, wait_for_closing }
+import ./saves/departures { Navigations }
 
 with test_tabs, Navigations = NoNavigations {}
 

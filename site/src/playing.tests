@@ -1,9 +1,9 @@
 // Steps that the page tests share.
 import json
 import test_tabs { BrowserTab, becomes_true, css, open_tab, wait }
-import ./closing { Navigations }
 import ./rules/evening { EveningSave }
 import ./rules/week { Week, WeekSave }
+import ./saves/departures { Navigations }
 
 // With this, a page takes any leaving for the closing of its tab. test/closed_tabs.py has the real
 // one.

@@ -1,5 +1,4 @@
 import test_tabs { BrowserTab, css, open_tab }
-import ./closing { Navigations }
 import ./playing {
   NoNavigations, choose_day, cross_everything_off, give_up_the_week, open_for_tuesday, open_muted,
   play_the_evening, reach_wednesday, send_everyone_home, take_up_evening, wait_for_closing,
@@ -7,6 +6,7 @@ import ./playing {
 }
 import ./rules/evening { Luck, EveningSave }
 import ./rules/planner { planned_run }
+import ./saves/departures { Navigations }
 
 with test_tabs, Navigations = NoNavigations {}
 

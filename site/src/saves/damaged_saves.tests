@@ -1,11 +1,11 @@
 // A save that can't be used is dropped, and the bests are kept.
 import test_tabs { BrowserTab, TabStorageArea, open_tab }
-import ../closing { Navigations }
 import ../playing {
   NoNavigations, open_for_tuesday, open_muted, reach_wednesday, take_up, wait_minutes,
 }
 import ../rules/sample_weeks { after_evenings }
 import ./checks { reload_and_expect_no_week }
+import ./departures { Navigations }
 
 with test_tabs, Navigations = NoNavigations {}
 

@@ -1,6 +1,6 @@
 // A game that can't be saved plays on, and is lost by a reload.
 import test_tabs { css, open_tab }
-import ../closing { Navigations }
+import ./departures { Navigations }
 import ../playing {
   NoNavigations, open_for_tuesday, play_on_to, reach_wednesday, start_a_week, wait_for_closing,
   wait_minutes, week_so_far,

@@ -2,7 +2,7 @@
 // games there are. Every game is a week at its first briefing, with a board that no other has had.
 import random
 import test_tabs { BrowserTab, css, open_blank_tab, open_tab }
-import ../closing { Navigations }
+import ./departures { Navigations }
 import ../playing { NoNavigations, give_up_the_week, open_muted }
 
 with test_tabs, Navigations = NoNavigations {}

@@ -1,6 +1,6 @@
 // What earlier releases stored still opens.
 import test_tabs { css, open_blank_tab, open_tab }
-import ../closing { Navigations }
+import ./departures { Navigations }
 import ../playing { NoNavigations, open_muted, send_everyone_home, wait_for_closing }
 import ./checks { is_back_at }
 

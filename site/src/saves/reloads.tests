@@ -1,6 +1,6 @@
 // What one tab gets back after a reload: first of a single evening, and then of a week.
 import test_tabs { css, open_tab, wait }
-import ../closing { Navigations }
+import ./departures { Navigations }
 import ../playing {
   NoNavigations, choose_day, give_up_the_week, open_for_tuesday, open_muted, play_on_to,
   play_the_evening, reach_wednesday, send_everyone_home, start_a_week, wait_for_closing,

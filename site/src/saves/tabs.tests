@@ -1,6 +1,6 @@
 // Which game each tab gets: first while several are open, and then once one has been closed.
 import test_tabs { BrowserTab, css, open_tab }
-import ../closing { Navigations }
+import ./departures { Navigations }
 import ../playing {
   NoNavigations, choose_day, cross_everything_off, give_up_the_week, open_for_tuesday, play_on_to,
   play_the_evening, reach_wednesday, send_everyone_home, wait_for_closing, wait_minutes,

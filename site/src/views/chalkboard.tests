@@ -1,6 +1,6 @@
 import test_tabs { css }
-import ../closing { Navigations }
 import ../playing { NoNavigations, open_muted }
+import ../saves/departures { Navigations }
 
 with test_tabs, Navigations = NoNavigations {}
 

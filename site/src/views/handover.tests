@@ -1,9 +1,9 @@
 import test_tabs { css }
-import ../closing { Navigations }
 import ../playing {
   NoNavigations, cross_everything_off, play_the_evening, reach_wednesday, send_everyone_home,
   start_a_week, wait_for_closing, wait_minutes,
 }
+import ../saves/departures { Navigations }
 
 with test_tabs, Navigations = NoNavigations {}
 

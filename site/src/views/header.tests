@@ -1,8 +1,8 @@
 import test_tabs { css, open_tab, wait }
-import ../closing { Navigations }
 import ../playing {
   NoNavigations, are_apart, choose_day, open_for_tuesday, open_muted, wait_minutes,
 }
+import ../saves/departures { Navigations }
 
 with test_tabs, Navigations = NoNavigations {}
 

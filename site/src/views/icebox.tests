@@ -1,12 +1,12 @@
 // Putting leftovers on ice, from the briefing to the shelves and the report.
 import test_tabs { BrowserTab, css }
-import ../closing { Navigations }
 import ../playing {
   NoNavigations, choose_day, expect_full_shelves_to_fit, open_muted, play_the_evening,
   reach_wednesday, send_everyone_home, start_a_week, take_up, wait_for_closing, wait_minutes,
   week_so_far,
 }
 import ../rules/sample_weeks { after_evenings, after_selling_nothing, on_wednesday }
+import ../saves/departures { Navigations }
 
 with test_tabs, Navigations = NoNavigations {}
 

@@ -1,9 +1,9 @@
 import test_tabs { BrowserTab, css }
-import ../closing { Navigations }
 import ../playing {
   NoNavigations, choose_day, cross_everything_off, open_for_tuesday, open_muted, wait_for_closing,
   wait_minutes,
 }
+import ../saves/departures { Navigations }
 
 with test_tabs, Navigations = NoNavigations {}
 

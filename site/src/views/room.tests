@@ -1,9 +1,9 @@
 import test_tabs { css }
-import ../closing { Navigations }
 import ../playing {
   NoNavigations, choose_day, cross_everything_off, open_for_tuesday, open_muted, reach_wednesday,
   wait_minutes,
 }
+import ../saves/departures { Navigations }
 
 with test_tabs, Navigations = NoNavigations {}
 

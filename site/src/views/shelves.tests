@@ -1,11 +1,11 @@
 import random
 import test_tabs { BrowserTab, css, open_tab }
-import ../closing { Navigations }
 import ../playing {
   NoNavigations, choose_day, expect_full_shelves_to_fit, open_for_tuesday, open_muted, play_on_to,
   reach_wednesday, start_a_week, wait_minutes,
 }
 import ../rules/menu { Dish }
+import ../saves/departures { Navigations }
 
 with test_tabs, Navigations = NoNavigations {}
 

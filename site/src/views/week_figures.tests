@@ -1,11 +1,11 @@
 import test_tabs { BrowserTab, css }
-import ../closing { Navigations }
 import ../playing {
   NoNavigations, give_up_the_week, open_muted, play_on_to, play_the_evening, start_a_week,
   take_up_at_last_minute, wait_for_closing, week_so_far,
 }
 import ../rules/sample_weeks { after_evenings, after_selling_nothing, fine_week }
 import ../rules/week { Week }
+import ../saves/departures { Navigations }
 
 with test_tabs, Navigations = NoNavigations {}
 

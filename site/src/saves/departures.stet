@@ -1,4 +1,4 @@
-// How the page learns that a tab has been closed.
+// How the page learns that a tab has gone for good, and not just to another page.
 import browser
 
 // This has no date, so it lasts until the browser quits.
@@ -41,5 +41,5 @@ task hear_navigations {
   }
 }
 
-// Whether the page is being hidden because its tab is closing. An older browser can't say.
-pub fn is_tab_closing() -> Bool { window.supports("PageSwapEvent") and not @is_navigating }
+// Whether the page is being hidden because its tab is going for good. An older browser can't say.
+pub fn is_tab_going() -> Bool { window.supports("PageSwapEvent") and not @is_navigating }
