@@ -49,7 +49,7 @@
 
 /* The leftovers get room for three rows, so that a wide screen keeps the shelves in view. */
 @media (width >= 960px) {
-  .tonight:has(.handover) { grid-template-columns: 1fr 1.1fr }
+  .tonight:has(:global(.handover)) { grid-template-columns: 1fr 1.1fr }
 }
 
 .story { display: grid; align-content: center; justify-items: start; gap: 0.75rem }
@@ -87,17 +87,6 @@ button.minor { min-height: 2.2rem; padding: 0 1rem; font-size: 1rem }
   border-radius: 0.6rem;
   background: var(--parquet);
 }
-
-.handover {
-  display: grid;
-  align-content: center;
-  gap: 0.15rem;
-  padding: 0.6rem 0.8rem;
-  border-radius: 0.6rem;
-  background: #f5e8cc;
-}
-
-.handover h3:not(:first-child) { margin-top: 0.7rem }
 
 .lessons {
   display: grid;

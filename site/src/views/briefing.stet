@@ -4,21 +4,17 @@ import ../art/dishes { DishPicture }
 import ../art/hats { Hats }
 import ../game
 import ../records
-import ../rules/carry_over { leftovers_spoil_at }
-import ../rules/clock { time_of_day }
 import ../rules/day { Day, story }
 import ../rules/diner { Diner, Guest, Verdict }
 import ../rules/goals { hats_for }
 import ../rules/ledger
 import ../rules/menu { Dish }
 import ../rules/outlook { most_wanted }
-import ../rules/pantry { Pantry }
 import ../rules/ranking { Choice, Ranking }
-import ../rules/regulars { regulars_arrive_at, regulars_in }
 import ../rules/tally { euros }
 import ../rules/week { Week, week_days, week_goals }
 import ./dining_table { DiningTable }
-import ./handover { Bookings, Leftovers }
+import ./handover { Handover }
 
 pub view Briefing() {
   <section class="briefing" aria-label="Before opening">
@@ -77,16 +73,6 @@ view Progress(week: Week) {
       </li>
     }
   </ol>
-}
-
-// `pantry` is as last night left it.
-view Handover(pantry: Pantry) {
-  <div class="handover">
-    <h3>"Regulars, due at {time_of_day(regulars_arrive_at)}"</h3>
-    <Bookings regulars={regulars_in(game.tonight.night.parties)}/>
-    <h3>"Leftovers, which spoil at {time_of_day(leftovers_spoil_at)}"</h3>
-    <Leftovers pantry={pantry} has_icebox={true}/>
-  </div>
 }
 
 view Example() {

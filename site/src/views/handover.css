@@ -1,40 +1,17 @@
+.handover {
+  display: grid;
+  align-content: center;
+  gap: 0.15rem;
+  padding: 0.6rem 0.8rem;
+  border-radius: 0.6rem;
+  background: #f5e8cc;
+}
+
+h3 { margin: 0 0 0.2rem; font-size: 1.15rem }
+h3:not(:first-child) { margin-top: 0.7rem }
+
 ul { margin: 0; padding: 0; font-size: 0.85rem; line-height: 1.2; list-style: none }
 li { margin: 0 }
-
-.leftovers { display: flex; flex-wrap: wrap; gap: 0.2rem 0.8rem }
-.leftovers li { display: flex; align-items: center; gap: 0.2rem }
-.portion { width: 1.4rem; height: auto }
-
-/* A button keeps its size when it's picked, so that the list doesn't move under a finger. */
-.pickable { gap: 0.25rem }
-
-.pickable button {
-  position: relative;
-  display: flex;
-  align-items: center;
-  gap: 0.2rem;
-  padding: 0.05rem 0.35rem 0.05rem 0.25rem;
-  border: 1.5px solid #d9c7a3;
-  border-radius: 0.5rem;
-  background: #fffdf8;
-}
-
-.pickable button:hover { border-color: var(--deep-ice) }
-.pickable button[aria-pressed="true"] { border-color: var(--deep-ice); background: var(--ice) }
-
-.snowflake {
-  position: absolute;
-  inset: -0.3rem auto auto -0.3rem;
-  width: 1rem;
-  height: 1rem;
-  padding: 0.1rem;
-  border-radius: 50%;
-  background: var(--deep-ice);
-  color: white;
-}
-
-p { margin: 0.15rem 0 0; font-size: 0.85rem; line-height: 1.25 }
-.on-ice { color: var(--deep-ice); font-weight: 700; white-space: nowrap }
 
 .bookings { display: grid; grid-template-columns: repeat(3, minmax(0, 8rem)); gap: 0.35rem }
 .bookings .muted { grid-column: 1 / -1 }

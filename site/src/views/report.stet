@@ -10,7 +10,8 @@ import ../rules/goals { hats_for }
 import ../rules/tally { diners_who, euros, untouched_takings }
 import ../rules/week { Week }
 import ./guest_book { GuestBook }
-import ./handover { Bookings, Leftovers }
+import ./handover { Bookings }
+import ./leftovers { Leftovers, crates_left }
 import ./week_figures { WeekFigures }
 
 table review(hats: Int) -> Str {
@@ -155,6 +156,7 @@ view Trash() {
 
 view Tomorrow(week: Week) {
   live lost = game.tonight.diners.filter(it => it.guest.is_regular() and not it.is_pleased())
+  live crates = crates_left(game.tonight.pantry)
 
   if not @lost.is_empty() {
     <section class="not-returning">
@@ -169,13 +171,13 @@ view Tomorrow(week: Week) {
     </section>
     <section>
       <h3>"Leftovers " <small>"spoil tomorrow at {time_of_day(leftovers_spoil_at)}"</small></h3>
-      <Leftovers pantry={game.tonight.pantry}/>
+      <Leftovers crates={@crates}/>
     </section>
   } else {
     <section><h3>"Booked"</h3><p>"Nobody books on Saturday."</p></section>
     <section>
       <h3>"Leftovers " <small>"cost nothing"</small></h3>
-      <Leftovers pantry={game.tonight.pantry}/>
+      <Leftovers crates={@crates}/>
     </section>
   }
 }
