@@ -7,12 +7,20 @@ import ./service { Service }
 
 pub data Change { count: Int, at: Minute }
 
+pub type Keeping = perishable | on_ice | until_tomorrow
+
+// How a portion keeps is told by its time to spoil.
+pub fn keeping(spoils_at: Minute) -> Keeping {
+  if spoils_at == ice_melts_at { return :on_ice }
+  if spoils_at < ice_melts_at { :perishable } else { :until_tomorrow }
+}
+
 // Each batch on a shelf that's due to spoil tonight and isn't on ice, beginning with the soonest.
 pub fn spoilage(pantry: Pantry, ingredient: Ingredient) -> List<Change> {
   shelf = pantry.bin(ingredient).shelf
   var batches = List<Change>()
   for at in shelf {
-    if at < ice_melts_at and batches.last()?.at != at {
+    if keeping(at) == :perishable and batches.last()?.at != at {
       batches.push(Change { count: shelf.count(time => time == at), at })
     }
   }
@@ -21,7 +29,7 @@ pub fn spoilage(pantry: Pantry, ingredient: Ingredient) -> List<Change> {
 }
 
 pub fn on_ice(pantry: Pantry, ingredient: Ingredient) -> Int {
-  pantry.bin(ingredient).shelf.count(time => time == ice_melts_at)
+  pantry.bin(ingredient).shelf.count(time => keeping(time) == :on_ice)
 }
 
 pub fn next_delivery(service: Service, ingredient: Ingredient) -> Change? {

@@ -1,6 +1,9 @@
 import ./night { Delivery, Party }
-import ./pantry { Crate }
+import ./pantry { Crate, tomorrow }
 import ./sample_nights { guest, night_for }
+
+expect [45, ice_melts_at - 1, ice_melts_at, tomorrow].map(keeping)
+  == [:perishable, :perishable, :on_ice, :until_tomorrow]
 
 test "spoilage is counted a batch at a time, beginning with what turns first" {
   pantry = Pantry([

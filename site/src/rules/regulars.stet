@@ -1,11 +1,14 @@
 // Who books for the next evening, and how they join its crowd.
 import ./clock { Minute }
 import ./crowd
-import ./diner { Diner, Guest }
+import ./diner { Browsing, Diner, Guest }
 import ./night { Party }
 
 pub const most_regulars = 3
 pub const regulars_arrive_at: Minute = 60
+
+// How long each takes to choose after sitting down, in the order that they booked.
+pub const regulars_browsing_minutes: [Browsing; most_regulars] = [13, 16, 19]
 
 spec fn got_first_wish(diner: Diner) -> Bool {
   :ordered(choice, _) = diner.stage else return false
@@ -50,7 +53,7 @@ fn in_booking_order(diners: [Diner]) -> List<Diner> {
 fn returning(guest: Guest, place: Size) -> Guest {
   Guest {
     ..guest,
-    browsing_minutes: 13 + 3 * place,
+    browsing_minutes: regulars_browsing_minutes[place],
     evenings_in_a_row: guest.evenings_in_a_row + 1,
   }
 }

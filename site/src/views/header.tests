@@ -141,7 +141,13 @@ test "the house rules cover the week, and open at that during one" {
     tab.click(step)
   }
 
-  for words in ["spoils at 7:45", "party at 8:00", "€8 for each", "€2,000, €2,600 and €2,800"] {
+  for words in [
+    "spoils at 7:45",
+    "party at 8:00",
+    "13, 16 and 19 minutes",
+    "€8 for each",
+    "€2,000, €2,600 and €2,800",
+  ] {
     expect tab.has_text(css(".house-rules"), words)
   }
 }

@@ -8,7 +8,7 @@ import ../rules/carry_over { leftovers_spoil_at }
 import ../rules/clock { time_of_day }
 import ../rules/diner { Verdict, rethinking_minutes }
 import ../rules/menu { Ingredient }
-import ../rules/regulars { regulars_arrive_at }
+import ../rules/regulars { regulars_arrive_at, regulars_browsing_minutes }
 import ../rules/tally { euros }
 import ../rules/week { week_goals }
 
@@ -84,6 +84,8 @@ view EveningRules() {
 }
 
 view WeekRules() {
+  [first, second, third] = regulars_browsing_minutes
+
   <ul>
     <li>
       <b>"Run the week. "</b>
@@ -103,7 +105,7 @@ view WeekRules() {
     </li>
     <li>
       <b>"Regulars. "</b>
-      "They keep their rankings, come as one party at {time_of_day(regulars_arrive_at)}, and wait for a table like anyone. They choose 13, 16 and 19 minutes after sitting down. The kitchen holds nothing back for them: that's your job."
+      "They keep their rankings, come as one party at {time_of_day(regulars_arrive_at)}, and wait for a table like anyone. They choose {first}, {second} and {third} minutes after sitting down. The kitchen holds nothing back for them: that's your job."
     </li>
     <li>
       <b>"Their tips. "</b>

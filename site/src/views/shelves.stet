@@ -4,7 +4,6 @@ import ../game
 import ../rules/clock { time_of_day }
 import ../rules/menu { Ingredient }
 import ../rules/outlook
-import ../rules/pantry { ice_melts_at }
 
 const urgent_minutes = 15
 
@@ -25,7 +24,8 @@ view Shelf(ingredient: Ingredient) {
   >
     <div class="pile">
       for i, spoils_at in @shelf key i {
-        <span class.perishable={spoils_at < ice_melts_at} class.chilled={spoils_at == ice_melts_at}>
+        keeping = outlook.keeping(spoils_at)
+        <span class.perishable={keeping == :perishable} class.chilled={keeping == :on_ice}>
           <Portion ingredient={ingredient}/>
         </span>
       }
