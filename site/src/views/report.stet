@@ -1,84 +1,39 @@
 // The closing report: the takings, how everyone fared, and what went in the trash.
-import ../art/hats { Hats }
 import ../art/ingredients { Portion }
 import ../art/people { Portrait, mood_of }
 import ../game
 import ../rules/carry_over { leftovers_spoil_at }
 import ../rules/clock { time_of_day }
 import ../rules/diner { Diner, Verdict }
-import ../rules/goals { hats_for }
 import ../rules/tally { diners_who, euros, untouched_takings }
 import ../rules/week { Week }
 import ./guest_book { GuestBook }
 import ./handover { Bookings }
 import ./leftovers { Leftovers, crates_left }
-import ./week_figures { WeekFigures }
-
-table review(hats: Int) -> Str {
-  0    => "“A charming room in which to be told what they haven't got.”"
-  1    => "“One is fed, if not always with what one came for.”"
-  2    => "“A clever little board. We shall be back.”"
-  else => "“Whoever holds the chalk here can read minds.”"
-}
+import ./report_frame { Rating, ReportFrame }
+import ./week_report { WeekReport }
 
 pub view Report() {
-  if game.week is some(week) and week.is_finished() { <WeekReport week={week}/> }
-  <section class="report" aria-label="Closing report">
-    <Receipt/>
-    <div class="sheet">
-      <div class="verdicts">
-        if game.week is some(week) { <Tomorrow week={week}/> }
-        for verdict in Verdict.all { <Group verdict={verdict}/> }
-        <Trash/>
-      </div>
-      <h3 class="book">"What they really wanted"</h3>
-      <GuestBook diners={game.tonight.diners}/>
+  is_week_finished = game.week?.is_finished() else false
+
+  if game.week is some(week) and is_week_finished { <WeekReport week={week}/> }
+  <ReportFrame title="Closing report" has_focus={not is_week_finished} receipt={Receipt}>
+    <div class="verdicts">
+      if game.week is some(week) { <Tomorrow week={week}/> }
+      for verdict in Verdict.all { <Group verdict={verdict}/> }
+      <Trash/>
     </div>
-  </section>
-}
-
-view WeekReport(week: Week) {
-  live total = week.takings()
-
-  <section class="report" aria-label="The week's report">
-    <div class="receipt">
-      <h2 tabindex="-1" autofocus>"The week's report"</h2>
-      <p>"Tuesday to Saturday"</p>
-      <Rating takings={@total}>
-        <dl><div class="total"><dt>"Total"</dt><dd>{euros(@total)}</dd></div></dl>
-      </Rating>
-      <footer>
-        <button class="primary" on.click={game.run_the_week()}>"Run the week again"</button>
-        <button on.click={game.prepare(:tuesday)}>"Back to single evenings"</button>
-      </footer>
-    </div>
-    <div class="sheet"><WeekFigures week={week}/></div>
-  </section>
-}
-
-// The hats and the review go above the figures, and the way to the next hat below them.
-view Rating(takings: Int, children: view()) {
-  live hats = hats_for(game.play.goals(), takings)
-
-  <Hats count={@hats} class="award"/>
-  <blockquote>{review(@hats)}</blockquote>
-  children()
-  if game.play.goals().get(@hats) is some(goal) {
-    <p>"You were {euros(goal - takings)} short of the next hat."</p>
-  }
+    <h3 class="book">"What they really wanted"</h3>
+    <GuestBook diners={game.tonight.diners}/>
+  </ReportFrame>
 }
 
 view Receipt() {
-  is_under_weeks_report = game.week?.is_finished() else false
-
-  <div class="receipt">
-    <h2 tabindex="-1" autofocus={not is_under_weeks_report}>"Closing report"</h2>
-    <p>"{game.day.label}, closed at {time_of_day(game.tonight.now)}"</p>
-    match game.play {
-      :single(evening) => <SingleEvening hats={evening.hats()}/>
-      :week(week) => <WeekSoFar week={week}/>
-    }
-  </div>
+  <p>"{game.day.label}, closed at {time_of_day(game.tonight.now)}"</p>
+  match game.play {
+    :single(evening) => <SingleEvening hats={evening.hats()}/>
+    :week(week) => <WeekSoFar week={week}/>
+  }
 }
 
 view SingleEvening(hats: Int) {

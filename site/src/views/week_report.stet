@@ -1,17 +1,33 @@
-// The week's figures: its days, its portions and its regulars.
+// The week's report: its total, its days, its portions and its regulars.
 import extra/data_table
 import ../art/people { Portrait, mood_of }
+import ../game
 import ../rules/ledger
 import ../rules/tally { euros }
 import ../rules/week { Week }
+import ./report_frame { Rating, ReportFrame }
 
-pub view WeekFigures(week: Week) {
-  <h3>"Day by day"</h3>
-  <Days week={week}/>
-  <h3>"Portions"</h3>
-  <Portions week={week}/>
-  <h3>"Regulars"</h3>
-  <Regulars week={week}/>
+pub view WeekReport(week: Week) {
+  <ReportFrame title="The week's report" has_focus={true}>
+    view receipt() { <Receipt total={week.takings()}/> }
+    <h3>"Day by day"</h3>
+    <Days week={week}/>
+    <h3>"Portions"</h3>
+    <Portions week={week}/>
+    <h3>"Regulars"</h3>
+    <Regulars week={week}/>
+  </ReportFrame>
+}
+
+view Receipt(total: Int) {
+  <p>"Tuesday to Saturday"</p>
+  <Rating takings={total}>
+    <dl><div class="total"><dt>"Total"</dt><dd>{euros(total)}</dd></div></dl>
+  </Rating>
+  <footer>
+    <button class="primary" on.click={game.run_the_week()}>"Run the week again"</button>
+    <button on.click={game.prepare(:tuesday)}>"Back to single evenings"</button>
+  </footer>
 }
 
 view Days(week: Week) {
