@@ -1,194 +1,156 @@
 # Cross It Off
 
-A game in which you run a bistro from its chalkboard alone. Diners drop hints about what they want, the recipes share a dwindling pantry, and every omelet endangers the quiche. There are six evenings of two or three minutes each, and each ends with a report of who got a favorite, who settled and what went in the trash. Five of them can also be run as one week, in which leftovers and regulars carry over.
+This is a game in which you run a bistro from its chalkboard alone. Diners drop hints about what they want, and the recipes share a dwindling pantry, so every omelet endangers the quiche. You cross dishes off and bring them back, to make the food last and send people home happy.
 
-It's a page of HTML and SVG, written in Stet. Stet's pages are experimental, and this one has been tried only in Chromium.
+There are six evenings of two or three minutes each, and five of them can also be run as one week. The game is a page of HTML and SVG, written in Stet. To start it, run this with Node 22.15 or later, and open the address that it prints:
 
-    stet run --watch    # serves the page, and needs Node 22.15 or later
-    stet test           # a few of the tests need Chromium, and --scripts needs Python 3.10 too
-    stet prove
-    stet release        # writes the site to site/dist
+    stet run --watch
 
-## Playing
+## A first evening
 
-Pick a day or "Run the week", and open the doors. That brings the top of the page into view, and from then until closing it stays where you scroll it. Each diner orders when the ring over their head runs out.
+The page opens on Tuesday's briefing. Choose the snail at the top for a leisurely pace, and press P to pause and resume whenever you need to think. The board still works during a pause.
 
-| To | Click | Keys |
+1. Click the omelet to cross it off, which saves the eggs for the quiche. Click the star beside the steak, and open the doors.
+2. At 7:22 the till has €74, and the chef can't make another steak. Cross it off, click the gratin at the bottom to chalk it up, and star the croque.
+3. At 7:46 the till has €219, and the eggs have run out. Cross off the quiche.
+4. At 7:55 the farm brings ten eggs. Click the quiche to restore it.
+5. At 7:58 the last of the ham has gone into a quiche. Restore the omelet, and let the evening run.
+
+The bistro closes at 8:21 with €331, which earns all three chef's hats. The report shows that 14 diners got a favorite, two settled, one made do and one walked out. An untouched board would have made €152.
+
+| To | Click | Or press |
 |-|-|-|
 | Cross a dish off, or restore it | the dish | 1 to 5 |
-| Star a special | the star beside it | Q W E R T |
-| Chalk up a substitute, for a piece of chalk | one of the four at the bottom | A S D F |
-| Pause, with the board still in reach | the button at the top | P |
+| Star a special, or rub the star out | the star beside it | Q W E R T |
+| Chalk up a substitute | one of the four at the bottom | A S D F |
+| Pause or resume | the button at the top | P |
 
-Point at a dish, or tab to it, to see what one more order of it would leave of the others. Your takings are the bills and tips, less the trash, and earn up to three chef's hats. The book at the top right has the rules in full. The browser keeps your best for each day and for the week, and an evening or a week that's under way.
+Point at a dish, or tab to it, to see what one more order of it would leave of the others. The book at the top right has the rules for a player.
 
-## What the owner has settled
+## The rules
 
-- **Closing early doesn't escape spoilage.** At closing, every portion on a shelf that has a time to spoil tonight goes in the trash, at its usual cost. Food that keeps until tomorrow, or is reserved for an order, doesn't.
-- **The star is a place in a ranking,** even when nothing is starred. But a diner who's served the dish that they rank last has "Made do", star or no star. They pay its price, and leave no tip. The guest book explains both.
-- **Each Sunday has its own three goals,** in whole euros, each higher than the last. They're shown before the doors open, and never change. An untouched board earns no hat, and some run of moves earns all three. A Sunday that leaves too little room is dealt again.
-- **Sunday's best takings and its most hats are kept apart.** A best that was saved before Sunday's goals varied keeps its amount and its hats.
-- **The chef calls out one piece of news at a time.**
-- **A reload keeps the evening,** and so does closing the page and opening it again. It comes back paused at the same minute, and says so. Finishing it, or sending everyone home, forgets it.
-- **Back and Forward show what a reload would:** the tab's game as it was last played, paused if the doors are open, or the single evenings if that game has ended.
-- **Two tabs don't disturb each other,** and a page that's opened afresh takes up the evening that was played last. A saved evening that can't be read, or couldn't have been played, is dropped. Where the browser won't save, the game still plays, with no notice.
-- **Nothing that's done to a copy costs a tab that was still open its game.** A game that's taken up after its tab was closed is the same game, so ending it forgets it. Where the page can't tell which it is, it keeps the game.
+### What must always hold
 
-These must always hold:
-- Nothing that's done in one tab loses or changes the game in another that's open.
-- A finished evening stands: a reload, Back or Forward never gives a tab an earlier minute, or another tab's game.
-- When an evening is over, nothing that was due to spoil that night is on a shelf, and every portion that came in is still accounted for, once.
-- On every Sunday, doing nothing earns no hat, and three hats can be earned.
-- A reload never changes how an evening turns out: the same moves at the same minutes give the same report.
-
-## Running the week
-
-"Run the week" plays Tuesday to Saturday in order, each with its usual board, chalk, stock, guests and events. Sunday stays on its own.
-
-- **Leftovers.** Whatever is on the shelves after closing joins the next day's opening stock, and spoils at 7:45. What's left on Saturday costs nothing.
-- **The icebox.** In a briefing, pick an ingredient in the list of leftovers to put all of its leftovers on ice, for free. Picking another moves the ice, and picking the same one takes it off. Each briefing begins with nothing on ice, and with no leftovers there's no icebox.
-- **Leftovers on ice** stay good all evening, and their shelf says how many there still are. The day's own stock and deliveries never go on ice. Orders and accidents take them after any portions that have a time to spoil, and before the rest. The closing report's untouched figure uses the same ice.
-- **Booking.** A diner is pleased if their first wish is a dish, not the special, and they're served it with nothing sent back. Up to three book for the next evening: tonight's pleased regulars in their present order, and then the others, beginning with whoever ordered last. Nobody books on Saturday.
-- **Regulars** keep their names, faces and rankings. They come as one party at 8:00, behind any that's due by then, and wait for a table. They choose 13, 16 and 19 minutes after sitting down, and nothing is held back for them. A guest who shares a regular's name gets another.
-- **A pleased regular tips** €8 for each evening in a row that they've come, from €16 to €40. Any other tips as anyone would, and doesn't return.
-- **The week's takings** earn hats at €2,000, €2,600 and €2,800, and the browser keeps the best finished week. Its evenings earn no hats, and change no day's record.
-- **"Start over"** replays only the current evening, with the same leftovers and regulars, and nothing on ice. A finished evening stands. "Give up the week" asks first.
-- **A week survives a reload** or a closed page, between evenings too, and so does its ice. Tabs, damaged saves and full storage work as for an evening.
-
-These must always hold:
-- Over a week, every portion that came in is served, thrown out or still on a shelf, counted once, and none is carried over twice.
-- Single evenings have no leftovers or regulars, and play and score as if there were no week.
-- A reload never changes how a week turns out.
+- Each diner orders their highest-ranked dish that's on the board at the moment that they choose.
+- An accepted order reserves whole portions of its whole recipe, and stock never goes negative. An order that can't be made is sent back, and uses nothing.
+- Over an evening or a week, every portion that came in is served, thrown out or still on a shelf. It's counted once, and none is carried over twice.
+- When an evening is over, nothing that was due to spoil that night is on a shelf.
+- On every Sunday, an untouched board earns no hat, and some run of moves earns all three.
+- Single evenings have no leftovers or regulars.
 - At most one ingredient is on ice in an evening, and the choice never changes once the doors are open.
-- A week in which nothing goes on ice plays and scores as if there were no icebox.
+- The same moves at the same minutes give the same report, so a reload never changes how an evening or a week turns out.
+- A finished evening stands. A reload, Back or Forward never gives a tab an earlier minute, or another tab's game.
+- Nothing that's done in one tab loses or changes the game of another that was open at the time.
 
-## Where the brief was silent
+### The board
 
-- **The star changes nobody's ranking.** About half the diners have "whatever has the star" as their first or second wish.
-- **An order that's sent back** gets one more try, six minutes later, and no tip. A second one, or an empty board, loses the diner.
-- **Within a minute,** deliveries, spoilage and accidents come in that order, before anyone orders. Whoever sat down first orders first.
-- **A substitute** replaces the dish that was crossed off last. Crossing off the special rubs out its star.
-- **Tuesday to Saturday** have the same guests every time. Sunday is random.
-- **Sunday's third goal** is 95% of what a planner makes who knows every ranking. On the other days it's 93% to 98%. The goals climb to it in equal steps from what an untouched board makes, and a Sunday is dealt again if those would be under €50. On a narrow screen, the briefing shows the goals.
-- **A reload gives a tab its own evening,** or none if it had none. A new tab takes up a copy of the unfinished evening that was played last, even if another tab is still playing it. From there the two go their own ways, and each game that wasn't ended turns up in its turn once the tabs are closed. A copy in which nothing was played goes with its tab, unless the game that it copied has ended.
-- **The pace isn't kept** by a reload, and nor is a single evening's board before the doors open. A week's is.
-- **If the browser stops saving** during an evening, a reload loses that evening, and doesn't go back to an earlier minute or to another tab's game. In a week, it loses the whole week.
-- **Of two pleased diners who ordered in the same minute,** whoever sat down later ordered last.
-- **A guest who gets another name** has one that nobody else has that evening, and keeps it if they book.
-- **Regulars count** toward the most wanted dishes, and their favorites get hearts as they sit down. Their booking stays in view all evening.
-- **A regular's evenings and tips,** in the week's report, include the evening on which they first booked.
-- **The week is finished as Saturday closes.** Its report comes above Saturday's closing report, and a reload then returns to the single evenings.
-- **What's still on ice at closing goes in the trash,** at its usual cost, on Saturday too. It's good for that evening only, since no portion may be carried over twice.
-- **Moving the ice keeps the board** as it has been set up.
-- **A shelf has a notice for each batch that will spoil,** so that the leftovers don't hide the day's own.
-- **The till's goals are evenly spaced,** whatever their amounts, and the gauge fills from one to the next.
+The board has five different dishes, and one that's on offer can have the star. Crossing off, restoring and starring are free, and crossing off the special rubs out its star. A substitute costs a piece of chalk, and replaces the dish that was crossed off last.
+
+### The diners
+
+Each diner has a private ranking, which their remarks and glances hint at truthfully. They choose when the ring over their head runs out. About half of them have "whatever has the star" as their first or second wish. That counts as a place even when nothing is starred, and the star changes nobody's ranking.
+
+A diner whose order is sent back tries again six minutes later, and leaves no tip. They walk out if it happens twice, or if the board is empty.
+
+A favorite tips €8, and someone who settles for a second or third choice tips €3. Anyone else makes do, and leaves no tip. So does a diner who's served the dish that they rank last, even as the special. The report's guest book points those diners out, along with any who wanted the special while nothing had the star.
+
+### The pantry
+
+Within a minute, deliveries, spoilage and accidents come in that order, and then the diners choose, beginning with whoever sat down first. Orders and accidents take whatever spoils first. A shelf has a notice for each batch that will spoil.
+
+However early the bistro closes, whatever is on a shelf and due to spoil that night goes in the trash. Food that keeps until tomorrow, or is reserved for an order, doesn't.
+
+### Takings, goals and bests
+
+Your takings are the bills and tips, less the cost of the trash. Each of three goals earns a hat. The till's gauge spaces the goals evenly, and on a narrow screen the briefing shows them instead.
+
+Tuesday to Saturday have the same guests and goals every time. Their third goal is 93% to 98% of what a planner makes who knows every ranking.
+
+Sunday is random, and its goals are fixed before the doors open. They climb in equal steps of whole euros, from what an untouched board makes to 95% of what the planner does. A Sunday is dealt again if those steps would be under €50.
+
+The browser keeps your best finished evening for each day, and your best finished week. Sunday's best takings and its most hats are kept apart, and a best from when every Sunday had the same goals keeps its hats.
+
+### The week
+
+"Run the week" plays Tuesday to Saturday in order, each with its usual board, chalk, stock, guests and events. The week's takings earn hats at €2,000, €2,600 and €2,800. Its evenings earn no hats, and change no day's best. It's finished as Saturday closes, and its report comes above Saturday's.
+
+**Leftovers** are whatever is on the shelves after closing. They join the next day's opening stock, and spoil at 7:45. What's left on Saturday costs nothing.
+
+**The icebox** is in any briefing that has leftovers, and begins empty. Picking an ingredient puts all of its leftovers on ice, for free, and none of the day's own food. Picking another moves the ice, picking the same one takes it off, and neither changes the board. Food on ice stays good all evening, and its shelf counts it. It's used after all else that spoils that night and before what keeps. Any that's left at closing goes in the trash, on Saturday too. The report's figure for an untouched board uses the same ice.
+
+**Bookings** come from pleased diners. A diner is pleased if their first wish is a dish, not the special, and they're served it with nothing sent back. Up to three book for the next evening: first tonight's pleased regulars in their order, and then the others, beginning with whoever ordered last. Within a minute, that's whoever sat down last. Nobody books on Saturday.
+
+**Regulars** keep their names, faces and rankings. They come as one party at 8:00, behind any that's due by then, and wait for a table. They choose 13, 16 and 19 minutes after sitting down, and nothing is held back for them. Their booking is in view all evening, they count toward the most wanted dishes, and their favorites get hearts as they sit down. A guest who shares a regular's name gets one that nobody else has, and keeps it if they book.
+
+A pleased regular tips €8 for each evening in a row that they've come, from €16 to €40. Any other tips as anyone would, and doesn't return. The week's report counts a regular's evenings and tips from the one on which they first booked.
+
+### Stopping and coming back
+
+Opening the doors scrolls the page to its top, and from then until closing only you scroll it. A pause lasts until you end it.
+
+"Start over" and "Give up the week" both ask first. In a week, starting over replays only the current evening, with the same leftovers and regulars and nothing on ice.
+
+A single evening is saved from when its doors open, and a week from its first briefing, with its board and its ice. The pace isn't saved. A game is forgotten when it's finished or given up, or when a single evening is started over.
+
+A reload, Back or Forward gives a tab its own game as it was last played, or the single evenings if it has none. If the doors are open, the game comes back paused at the same minute, and says so.
+
+A new tab takes up the unfinished game that was played last. If that game's tab has been closed, it's the same game, so ending it forgets it. Otherwise the new tab gets a copy, and the two go their own ways. Once the tabs are closed, each game that wasn't ended turns up in its turn. A copy in which nothing was played goes with its tab, unless its original has ended.
+
+A save that can't be read, or couldn't have been played, is dropped. If the browser won't save, the game plays on with no notice, and a reload loses the evening, or the whole week.
 
 ## Limits
 
+- Stet's pages are experimental, and this one has been tried only in Chromium.
 - At 740 by 360 and 700 by 380, the regulars' cards overlap in a briefing.
 - On a phone, the names at the tables are tiny, and the icebox and the substitutes can need scrolling.
 - The chef tells only one piece of a minute's news, so the rest is never announced.
 - Resuming begins the current minute again.
+- The page can't always tell that a tab was closed. It knows if the tab was showing the game, or if the browser has quit since, for which it sets one cookie that's the same for everyone. It can't tell if the tab was at another page, had crashed or was asleep, or if the browser has no `pageswap` event. Then it keeps the game, however often a copy is ended. That lasts until the browser restarts, or longer in one that refuses cookies or keeps them over a restart.
+- A game counts as closed if that cookie was deleted since it was last played, or if it was saved by a release that didn't keep track of tabs.
 
-## When the page can't tell that a tab was closed
+## What's proved and what's only tested
 
-It knows if the tab is closed while it shows the game, or if the browser has quit since. For that it sets one cookie, which is the same for everyone and ends with the browser.
+The proofs hold for any plan of an evening, which is its board, stock, guests, deliveries and accidents. They take the menu's recipes, prices and costs as written, and a test spells those out. They say nothing of a call that panics, or that an evening ever ends.
 
-It can't tell if the tab was closed while it was at another page, had crashed or had been put to sleep, or in a browser that has no `pageswap` event. Then the game is kept: a new tab gets a copy, and the game turns up again however often a copy is ended. This lasts until the browser is restarted, or longer in one that refuses cookies or keeps them over a restart.
+**The board.** What each move does is proved, including when a substitute is refused, and that a minute's passing changes nothing on the board. That a new board has five different dishes is checked on every call.
 
-A game that was last saved by a release from before these rules counts as closed. So does one whose tab was open when that cookie was deleted, until it's next played.
+**Orders.** It's proved that each minute takes just the orders that are due, in their order, and that each is the diner's best choice on that minute's board. An order is accepted just when its recipe is there, and reserves exactly that. The second try and walking out are proved too. No party jumps the queue, no two people share a chair, and an evening isn't over until everyone has ordered or left. The minutes at which diners sit down, first order and leave are only tested.
 
-## What's proved
+**The pantry.** It's proved that stock is whole portions and never negative, and that every portion is accounted for. Deliveries, spoilage, accidents and closing bring or take just what they should, and nobody is served food that has turned. That the opening stock spoils at its planned minute is only tested, and so is that no day plans a delivery or an accident for a minute that's never played.
 
-These hold for any evening, whatever its plan. A plan is all that's settled before the doors open: the board, stock, guests, deliveries and accidents.
+**Hints.** Whatever a diner says is proved true of their ranking, and so is their card. They glance only at their top three, and a dish has no more hearts than there are diners still choosing whose favorite it is. That remarks are made at all, and how they're worded, is only tested.
 
-**Orders**
-- An evening opens with its planned board and number of portions. A diner's wishes stay in the order that they were given.
-- A diner chooses their highest-ranked dish that's on the board, and always has a choice unless the board is empty.
-- Each minute takes every order that's due, from that minute's board, in the order that people sat down. Nobody else's order changes.
-- An order is accepted just when the pantry has its whole recipe. It then reserves exactly those portions, beginning with what spoils first. Any other order is sent back, and leaves the pantry as it was.
-- A diner whose order is sent back tries again in six minutes. They walk out at a second one or at an empty board, and at nothing else.
-- An evening isn't over until every guest has ordered or walked out. No party jumps the queue, and no two people share a chair.
+**The closing report.** The takings, each tip, each diner's group, who missed the special and the list of trash are proved. The figure for an untouched board is only tested.
 
-**The pantry**
-- Stock is whole portions, and is never negative. Every portion that came in is on a shelf, reserved or in the trash.
-- All evening, what's reserved equals the recipes of the accepted orders.
-- Each minute brings just the portions that its deliveries list. Nothing comes in or is thrown out after the minute's first order.
-- Until closing, spoilage takes just the portions whose time has come, so none of those is served or stays on a shelf. A delivery's food keeps its time to spoil.
-- Good food leaves the shelves only for an order, for that minute's accidents, or at closing. Accidents take the portions that the plan says, or all that there are.
-- Closing leaves nothing on a shelf that was due to spoil tonight, and takes nothing that keeps until tomorrow.
+**Goals and bests.** It's proved that a Sunday's goals rise and never change, that the figure for an untouched board reaches none, and that the planner's moves reach all three. A best is replaced just by a higher one, and no other record changes. Only a finished game is recorded, though that proof relies on Stet's experimental model of a page. It's only tested that the score which is recorded is the one that was earned, that most Sundays leave room for goals, and that the other days' goals and the week's can be reached.
 
-**The board**
-- It has five different dishes, and the star is never on one that's crossed off. Crossing off, restoring or chalking up a dish doesn't change which others can be ordered.
-- Starring a dish that's on offer moves the star there, or rubs it out if it's there already. Crossing off the special rubs it out too, and no other move changes it. The passing of a minute changes nothing on the board.
-- A substitute goes up just when it isn't up already, there's chalk, and a dish is crossed off. It takes the line that was crossed off last, and one piece of chalk. One that's refused changes nothing.
+**The week's food.** It's proved that the evenings go in order, that each opens with its usual stock and all that the last one left, and that every portion is counted once. No move changes an earlier evening or restarts a finished one. Picking a leftover does just what the rules say to the ice, which stays put once the doors are open. The leftovers' 7:45 and the ice's lasting all evening are proved of the plan, and only tested in play. It's only tested that moving the ice keeps the board, and that the week ends with Saturday.
 
-**Hints**
-- Whatever a diner says, in any seat, is true of their ranking, and so is their card. They glance only at their top three. A dish has no more hearts than there are diners still choosing whose favorite it is.
+**Regulars.** It's proved that as many book as should, that each is a pleased diner with one more evening and 13, 16 or 19 minutes to choose, and that regulars are first in line and then the latest to order. It's only tested that the first three in line get the bookings, that they and the usual guests all come, who gets another name, and that single evenings have no regulars or leftovers. So are the figures in the week's report.
 
-**The report**
-- The takings are the prices of the accepted orders and the tips, less the cost of every portion in the trash. A favorite tips €8, and a second or third choice €3, unless an order was sent back or they rank the dish last. A pleased regular tips €8 for each evening in a row.
-- Each diner is in the group for how they fared, which is "Made do" for the dish that they rank last. The trash has every ingredient that was thrown out, with its count.
-- A diner counts as having missed the special just when it was their first wish, and they were served while nothing had the star.
+**Saves.** It's proved that a game which comes back is exactly the one that was saved, and that even a damaged save can only come back as an unfinished game that its moves lead to. That a game does come back, and to the right tab, is only tested.
 
-**The week**
-- Its evenings go from Tuesday to Saturday, and each is over before the next begins. Each has its usual board, chalk, deliveries and accidents, and opens with its usual stock and all that the last one left.
-- Every portion that came in over the week is served, trashed or still on a shelf, counted once. None is carried over twice.
-- Leftovers are planned to spoil at 7:45, or to last the evening if they're on ice. The ice takes all of one ingredient's leftovers, or nothing, and changes no other food's time to spoil.
-- Picking a leftover moves the ice there, or takes it off if it's there already. Picking an ingredient with no leftovers does nothing.
-- No minute passes until the doors are open, and from then on the ice stays where it is. A new evening, or one that's started over, has nothing on ice.
-- Each evening before Saturday ends with three bookings, or as many as it has pleased diners if that's fewer. Each has a pleased diner's name, face and ranking, counts one more evening, and allows 13, 16 or 19 minutes to choose.
-- Pleased regulars are first in line to book, in their order, and then the others, from the latest to order. That the first three in line get the bookings, one each, is only tested.
-- No move changes an earlier evening. Starting over keeps tonight's leftovers and regulars, and does nothing to a finished evening. Going on to the next day counts tonight once.
+**The page.** Its words, controls, layout, forecasts and news are only tested, mostly against Tuesdays that were worked out by hand. The first evening above is one of those tests. The tests check which sound is chosen but not how it sounds, and the drawings were checked by eye.
 
-**Goals and saves**
-- Each of a Sunday's goals is higher than the last, and none changes during the evening. An untouched board's takings reach none of them. The planner's reach all three, and so do those of anyone who makes the same moves.
-- Only a finished evening or week is saved as a best. That a week isn't finished until Saturday closes is only tested.
-- A new score replaces the best for its day, or for the week, just when it's higher. The same goes for Sunday's hats. No day loses a hat, and no other record changes.
-- If a saved evening or week comes back, it's exactly as it was saved. Even a damaged save can only come back as an unfinished game that its moves lead to.
-
-### Where the proofs stop
-
-- They take the menu's recipes, prices and costs as written. A test spells those out.
-- They don't say who comes to a week's evening. That the usual guests and the booked regulars all do is only tested.
-- They don't say that the opening stock spoils at its planned minute, or that a diner first orders at theirs. So the leftovers' 7:45, the ice's lasting all evening and the regulars' minutes to choose are proved of the plan, and only tested in play.
-- The first minute that's played is 7:01, so a delivery or an accident that was planned for earlier, or for after closing, would never come. A test checks that no day has one.
-- They say that hints are true, and not that any are given.
-- They cover what each move does to the board, and not that a click or a key makes that move. Nor do they cover the words and pictures on the page, or the figures in the week's report.
-- They don't say that a Sunday is ever dealt, or that an untouched board's takings are worked out correctly.
-- They don't say that the score and hats that are saved are those that were earned, or that a save is kept and comes back to the right tab.
-- They say nothing of a call that panics, or that an evening ever ends.
-- That a new board has five different dishes is checked on every call.
-- That only a finished evening or week is a best relies on Stet's experimental model of a page.
-
-## What's only tested
-
-- That the opening stock, with any leftovers, spoils at just the minute that's planned, when parties sit down and leave, and the kitchen's news. All six days, and hectic evenings where much happens at once, are played with random moves beside a plain model. That has its own board, tables and timers, and after every minute the two are compared, with their money and trash.
-- That the places go to the front of the line, where the regulars join the queue, who gets another name, that nobody books on Saturday, and the week's total and the rest of its report. Whole weeks of random moves are played beside the plain model, which hands on its own leftovers and regulars.
-- That what's on ice is taken in its turn and trashed at closing, and that a week with no ice plays as it did. The plain model has its own icebox, and plays those weeks with and without ice.
-- That moving the ice keeps the board, that none of a day's own food is on ice, and that a save with ice where there are no leftovers is dropped.
-- That a week can earn three hats. A search that knew every ranking found moves that make €3,093, and both the game and the model play them. An untouched week with no ice makes €1,402.
-- That single evenings have no regulars or leftovers, even after a week, and that a week's evenings set no day's best.
-- How hints are worded, whose turn it is to speak, and that the favorite gets the most glances.
-- That Tuesday to Saturday never change, that Sunday does and comes to an end, and how many diners wish for the star.
-- That the goals are fair from Tuesday to Saturday. Doing nothing earns no hat, tidying up after the pantry earns one, and a planner who knows every ranking earns three.
-- That most Sundays leave room for goals, and the untouched board's takings. The plain model plays 200 Sundays, both untouched and with the planner's moves.
-- That an unfinished evening or week does come back, and which one a tab gets: after a reload, in a new tab, beside another, with a damaged save, and with full storage. Random sessions of several tabs are played beside a plain model of which games there are.
-- Back and Forward, duplicated tabs, crashes, quitting the browser and its real quota. The scripts in test/ try those in Chromium, and compare each screen that Back or Forward gives with a fresh load.
-- That the evening starts in sight and stays where it's scrolled, and that the background fills the window.
-- The shelves' forecasts, the most wanted dishes and the chef's calls.
-- What the page shows, its controls and its saved scores, even with two tabs playing at once. Page tests compare these with evenings that were worked out by hand, mostly Tuesdays.
-- That the goals, the regulars' booking in the dining room and the fullest shelves, with or without ice, don't overlap at a few sizes, from a phone's width up.
-- That a pause lasts until the player ends it, that toasts block no control, and that the keyboard can reach every tooltip.
-
-The tests check which sound is chosen, but not how it sounds. The drawings were checked by eye.
+Two plain models back the tests up. One plays evenings and whole weeks of random moves beside the game, and 200 Sundays both untouched and with the planner's moves. The other follows random sessions of several tabs. The scripts in test/ try Back and Forward, duplicated tabs, crashes, quitting and full storage in a real Chromium.
 
 ## The code
 
-In site/src, rules/ has the game as plain types and functions, with the claims, and the plain model in model.tests. There week.stet has the days' usual plans, and whole_week.stet joins them into one game. The ice is part of an evening's plan, in which those leftovers spoil in the night's last minute. game.stet has the state and the clock, records.stet and bookmark.stet have what the browser keeps, this_tab.stet and closing.stet tell which tab has which game open, views/ has the screens, and art/ has the drawings and the chalk handwriting.
+    stet test       # some tests need Chromium, and --scripts needs Python 3.10 too
+    stet prove
+    stet release    # writes the site to site/dist
 
-An evening is saved as its day, its luck and its steps, and a week as the ice and the steps of each evening. Both are resumed by playing those again. So a release that changes the rules, a day's plan or the planner also changes the evenings and weeks that are saved, unless it gives bookmark.stet and this_tab.stet new keys.
+The source is in site/src.
 
-The simulated browser has no `pageswap` event, so a file of page tests says `with test_tabs, Navigations = NoNavigations {}`. Without that fake, its tests would all run in Chromium.
+- rules/ has the game as plain types and functions, with the claims. Begin with play.stet, which says how the types nest, and then service.stet, which plays a minute.
+- game.stet has the page's state, the clock and the player's moves, and records.stet has the bests.
+- saves/ keeps a game in the browser. Begin with autosave.stet, which decides which game a tab gets.
+- views/ has the screens, and art/ has the drawings and the chalk handwriting.
+
+Keep the spec functions, and the plain models in rules/model.tests and saves/many_tabs.tests, apart from the code that they check, however alike they look.
+
+A game is saved as its steps, with an evening's day and luck or a week's ice, and is resumed by playing those again. So a change to the rules, a day's plan or the planner also changes the games that people have saved, unless the files in saves/ get new keys.
+
+The page tests share their steps in playing.tests. The simulated browser has no `pageswap` event, so each file of them says `with test_tabs, Navigations = NoNavigations {}`. Without that fake, they would all run in Chromium.
 
 The page uses Stet's look, icons, data_table, dialog, tabs, toasts, tooltips and shortcuts. Toasts only say why a substitute was refused, and clicks go through them. The kitchen's news comes from the chef instead, since in a rush a pile of toasts would cover the tables, and would go away during a pause.

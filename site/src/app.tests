@@ -1,4 +1,4 @@
-import test_tabs { BrowserTab, becomes_true, css }
+import test_tabs { BrowserTab, becomes_true, css, wait }
 import ./playing {
   NoNavigations, are_apart, open_for_tuesday, open_muted, reach_wednesday, take_up_at_last_minute,
   wait_for_closing, wait_minutes,
@@ -9,6 +9,38 @@ import ./rules/sample_weeks { fine_week, on_wednesday }
 import ./saves/departures { Navigations }
 
 with test_tabs, Navigations = NoNavigations {}
+
+// Waits at the leisurely pace, and then makes the moves during a pause. Gives what the page showed.
+fn wait_and_move(tab: BrowserTab, minutes: Int, moves: [Text]) -> Text {
+  wait(2500ms * minutes)
+  tab.press("p")
+  shown = tab.texts(css("time, .till strong, .call")).join(" ")
+  for move in moves { tab.click(move) }
+  tab.press("p")
+  shown
+}
+
+test "the first evening in README.md plays as shown" {
+  set_time_limit(120s)
+  tab = open_muted()
+  for target in ["Leisurely", "Cross off Omelet", "Star Steak frites", "Open the doors"] {
+    tab.click(target)
+  }
+
+  expect wait_and_move(tab, 22, ["Cross off Steak frites", "Chalk up Gratin", "Star Croque"])
+    == "7:22 €74 I can't make the steak frites. Cross it off!"
+  expect wait_and_move(tab, 24, ["Cross off Quiche"]).starts_with("7:46 €219 ")
+  expect tab.is_visible("Eggs 0")
+  expect wait_and_move(tab, 9, ["Restore Quiche"]) == "7:55 €262 The farm is here with the eggs!"
+  expect tab.is_visible("Eggs 10")
+  expect wait_and_move(tab, 3, ["Restore Omelet"]).starts_with("7:58 ") and tab.is_visible("Ham 0")
+  wait_for_closing()
+  expect tab.is_visible("Tuesday, closed at 8:21") and tab.texts(css(".total dd")) == ["€331"]
+  expect tab.count(css(".award .earned")) == 3
+  expect tab.texts(css(".verdicts h3"))[..4]
+    == ["14 Got a favorite", "2 Settled", "1 Made do", "1 Walked out"]
+  expect tab.is_visible("An untouched board would have made €152.")
+}
 
 test "every screen fits the width of a phone" {
   set_time_limit(240s)

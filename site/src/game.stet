@@ -3,7 +3,6 @@ import worker
 import widgets/dialog
 import widgets/toasts
 import ./records
-import ./sound
 import ./rules/board { Refusal }
 import ./rules/cues { cue_for }
 import ./rules/day { Day }
@@ -14,6 +13,7 @@ import ./rules/run { Step }
 import ./rules/tally { Tally }
 import ./rules/week { Week }
 import ./saves/autosave
+import ./sound
 
 pub type Phase = dealing | briefing | serving | paused | closed
 
